@@ -1,0 +1,154 @@
+// A formula's parts, and the shape of each.
+//
+// The parts are a flat list in which operands come before what uses them, and equal parts are
+// stored once. So no pass recurses, and none repeats its work on a part that's used many times.
+import ./labels { Curvature, Direction, composed }
+import ./operations { Operand, Operation }
+import ./ranges { Range }
+
+// A part's position in its graph.
+pub type Id = Size
+
+// What's known of a part. `own_curvature` and `slopes` describe its operation alone.
+pub data Shape {
+  range: Range,
+  curvature: Curvature,
+  own_curvature: Curvature,
+  slopes: List<Direction>,
+}
+
+// `shape` is none if the part isn't known to have a value throughout the variables' ranges.
+pub data Part { operation: Operation, operands: List<Id>, shape: Shape? }
+
+pub fn Part.curvature(self) -> Curvature { @shape?.curvature else :unknown }
+
+// An operation can't be a key, since it may hold floats.
+data Key { name: Text, bits: u64, operands: List<Id> }
+
+fn key_of(operation: Operation, operands: [Id]) -> Key {
+  match operation {
+    :constant(value) => Key { name: "", bits: value.bits(), operands }
+    :variable(name, _) => Key { name, bits: F64.nan().bits(), operands }
+    :negate | :subtract => Key { name: "-", bits: 0, operands }
+    :add => Key { name: "+", bits: 0, operands }
+    :multiply => Key { name: "*", bits: 0, operands }
+    :divide => Key { name: "/", bits: 0, operands }
+  }
+}
+
+// The last part is the whole formula.
+pub type Graph {
+  pub readonly parts: List<Part> = [],
+  pub readonly variables: Map<Text, Range> = Map(),
+  ids: Map<Key, Id> = Map(),
+}
+
+// One formula had the same variable with two different ranges.
+pub data ConflictingRanges { name: Text, first: Range, second: Range }
+
+pub ConflictingRanges is Shown {
+  fn text(self) -> Text { "{@name} is declared both in {@first} and in {@second}" }
+}
+
+pub fn leaf(take operation: Operation) -> Graph {
+  var graph = Graph {}
+  _ = graph.add(operation, [])
+  graph
+}
+
+pub fn Graph.wrapped(take self, take operation: Operation) -> Graph {
+  var graph = self
+  _ = graph.add(operation, [graph.root()])
+  graph
+}
+
+// The other operands are merged into the largest, so a long sum takes linear time to build.
+pub fn combined(take operation: Operation, take operands: List<Graph>) -> Graph
+    fails ConflictingRanges {
+  largest = operands.find_max_by(operand => operand.parts.size) else panic("there's an operand")
+  var others = operands
+  var graph = others.remove(largest)
+  largest_root = graph.root()
+
+  var ids = List<Id>()
+  for other in others { ids.push(graph.absorb(other)) }
+  ids.insert(largest, largest_root)
+  _ = graph.add(operation, ids)
+  graph
+}
+
+pub fn Graph.root(self) -> Id { @parts.size - 1 }
+
+// Returns the id of this operation on these operands, and adds that part if it's new.
+pub fn Graph.add(edit self, take operation: Operation, take operands: List<Id>) -> Id {
+  shape = @shape_of(operation, operands)
+  @store(Part { operation, operands, shape })
+}
+
+fn Graph.store(edit self, take part: Part) -> Id {
+  key = key_of(part.operation, part.operands)
+  if @ids.get(key) is some(id) { return id }
+
+  if part.operation is :variable(name, range) { @variables[name] = range }
+  @ids[key] = @parts.size
+  @parts.push(part)
+  @root()
+}
+
+// Adds another graph's parts, and returns the id that its root has here.
+fn Graph.absorb(edit self, other: Graph) -> Id fails ConflictingRanges {
+  for name, second in other.variables {
+    if @variables.get(name) is some(first) and first != second {
+      fail ConflictingRanges { name, first, second }
+    }
+  }
+
+  var ids = List<Id>()
+  for part in other.parts {
+    ids.push(@store(Part { ..part, operands: part.operands.map(id => ids[id]) }))
+  }
+
+  ids[other.root()]
+}
+
+fn Graph.shape_of(self, operation: Operation, ids: [Id]) -> Shape? {
+  var operands = List<Operand>()
+  for id in ids {
+    shape = try @parts[id].shape
+    operands.push(Operand { range: shape.range, is_constant: shape.curvature is :constant })
+  }
+
+  behavior = try operation.behavior(operands)
+  var inner: Curvature = if operation is :variable(_, _) { :affine } else { :constant }
+  for at, id in ids {
+    inner = inner.shared_with(@parts[id].curvature().through(behavior.slopes[at]))
+  }
+
+  own_curvature: Curvature = if behavior.range.is_point() { :constant } else { behavior.curvature }
+  Shape {
+    range: behavior.range,
+    curvature: composed(own_curvature, inner),
+    own_curvature,
+    slopes: behavior.slopes,
+  }
+}
+
+// Returns each part's direction in one variable.
+pub fn Graph.directions_in(self, variable: Str) -> List<Direction> {
+  var directions = List<Direction>()
+  for part in @parts { directions.push(part.direction_in(variable, directions)) }
+  directions
+}
+
+fn Part.direction_in(self, variable: Str, earlier: [Direction]) -> Direction {
+  shape = @shape else return :unknown
+  if shape.curvature is :constant { return :constant }
+  if @operation is :variable(name, _) and name == variable { return :increasing }
+
+  var direction = Direction.constant
+  for at, id in @operands {
+    direction = direction.shared_with(earlier[id].through(shape.slopes[at]))
+  }
+
+  direction
+}

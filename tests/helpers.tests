@@ -1,0 +1,4 @@
+import convexity { Formula, between, constant, variable }
+
+pub fn x_in(low: F64, high: F64) -> Formula { variable("x", between(low, high)) }
+pub fn y_in(low: F64, high: F64) -> Formula { variable("y", between(low, high)) }
