@@ -9,6 +9,8 @@ import ./core/graphs { Graph }
 import ./core/labels
 import ./core/operations { Operation }
 import ./core/ranges
+import ./core/values
+import ./core/writing
 
 pub type Curvature = labels.Curvature
 pub type Direction = labels.Direction
@@ -17,6 +19,7 @@ pub type Sign = ranges.Sign
 
 pub type ConflictingRanges = graphs.ConflictingRanges
 pub type EmptyRange = ranges.EmptyRange
+pub type NoValue = values.NoValue
 
 // A constant was infinite or NaN.
 pub data NotFinite { number: F64 }
@@ -43,6 +46,10 @@ pub fn positive_up_to(high: F64) -> Range fails EmptyRange {
 
 // A formula is a value, and each operation returns a new one.
 pub type Formula { graph: Graph }
+
+pub Formula is Shown {
+  fn text(self) -> Text { writing.in_full(@graph) }
+}
 
 // Variables with the same name are the same variable, so one formula can't give it two ranges.
 pub fn variable(name: Str, range: Range) -> Formula {
@@ -109,4 +116,10 @@ pub fn Formula.direction(self, name: Str) -> Direction? {
 // Returns each variable's range, in the order of their names.
 pub fn Formula.variables(self) -> Map<Text, Range> {
   Map.of(@graph.variables.keys().sorted(), name => (name, @graph.variables[name]))
+}
+
+// Works out the value at a point in the declared ranges. This is ordinary float arithmetic, so it
+// rounds. The point may have other variables too.
+pub fn Formula.value_at(self, point: Map<Text, F64>) -> F64 fails NoValue {
+  values.value_at(@graph, point)
 }

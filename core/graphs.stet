@@ -22,18 +22,13 @@ pub data Part { operation: Operation, operands: List<Id>, shape: Shape? }
 
 pub fn Part.curvature(self) -> Curvature { @shape?.curvature else :unknown }
 
-// An operation can't be a key, since it may hold floats.
-data Key { name: Text, bits: u64, operands: List<Id> }
+// An operation can't be a key, since it may hold floats, so a key only says where to look. Parts
+// that would have the same key are told apart by `serial`.
+data Key { symbol: Text, bits: u64, operands: List<Id>, serial: Int = 0 }
 
-fn key_of(operation: Operation, operands: [Id]) -> Key {
-  match operation {
-    :constant(value) => Key { name: "", bits: value.bits(), operands }
-    :variable(name, _) => Key { name, bits: F64.nan().bits(), operands }
-    :negate | :subtract => Key { name: "-", bits: 0, operands }
-    :add => Key { name: "+", bits: 0, operands }
-    :multiply => Key { name: "*", bits: 0, operands }
-    :divide => Key { name: "/", bits: 0, operands }
-  }
+fn key_of(part: Part) -> Key {
+  bits = if part.operation is :constant(number) { number.bits() } else { 0 }
+  Key { symbol: part.operation.symbol(), bits, operands: part.operands }
 }
 
 // The last part is the whole formula.
@@ -86,8 +81,11 @@ pub fn Graph.add(edit self, take operation: Operation, take operands: List<Id>) 
 }
 
 fn Graph.store(edit self, take part: Part) -> Id {
-  key = key_of(part.operation, part.operands)
-  if @ids.get(key) is some(id) { return id }
+  var key = key_of(part)
+  while @ids.get(key) is some(id) {
+    if @parts[id].operation == part.operation { return id }
+    key.serial += 1
+  }
 
   if part.operation is :variable(name, range) { @variables[name] = range }
   @ids[key] = @parts.size

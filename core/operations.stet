@@ -11,6 +11,17 @@ pub type Operation =
   | multiply
   | divide
 
+pub fn Operation.symbol(self) -> Str {
+  match self {
+    :constant(_) => ""
+    :variable(name, _) => name
+    :negate | :subtract => "-"
+    :add => "+"
+    :multiply => "*"
+    :divide => "/"
+  }
+}
+
 pub data Operand { range: Range, is_constant: Bool }
 
 // What holds of an operation while each operand moves freely in its range. `slopes` has its

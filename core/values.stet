@@ -1,0 +1,46 @@
+// Works out a formula's value at a point, in ordinary floats.
+import ./graphs { Graph }
+import ./operations { Operation }
+import ./ranges { Range }
+import ./writing
+
+// `not_finite` quotes a part that's undefined at the point, or is beyond what a float can hold.
+pub type NoValue = missing(Text) | out_of_range(Text, Range) | not_finite(Text)
+
+pub NoValue is Shown {
+  fn text(self) -> Text {
+    match self {
+      :missing(name) => "no value was given for {name}"
+      :out_of_range(name, range) => "the value given for {name} isn't in {range}"
+      :not_finite(part) => "{part} has no finite value there"
+    }
+  }
+}
+
+pub fn value_at(graph: Graph, point: Map<Text, F64>) -> F64 fails NoValue {
+  for name, range in graph.variables {
+    value = point.get(name) else fail NoValue.missing(name)
+    if not range.has(value) { fail NoValue.out_of_range(name, range) }
+  }
+
+  var values = List<F64>()
+  for id, part in graph.parts {
+    value = applied(part.operation, part.operands.map(operand => values[operand]), point)
+    if not value.is_finite() { fail NoValue.not_finite(writing.quoted(graph, id)) }
+    values.push(value)
+  }
+
+  values[graph.root()]
+}
+
+fn applied(operation: Operation, operands: [F64], point: Map<Text, F64>) -> F64 {
+  match operation {
+    :constant(value) => value
+    :variable(name, _) => point[name]
+    :negate => -operands[0]
+    :add => operands[0] + operands[1]
+    :subtract => operands[0] - operands[1]
+    :multiply => operands[0] * operands[1]
+    :divide => operands[0] / operands[1]
+  }
+}

@@ -1,0 +1,41 @@
+import convexity { NoValue, anything, constant, variable }
+import ./helpers { at, x_in, y_in }
+
+test "a formula prints with the parentheses that it needs" {
+  x = x_in(1.0, 2.0)
+  y = y_in(1.0, 2.0)
+  expect "{x.minus(y).minus(x.plus(y))}" == "x - y - (x + y)"
+  expect "{x.plus(y).times(constant(-0.5)).over(x.times(y))}" == "(x + y) * -0.5 / (x * y)"
+  expect "{x.times(y).negated().negated()}" == "-(-(x * y))"
+}
+
+test "a formula has a value at a point" {
+  f = x_in(0.0, 9.0).times(constant(3.0)).minus(y_in(1.0, 2.0)).over(constant(2.0)).negated()
+  expect f.value_at(at(5.0, 1.0)) == -7.0
+}
+
+test "a variable isn't mistaken for a constant with the same key" {
+  expect variable("", anything).plus(constant(0.0)).value_at(Map.of_pairs([("", 3.0)])) == 3.0
+}
+
+test "a point has to be complete, and in the declared ranges" {
+  x = x_in(0.0, 1.0)
+  expect x.value_at(Map()) fails NoValue.missing("x")
+  expect x.value_at(at(each(-0.1, 1.1, F64.nan()))) fails NoValue.out_of_range("x", _)
+}
+
+test "a part with no value is named, even if a later step would hide it" {
+  one = constant(1.0)
+  expect one.over(one.over(x_in(0.0, 1.0))).value_at(at(0.0)) fails NoValue.not_finite("1 / x")
+}
+
+test "a message only quotes the start of an enormous part" {
+  var f = x_in(1.0, 2.0)
+  for _ in 0..1100 { f = f.plus(f) }
+  _ = f.value_at(at(1.0)) catch e {
+    expect "{e}".starts_with("x + x + (x + x)") and "{e}".ends_with("… has no finite value there")
+    return
+  }
+
+  expect false
+}
