@@ -21,11 +21,18 @@ pub type ConflictingRanges = graphs.ConflictingRanges
 pub type EmptyRange = ranges.EmptyRange
 pub type NoValue = values.NoValue
 
-// A constant was infinite or NaN.
+// A constant or an exponent was infinite or NaN.
 pub data NotFinite { number: F64 }
 
 pub NotFinite is Shown {
   fn text(self) -> Text { "{@number} isn't a finite number" }
+}
+
+// A function such as `maximum` was given an empty list.
+pub data NoOperands {}
+
+pub NoOperands is Shown {
+  fn text(self) -> Text { "the function needs at least one operand" }
 }
 
 // The numbers from `low` to `high`, including both. Either may be infinite.
@@ -89,6 +96,65 @@ pub fn Formula.times(take self, take other: Formula) -> Formula fails Conflictin
 // The divisor's range has to leave out zero.
 pub fn Formula.over(take self, take divisor: Formula) -> Formula fails ConflictingRanges {
   combined(:divide, [self, divisor])
+}
+
+// An exponent that isn't whole needs a base of zero or more, and a negative one needs a base that
+// isn't zero. Anything to the power 0 is 1.
+pub fn Formula.power(take self, exponent: F64) -> Formula fails NotFinite {
+  if not exponent.is_finite() { fail NotFinite { number: exponent } }
+  @wrapped(:power(exponent + 0.0))
+}
+
+pub fn Formula.square(take self) -> Formula { @wrapped(:power(2.0)) }
+pub fn Formula.sqrt(take self) -> Formula { @wrapped(:power(0.5)) }
+pub fn Formula.abs(take self) -> Formula { @wrapped(:abs) }
+pub fn Formula.exp(take self) -> Formula { @wrapped(:exp) }
+
+// The natural logarithm of a positive formula.
+pub fn Formula.log(take self) -> Formula { @wrapped(:log) }
+
+// The sum of no terms is 0.
+pub fn sum(take terms: List<Formula>) -> Formula fails ConflictingRanges {
+  var total: Formula? = none
+  for term in take terms {
+    total = if total.take() is some(so_far) { so_far.plus(term) } else { term }
+  }
+
+  total else Formula { graph: graphs.leaf(:constant(0.0)) }
+}
+
+fn of_list(take operation: Operation, take operands: List<Formula>) -> Formula
+    fails ConflictingRanges | NoOperands {
+  if operands.is_empty() { fail NoOperands {} }
+  combined(operation, operands)
+}
+
+pub fn maximum(take operands: List<Formula>) -> Formula fails ConflictingRanges | NoOperands {
+  of_list(:maximum, operands)
+}
+
+pub fn minimum(take operands: List<Formula>) -> Formula fails ConflictingRanges | NoOperands {
+  of_list(:minimum, operands)
+}
+
+// sqrt(a^2 + b^2 + …), which is convex.
+pub fn norm(take operands: List<Formula>) -> Formula fails ConflictingRanges | NoOperands {
+  of_list(:norm, operands)
+}
+
+// log(exp(a) + exp(b) + …), which is convex.
+pub fn log_sum_exp(take operands: List<Formula>) -> Formula fails ConflictingRanges | NoOperands {
+  of_list(:log_sum_exp, operands)
+}
+
+// sqrt(a * b) where neither is negative, which is concave.
+pub fn geometric_mean(take a: Formula, take b: Formula) -> Formula fails ConflictingRanges {
+  combined(:geometric_mean, [a, b])
+}
+
+// a^2 / b where b is positive, which is convex.
+pub fn square_over(take a: Formula, take b: Formula) -> Formula fails ConflictingRanges {
+  combined(:square_over, [a, b])
 }
 
 // Says whether the formula is known to have a value throughout its ranges. If it isn't, it has no

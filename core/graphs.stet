@@ -27,7 +27,7 @@ pub fn Part.curvature(self) -> Curvature { @shape?.curvature else :unknown }
 data Key { symbol: Text, bits: u64, operands: List<Id>, serial: Int = 0 }
 
 fn key_of(part: Part) -> Key {
-  bits = if part.operation is :constant(number) { number.bits() } else { 0 }
+  bits = if part.operation is :constant(number) | :power(number) { number.bits() } else { 0 }
   Key { symbol: part.operation.symbol(), bits, operands: part.operands }
 }
 

@@ -1,6 +1,7 @@
 // What each operation does by itself, before the shapes of its operands are taken into account.
+import ./curves
 import ./labels { Curvature, Direction, curvature_of }
-import ./ranges { Range, spanning }
+import ./ranges { Range, nonnegative, positive, spanning }
 
 pub type Operation =
   | constant(F64)
@@ -10,6 +11,16 @@ pub type Operation =
   | subtract
   | multiply
   | divide
+  | power(F64)
+  | abs
+  | exp
+  | log
+  | maximum
+  | minimum
+  | norm
+  | log_sum_exp
+  | geometric_mean
+  | square_over
 
 pub fn Operation.symbol(self) -> Str {
   match self {
@@ -19,6 +30,16 @@ pub fn Operation.symbol(self) -> Str {
     :add => "+"
     :multiply => "*"
     :divide => "/"
+    :power(exponent) => if exponent == 0.5 { "sqrt" } else { "^" }
+    :abs => "abs"
+    :exp => "exp"
+    :log => "log"
+    :maximum => "maximum"
+    :minimum => "minimum"
+    :norm => "norm"
+    :log_sum_exp => "log_sum_exp"
+    :geometric_mean => "geometric_mean"
+    :square_over => "square_over"
   }
 }
 
@@ -30,16 +51,25 @@ pub data Behavior { range: Range, curvature: Curvature, slopes: List<Direction> 
 
 // Returns none if the operands' ranges reach outside the operation's domain.
 pub fn Operation.behavior(self, operands: [Operand]) -> Behavior? {
+  inputs = operands.map(operand => operand.range)
   match self {
     :constant(value) => Behavior { range: spanning(value, value), curvature: :constant, slopes: [] }
     :variable(_, range) => Behavior { range, curvature: :affine, slopes: [] }
-    :negate => affine(operands[0].range.negated(), [:decreasing])
-    :add => affine(operands[0].range.plus(operands[1].range), [:increasing, :increasing])
-    :subtract => {
-      affine(operands[0].range.plus(operands[1].range.negated()), [:increasing, :decreasing])
-    }
+    :negate => affine(inputs[0].negated(), [:decreasing])
+    :add => affine(inputs[0].plus(inputs[1]), [:increasing, :increasing])
+    :subtract => affine(inputs[0].plus(inputs[1].negated()), [:increasing, :decreasing])
     :multiply => product(operands[0], operands[1])
     :divide => quotient(operands[0], operands[1])
+    :power(exponent) => power(inputs[0], exponent)
+    :abs => abs(inputs[0])
+    :exp => Behavior { range: curves.exp(inputs[0]), curvature: :convex, slopes: [:increasing] }
+    :log => log(inputs[0])
+    :maximum => maximum(inputs)
+    :minimum => minimum(inputs)
+    :norm => norm(inputs)
+    :log_sum_exp => log_sum_exp(inputs)
+    :geometric_mean => geometric_mean(inputs[0], inputs[1])
+    :square_over => square_over(inputs[0], inputs[1])
   }
 }
 
@@ -69,4 +99,109 @@ fn quotient(top: Operand, bottom: Operand) -> Behavior? {
   }
 
   Behavior { range, curvature, slopes: [bottom.range.as_slope(), top.range.as_slope().negated()] }
+}
+
+fn power(base: Range, exponent: F64) -> Behavior? {
+  range = try curves.power(base, exponent)
+  if exponent == 1.0 { return affine(range, [:increasing]) }
+
+  // These hold for a base of zero or more.
+  slope: Direction = if exponent > 0.0 { :increasing } else { :decreasing }
+  bend: Curvature = if 0.0 < exponent < 1.0 { :concave } else { :convex }
+  if base.low >= 0.0 { return Behavior { range, curvature: bend, slopes: [slope] } }
+
+  // To the left of zero, an even power is a mirror image, and an odd one is upside down too.
+  is_left_only = base.high <= 0.0
+  if curves.is_even(exponent) {
+    Behavior {
+      range,
+      curvature: bend,
+      slopes: [if is_left_only { slope.negated() } else { :unknown }],
+    }
+  } else {
+    Behavior {
+      range,
+      curvature: if is_left_only { bend.negated() } else { :unknown },
+      slopes: [slope],
+    }
+  }
+}
+
+fn abs(input: Range) -> Behavior {
+  Behavior {
+    range: input.abs(),
+    curvature: if input.low < 0.0 < input.high { :convex } else { :affine },
+    slopes: [input.as_slope()],
+  }
+}
+
+fn log(input: Range) -> Behavior? {
+  if not input.is_within(positive) { return none }
+  Behavior { range: curves.log(input), curvature: :concave, slopes: [:increasing] }
+}
+
+// An operand that can never pass the leader has no effect. A tie for the lead goes to the one that
+// can rise furthest, or narrowing another to a point could take the lead from it.
+fn maximum(inputs: [Range]) -> Behavior {
+  leader = inputs.find_max_by(input => (input.low, input.high)) else panic("there's an operand")
+  var range = inputs[leader], slopes = List<Direction>()
+  for at, input in inputs {
+    range = range.larger(input)
+    slopes.push(
+      if at == leader or input.high > inputs[leader].low { :increasing } else { :constant }
+    )
+  }
+
+  contenders = slopes.count(slope => slope is :increasing)
+  Behavior { range, curvature: if contenders == 1 { :affine } else { :convex }, slopes }
+}
+
+fn minimum(inputs: [Range]) -> Behavior {
+  mirrored = maximum(inputs.map(input => input.negated()))
+  Behavior { ..mirrored, range: mirrored.range.negated(), curvature: mirrored.curvature.negated() }
+}
+
+fn total(terms: [Range]) -> Range {
+  var sum = spanning(0.0, 0.0)
+  for term in terms { sum = sum.plus(term) }
+  sum
+}
+
+fn norm(inputs: [Range]) -> Behavior {
+  Behavior {
+    range: curves.square_root(total(inputs.map(curves.square))),
+    curvature: :convex,
+    slopes: inputs.map(input => input.as_slope()),
+  }
+}
+
+fn log_sum_exp(inputs: [Range]) -> Behavior {
+  direct = curves.log(total(inputs.map(curves.exp)))
+
+  // The answer is also at most log(n) above the largest operand, which can't overflow as exp does.
+  count = F64(inputs.size)
+  near_largest = maximum(inputs).range.plus(curves.log(spanning(1.0, count)))
+  Behavior {
+    range: direct.overlap(near_largest) else panic("both ranges hold the true values"),
+    curvature: :convex,
+    slopes: List.filled(inputs.size, Direction.increasing),
+  }
+}
+
+fn geometric_mean(a: Range, b: Range) -> Behavior? {
+  if not a.is_within(nonnegative) or not b.is_within(nonnegative) { return none }
+  Behavior {
+    range: curves.square_root(a.times(b)),
+    curvature: :concave,
+    slopes: [:increasing, :increasing],
+  }
+}
+
+fn square_over(top: Range, bottom: Range) -> Behavior? {
+  if not bottom.is_within(positive) { return none }
+  Behavior {
+    range: curves.square(top).over(bottom),
+    curvature: :convex,
+    slopes: [top.as_slope(), :decreasing],
+  }
 }

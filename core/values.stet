@@ -42,5 +42,33 @@ fn applied(operation: Operation, operands: [F64], point: Map<Text, F64>) -> F64 
     :subtract => operands[0] - operands[1]
     :multiply => operands[0] * operands[1]
     :divide => operands[0] / operands[1]
+    :power(exponent) => if exponent == 0.5 { operands[0].sqrt() } else { operands[0].pow(exponent) }
+    :abs => operands[0].abs()
+    :exp => operands[0].exp()
+    :log => operands[0].ln()
+    :maximum => largest(operands)
+    :minimum => -largest(operands.map(operand => -operand))
+    :norm => norm(operands)
+    :log_sum_exp => log_sum_exp(operands)
+    :geometric_mean => operands[0].sqrt() * operands[1].sqrt()
+    :square_over => if operands[1] > 0.0 {
+      operands[0] * (operands[0] / operands[1])
+    } else {
+      F64.nan()
+    }
   }
+}
+
+fn largest(operands: [F64]) -> F64 { operands.max() else panic("there's an operand") }
+
+fn norm(operands: [F64]) -> F64 {
+  var length = 0.0
+  for operand in operands { length = length.hypot(operand) }
+  length
+}
+
+// Taking the largest operand out first keeps exp from overflowing.
+fn log_sum_exp(operands: [F64]) -> F64 {
+  shift = largest(operands)
+  shift + operands.sum(operand => (operand - shift).exp()).ln()
 }

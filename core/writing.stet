@@ -2,7 +2,7 @@
 import ./graphs { Graph, Id, Part }
 
 // From the loosest to the tightest.
-type Binding = sum | product | prefix | atom
+type Binding = sum | product | prefix | power | atom
 
 type Piece = words(Text) | operand(Id)
 
@@ -34,6 +34,7 @@ fn binding_of(part: Part) -> Binding {
     :multiply | :divide => :product
     :negate => :prefix
     :constant(value) if value < 0.0 => :prefix
+    :power(exponent) if exponent != 0.5 => :power
     else => :atom
   }
 }
@@ -43,10 +44,25 @@ fn pieces_of(graph: Graph, part: Part) -> List<Piece> {
   match part.operation {
     :constant(value) => [:words("{value}")]
     :variable(_, _) => [:words(name)]
-    :negate => [Piece.words(name)] + grouped(graph, part.operands[0], :atom)
+    :negate => [Piece.words(name)] + grouped(graph, part.operands[0], :power)
     :add | :subtract => infix(graph, part, :sum, :product)
     :multiply | :divide => infix(graph, part, :product, :prefix)
+    :power(exponent) if exponent != 0.5 => {
+      grouped(graph, part.operands[0], :atom) + [Piece.words("{name}{exponent}")]
+    }
+    else => call(name, part.operands)
   }
+}
+
+fn call(name: Str, operands: [Id]) -> List<Piece> {
+  var pieces = List<Piece>()
+  for at, id in operands {
+    pieces.push(:words(if at == 0 { "{name}(" } else { ", " }))
+    pieces.push(:operand(id))
+  }
+
+  pieces.push(:words(")"))
+  pieces
 }
 
 fn infix(graph: Graph, part: Part, left: Binding, right: Binding) -> List<Piece> {
