@@ -35,6 +35,20 @@ pub NoOperands is Shown {
   fn text(self) -> Text { "the function needs at least one operand" }
 }
 
+pub data UnknownVariable { name: Text }
+
+pub UnknownVariable is Shown {
+  fn text(self) -> Text { "the formula has no variable named {@name}" }
+}
+
+pub data NotNarrower { name: Text, declared: Range, requested: Range }
+
+pub NotNarrower is Shown {
+  fn text(self) -> Text {
+    "{@name} is declared in {@declared}, which doesn't contain {@requested}"
+  }
+}
+
 // The numbers from `low` to `high`, including both. Either may be infinite.
 pub fn between(low: F64, high: F64) -> Range fails EmptyRange { ranges.between(low, high) }
 
@@ -182,6 +196,15 @@ pub fn Formula.direction(self, name: Str) -> Direction? {
 // Returns each variable's range, in the order of their names.
 pub fn Formula.variables(self) -> Map<Text, Range> {
   Map.of(@graph.variables.keys().sorted(), name => (name, @graph.variables[name]))
+}
+
+// Returns the same formula over a part of one variable's range. It keeps every label, and may gain
+// more.
+pub fn Formula.narrowed(self, name: Str, range: Range) -> Formula
+    fails UnknownVariable | NotNarrower {
+  declared = @graph.variables.get(name) else fail UnknownVariable { name }
+  if not range.is_within(declared) { fail NotNarrower { name, declared, requested: range } }
+  Formula { graph: @graph.with_range(name, range) }
 }
 
 // Works out the value at a point in the declared ranges. This is ordinary float arithmetic, so it

@@ -131,6 +131,20 @@ fn Graph.shape_of(self, operation: Operation, ids: [Id]) -> Shape? {
   }
 }
 
+// Returns the same formula with another range for one variable, and every shape worked out again.
+pub fn Graph.with_range(self, variable: Str, range: Range) -> Graph {
+  var graph = Graph {}
+  for part in @parts {
+    is_changed = part.operation is :variable(name, _) and name == variable
+    _ = graph.add(
+      if is_changed { :variable(variable, range) } else { part.operation },
+      part.operands,
+    )
+  }
+
+  graph
+}
+
 // Returns each part's direction in one variable.
 pub fn Graph.directions_in(self, variable: Str) -> List<Direction> {
   var directions = List<Direction>()
