@@ -1,0 +1,170 @@
+// Random formulas as plain trees, with values that owe nothing to the package's reasoning.
+import convexity { Formula, Range, between, constant, variable }
+import random { Rng }
+
+pub type Unary = negate | abs | exp | log | power(F64)
+
+pub type Binary =
+  | add
+  | subtract
+  | multiply
+  | divide
+  | maximum
+  | minimum
+  | norm
+  | log_sum_exp
+  | geometric_mean
+  | square_over
+
+pub type Tree = x | y | number(F64) | unary(Unary, Tree) | binary(Binary, Tree, Tree)
+
+pub data Domain { x: Range, y: Range }
+pub data Point { x: F64, y: F64 }
+
+pub fn pick<T: Copy>(edit rng: Rng, choices: [T]) -> T {
+  rng.choice(choices) else panic("there's a choice")
+}
+
+const exponents = [2.0, 2.0, 0.5, 0.5, 3.0, 4.0, 1.0, 0.0, -1.0, -2.0, -3.0, 1.5, 0.3, -0.5]
+
+pub fn random_tree(edit rng: Rng, depth: Int) -> Tree {
+  if depth == 0 or rng.chance(0.15) {
+    number = pick(edit rng, [-2.0, -1.0, 0.0, 0.1, 0.5, 1.0, 3.0])
+    return pick(edit rng, [Tree.x, Tree.x, Tree.y, Tree.number(number)])
+  }
+
+  first = random_tree(edit rng, depth - 1)
+  if rng.chance(0.45) {
+    power = Unary.power(pick(edit rng, exponents))
+    return :unary(pick(edit rng, [Unary.negate, :abs, :exp, :log, power, power, power]), first)
+  }
+
+  arithmetic = [Binary.add, :subtract, :multiply, :divide]
+  binary = if rng.chance(0.5) { pick(edit rng, arithmetic) } else { pick(edit rng, Binary.all) }
+  :binary(binary, first, random_tree(edit rng, depth - 1))
+}
+
+pub const modest_ends = [-3.0, -1.0, -0.5, 0.0, 0.0, 0.25, 1.0, 1.0, 2.0, 4.0]
+
+pub const extreme_ends = [
+  -F64.infinity(),
+  -1e308,
+  -800.0,
+  -1.0,
+  -1e-200,
+  0.0,
+  5e-324,
+  1e-17,
+  0.1,
+  0.9999999999999999,
+  1.0,
+  1.0000000000000002,
+  709.8,
+  1e200,
+  F64.max_value(),
+  F64.infinity(),
+]
+
+// Returns a part of `whole`, which has to reach one of `ends`.
+pub fn random_range(edit rng: Rng, ends: [F64], whole: Range = convexity.anything) -> Range {
+  loop {
+    drawn = between(pick(edit rng, ends), pick(edit rng, ends)) catch _ { continue }
+    side = pick(edit rng, [drawn, drawn, drawn, convexity.positive, convexity.negative])
+    if drawn.overlap(side)?.overlap(whole) is some(range) { return range }
+  }
+}
+
+pub fn random_domain(edit rng: Rng, ends: [F64]) -> Domain {
+  Domain { x: random_range(edit rng, ends), y: random_range(edit rng, ends) }
+}
+
+// The ends and zero are where rules tend to go wrong. The range has to be finite.
+fn random_number(edit rng: Rng, range: Range) -> F64 {
+  loop {
+    inside = range.low + (range.high - range.low) * rng.float()
+    number = pick(edit rng, [range.low, range.high, 0.0, inside, inside, inside])
+    if range.has(number) { return number }
+  }
+}
+
+pub fn random_point(edit rng: Rng, domain: Domain) -> Point {
+  Point { x: random_number(edit rng, domain.x), y: random_number(edit rng, domain.y) }
+}
+
+pub fn built(tree: Tree, domain: Domain) -> Formula {
+  match tree {
+    :x => variable("x", domain.x)
+    :y => variable("y", domain.y)
+    :number(number) => constant(number)
+    :unary(unary, operand) => {
+      a = built(operand, domain)
+      match unary {
+        :negate => a.negated()
+        :abs => a.abs()
+        :exp => a.exp()
+        :log => a.log()
+        :power(exponent) => a.power(exponent)
+      }
+    }
+    :binary(binary, first, second) => {
+      a = built(first, domain)
+      b = built(second, domain)
+      match binary {
+        :add => a.plus(b)
+        :subtract => a.minus(b)
+        :multiply => a.times(b)
+        :divide => a.over(b)
+        :maximum => convexity.maximum([a, b])
+        :minimum => convexity.minimum([a, b])
+        :norm => convexity.norm([a, b])
+        :log_sum_exp => convexity.log_sum_exp([a, b])
+        :geometric_mean => convexity.geometric_mean(a, b)
+        :square_over => convexity.square_over(a, b)
+      }
+    }
+  }
+}
+
+// Returns NaN where the formula is undefined. Returns none where some step is so large or so small
+// that floats can't be trusted.
+pub fn value_of(tree: Tree, point: Point) -> F64? {
+  undefined = F64.nan()
+  value = match tree {
+    :x => point.x
+    :y => point.y
+    :number(number) => number
+    :unary(unary, operand) => {
+      a = try value_of(operand, point)
+      if a.is_nan() { return undefined }
+      match unary {
+        :negate => -a
+        :abs => a.abs()
+        :exp => if a > -700.0 { a.exp() } else { return none }
+        :log => if a > 0.0 { a.ln() } else { undefined }
+        :power(exponent) => if a == 0.0 and exponent < 0.0 { undefined } else { a.pow(exponent) }
+      }
+    }
+    :binary(binary, first, second) => {
+      a = try value_of(first, point)
+      b = try value_of(second, point)
+      if a.is_nan() or b.is_nan() { return undefined }
+      match binary {
+        :add => a + b
+        :subtract => a - b
+        :multiply => a * b
+        :divide => if b != 0.0 { a / b } else { undefined }
+        :maximum => max(a, b)
+        :minimum => min(a, b)
+        :norm => (a * a + b * b).sqrt()
+        :log_sum_exp => (a.exp() + b.exp()).ln()
+        :geometric_mean => if a >= 0.0 and b >= 0.0 { (a * b).sqrt() } else { undefined }
+        :square_over => if b > 0.0 { a * a / b } else { undefined }
+      }
+    }
+  }
+
+  if value.abs() > 1e4 or 0.0 < value.abs() < 1e-4 { none } else { value }
+}
+
+// Says whether a is at most b, apart from the rounding in `value_of`.
+pub fn is_at_most(a: F64, b: F64) -> Bool { a <= b + 1e-9 * (1.0 + a.abs() + b.abs()) }
