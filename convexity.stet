@@ -5,6 +5,7 @@
 
 pub module
 
+import ./core/declared { Definition, default_tolerance }
 import ./core/graphs { Graph }
 import ./core/labels
 import ./core/operations { Operation }
@@ -14,9 +15,12 @@ import ./core/writing
 
 pub type Curvature = labels.Curvature
 pub type Direction = labels.Direction
+pub type Fact = declared.Fact
+pub type JointFact = declared.JointFact
 pub type Range = ranges.Range
 pub type Sign = ranges.Sign
 
+pub type BadDeclaration = declared.BadDeclaration
 pub type ConflictingRanges = graphs.ConflictingRanges
 pub type EmptyRange = ranges.EmptyRange
 pub type NoValue = values.NoValue
@@ -33,6 +37,14 @@ pub data NoOperands {}
 
 pub NoOperands is Shown {
   fn text(self) -> Text { "the function needs at least one operand" }
+}
+
+pub data WrongOperandCount { function: Text, expected: Int, given: Int }
+
+pub WrongOperandCount is Shown {
+  fn text(self) -> Text {
+    "{@function} takes {@expected.with_noun("operand", "operands")}, not {@given}"
+  }
 }
 
 pub data UnknownVariable { name: Text }
@@ -169,6 +181,53 @@ pub fn geometric_mean(take a: Formula, take b: Formula) -> Formula fails Conflic
 // a^2 / b where b is positive, which is convex.
 pub fn square_over(take a: Formula, take b: Formula) -> Formula fails ConflictingRanges {
   combined(:square_over, [a, b])
+}
+
+// A function of your own. Its facts are trusted, so a false one can lead to a false label.
+pub type Function { definition: Frozen<Definition> }
+
+// Declares a function of one operand, which has a finite value throughout `domain`. A fact gives
+// its labels to an operand whose whole range it covers.
+//
+// Where a fact gives a direction, `evaluate` is used to work out ranges. So unless it overflows,
+// its result has to be within `tolerance * (1 + |result|)` of the truth.
+pub fn declare(
+  name: Str,
+  take evaluate: fn(F64) -> F64,
+  facts: [Fact],
+  domain: Range = anything,
+  tolerance: F64 = default_tolerance,
+) -> Function fails BadDeclaration {
+  joint_facts = facts.map(fact => fact.as_joint())
+  Function {
+    definition: Frozen.of(
+      declared.defined(name, [domain], :of_one(evaluate), joint_facts, tolerance)
+    ),
+  }
+}
+
+// Declares a function of several operands, with a range in `domain` for each. Its results' ranges
+// come only from its facts' `values`.
+pub fn declare_joint(
+  name: Str,
+  take evaluate: fn([F64]) -> F64,
+  facts: [JointFact],
+  domain: [Range],
+  tolerance: F64 = default_tolerance,
+) -> Function fails BadDeclaration {
+  Function {
+    definition: Frozen.of(declared.defined(name, domain, :of_several(evaluate), facts, tolerance)),
+  }
+}
+
+pub fn Function.of(self, take operands: List<Formula>) -> Formula
+    fails ConflictingRanges | WrongOperandCount {
+  expected = @definition.domain.size
+  if operands.size != expected {
+    fail WrongOperandCount { function: @definition.name, expected, given: operands.size }
+  }
+
+  combined(:declared(@definition), operands)
 }
 
 // Says whether the formula is known to have a value throughout its ranges. If it isn't, it has no

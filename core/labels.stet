@@ -84,6 +84,17 @@ pub fn Curvature.shared_with(self, other: Curvature) -> Curvature {
   curvature_of(@is_convex and other.is_convex, @is_concave and other.is_concave)
 }
 
+// Returns the promises that either label makes, for a value that's known to have both.
+pub fn Direction.and_also(self, other: Direction) -> Direction {
+  direction_of(@is_increasing or other.is_increasing, @is_decreasing or other.is_decreasing)
+}
+
+// Returns the promises that either label makes, for a value that's known to have both.
+pub fn Curvature.and_also(self, other: Curvature) -> Curvature {
+  if self is :constant or other is :constant { return :constant }
+  curvature_of(@is_convex or other.is_convex, @is_concave or other.is_concave)
+}
+
 // Returns the curvature of a function of some operands. `outer` is how the function itself bends,
 // and `inner` is what the bends that its operands pass on have in common.
 pub fn composed(outer: Curvature, inner: Curvature) -> Curvature {

@@ -1,5 +1,6 @@
 // What each operation does by itself, before the shapes of its operands are taken into account.
 import ./curves
+import ./declared { Definition }
 import ./labels { Curvature, Direction, curvature_of }
 import ./ranges { Range, nonnegative, positive, spanning }
 
@@ -21,6 +22,7 @@ pub type Operation =
   | log_sum_exp
   | geometric_mean
   | square_over
+  | declared(Frozen<Definition>)
 
 pub fn Operation.symbol(self) -> Str {
   match self {
@@ -40,6 +42,7 @@ pub fn Operation.symbol(self) -> Str {
     :log_sum_exp => "log_sum_exp"
     :geometric_mean => "geometric_mean"
     :square_over => "square_over"
+    :declared(function) => function.name
   }
 }
 
@@ -70,6 +73,7 @@ pub fn Operation.behavior(self, operands: [Operand]) -> Behavior? {
     :log_sum_exp => log_sum_exp(inputs)
     :geometric_mean => geometric_mean(inputs[0], inputs[1])
     :square_over => square_over(inputs[0], inputs[1])
+    :declared(function) => function.behavior(inputs)
   }
 }
 

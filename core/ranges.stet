@@ -90,6 +90,12 @@ pub fn Range.overlap(self, other: Range) -> Range? {
   spanning(low, high, excludes_zero)
 }
 
+// Returns the smallest range that contains both.
+internal fn Range.joined_with(self, other: Range) -> Range {
+  is_one_sided = @excludes_zero and @sign() == other.sign()
+  spanning(min(@low, other.low), max(@high, other.high), is_one_sided)
+}
+
 pub fn Range.negated(self) -> Range {
   Range { low: 0.0 - @high, high: 0.0 - @low, excludes_zero: @excludes_zero }
 }

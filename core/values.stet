@@ -51,6 +51,7 @@ fn applied(operation: Operation, operands: [F64], point: Map<Text, F64>) -> F64 
     :norm => norm(operands)
     :log_sum_exp => log_sum_exp(operands)
     :geometric_mean => operands[0].sqrt() * operands[1].sqrt()
+    :declared(function) => function.value_at(operands)
     :square_over => if operands[1] > 0.0 {
       operands[0] * (operands[0] / operands[1])
     } else {

@@ -1,0 +1,101 @@
+import convexity {
+  BadDeclaration, Fact, Formula, Function, JointFact, NoValue, WrongOperandCount, anything, between,
+  constant, declare, declare_joint, nonnegative, nonpositive, positive, variable,
+}
+import ./helpers { at, x_in, y_in }
+
+fn cosh_of(x: F64) -> F64 { x.cosh() }
+
+fn cosh() -> Function {
+  declare("cosh", cosh_of, [
+    Fact { curvature: :convex, values: between(1.0, F64.infinity()) },
+    Fact { over: nonpositive, direction: :decreasing },
+    Fact { over: nonnegative, direction: :increasing },
+  ])
+}
+
+fn is_about(f: Formula, low: F64, high: F64) -> Bool {
+  range = f.range() else return false
+  low - 1e-10 < range.low <= low and high <= range.high < high + 1e-10
+}
+
+test "a declared function composes as a built-in one does" {
+  f = cosh().of([x_in(-1.0, 2.0).exp()])
+  expect f.is_convex() and f.direction("x") == :increasing
+  expect "{f}" == "cosh(exp(x))" and f.value_at(at(0.0)) == 1.0.cosh()
+  expect not cosh().of([x_in(0.5, 2.0).log()]).is_convex()
+  expect cosh().of([x_in(0.5, 2.0).log()]).narrowed("x", between(0.5, 1.0)).is_convex()
+}
+
+test "its range comes from its values where it rises or falls" {
+  expect is_about(cosh().of([x_in(1.0, 2.0)]), 1.0.cosh(), 2.0.cosh())
+  expect is_about(cosh().of([x_in(-3.0, -2.0)]), 2.0.cosh(), 3.0.cosh())
+  expect is_about(cosh().of([x_in(-3.0, 2.0)]), 1.0, 3.0.cosh())
+  expect cosh().of([variable("x", anything)]).range() == between(1.0, F64.infinity())
+}
+
+fn naive_softplus(x: F64) -> F64 { (1.0 + x.exp()).ln() }
+
+test "an overflow on the way to a small answer doesn't spoil the range" {
+  softplus = declare("softplus", naive_softplus, [Fact { direction: :increasing }])
+  expect softplus.of([x_in(1000.0, 1000.0)]).range()?.has(1000.0) == true
+  expect is_about(softplus.of([x_in(0.0, 1.0)]), 2.0.ln(), naive_softplus(1.0))
+}
+
+fn scaled(x: F64, factor: F64) -> F64 { x * factor }
+
+test "two functions with one name aren't confused" {
+  double = declare("f", scaled(_, 2.0), [Fact { direction: :increasing }])
+  opposite = declare("f", scaled(_, -1.0), [Fact { direction: :decreasing }])
+  f = double.of([x_in(0.0, 1.0)]).plus(opposite.of([x_in(0.0, 1.0)]))
+  expect f.value_at(at(1.0)) == 1.0 and f.direction("x") == :unknown
+}
+
+fn harmonic_mean_of(point: [F64]) -> F64 { 2.0 / (1.0 / point[0] + 1.0 / point[1]) }
+
+fn harmonic_mean() -> Function {
+  fact = JointFact {
+    over: [anything, anything],
+    directions: [:increasing, :increasing],
+    curvature: :concave,
+    values: positive,
+  }
+
+  declare_joint("harmonic_mean", harmonic_mean_of, [fact], [positive, positive])
+}
+
+test "a function may have several operands" {
+  f = harmonic_mean().of([x_in(1.0, 9.0).sqrt(), constant(9.0).minus(y_in(0.0, 3.0))]).log()
+  expect f.is_concave() and f.direction("x") == :increasing and f.direction("y") == :decreasing
+  expect harmonic_mean().of([x_in(1.0, 2.0)]) fails WrongOperandCount { expected: 2, given: 1, .. }
+}
+
+test "outside its domain it has no label and no value" {
+  f = harmonic_mean().of([x_in(-1.0, 1.0), constant(2.0)])
+  expect not f.is_defined()
+  expect f.value_at(at(-1.0)) fails NoValue.not_finite("harmonic_mean(x, 2)")
+}
+
+test "a malformed declaration is refused" {
+  expect declare(
+    "f",
+    cosh_of,
+    [],
+    tolerance: each(-1.0, F64.nan()),
+  ) fails BadDeclaration.bad_tolerance(_)
+  expect declare(
+    "f",
+    cosh_of,
+    [Fact {}, Fact { over: nonpositive }],
+    positive,
+  ) fails BadDeclaration.outside_domain(1)
+  expect declare_joint("f", harmonic_mean_of, [], []) fails BadDeclaration.no_operands
+
+  short = JointFact { over: [positive, positive], directions: [:increasing] }
+  expect declare_joint(
+    "f",
+    harmonic_mean_of,
+    [short],
+    [positive, positive],
+  ) fails BadDeclaration.wrong_size(0)
+}
