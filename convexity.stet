@@ -10,6 +10,7 @@ import ./core/graphs { Graph }
 import ./core/labels
 import ./core/operations { Operation }
 import ./core/ranges
+import ./core/spot_check
 import ./core/values
 import ./core/writing
 
@@ -17,12 +18,14 @@ pub type Curvature = labels.Curvature
 pub type Direction = labels.Direction
 pub type Fact = declared.Fact
 pub type JointFact = declared.JointFact
+pub type Property = spot_check.Property
 pub type Range = ranges.Range
 pub type Sign = ranges.Sign
 
 pub type BadDeclaration = declared.BadDeclaration
 pub type ConflictingRanges = graphs.ConflictingRanges
 pub type EmptyRange = ranges.EmptyRange
+pub type FalseDeclaration = spot_check.FalseDeclaration
 pub type NoValue = values.NoValue
 
 // A constant or an exponent was infinite or NaN.
@@ -183,8 +186,14 @@ pub fn square_over(take a: Formula, take b: Formula) -> Formula fails Conflictin
   combined(:square_over, [a, b])
 }
 
-// A function of your own. Its facts are trusted, so a false one can lead to a false label.
+// A function of your own. Its facts are tried on sample points and then trusted, so a false one
+// that the samples miss can lead to a false label.
 pub type Function { definition: Frozen<Definition> }
+
+fn checked(take definition: Definition) -> Function fails FalseDeclaration {
+  spot_check.check(definition)
+  Function { definition: Frozen.of(definition) }
+}
 
 // Declares a function of one operand, which has a finite value throughout `domain`. A fact gives
 // its labels to an operand whose whole range it covers.
@@ -197,13 +206,9 @@ pub fn declare(
   facts: [Fact],
   domain: Range = anything,
   tolerance: F64 = default_tolerance,
-) -> Function fails BadDeclaration {
+) -> Function fails BadDeclaration | FalseDeclaration {
   joint_facts = facts.map(fact => fact.as_joint())
-  Function {
-    definition: Frozen.of(
-      declared.defined(name, [domain], :of_one(evaluate), joint_facts, tolerance)
-    ),
-  }
+  checked(declared.defined(name, [domain], :of_one(evaluate), joint_facts, tolerance))
 }
 
 // Declares a function of several operands, with a range in `domain` for each. Its results' ranges
@@ -214,10 +219,8 @@ pub fn declare_joint(
   facts: [JointFact],
   domain: [Range],
   tolerance: F64 = default_tolerance,
-) -> Function fails BadDeclaration {
-  Function {
-    definition: Frozen.of(declared.defined(name, domain, :of_several(evaluate), facts, tolerance)),
-  }
+) -> Function fails BadDeclaration | FalseDeclaration {
+  checked(declared.defined(name, domain, :of_several(evaluate), facts, tolerance))
 }
 
 pub fn Function.of(self, take operands: List<Formula>) -> Formula

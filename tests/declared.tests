@@ -1,6 +1,7 @@
 import convexity {
-  BadDeclaration, Fact, Formula, Function, JointFact, NoValue, WrongOperandCount, anything, between,
-  constant, declare, declare_joint, nonnegative, nonpositive, positive, variable,
+  BadDeclaration, Fact, FalseDeclaration, Formula, Function, JointFact, NoValue, Property,
+  WrongOperandCount, anything, between, constant, declare, declare_joint, nonnegative, nonpositive,
+  positive, variable,
 }
 import ./helpers { at, x_in, y_in }
 
@@ -98,4 +99,60 @@ test "a malformed declaration is refused" {
     [short],
     [positive, positive],
   ) fails BadDeclaration.wrong_size(0)
+}
+
+fn refuted_property(fact: Fact) -> Property? {
+  _ = declare("cosh", cosh_of, [fact]) catch FalseDeclaration(e) { return e.property }
+  none
+}
+
+test "a false fact is refused" {
+  (fact, property) = each(
+    (Fact { direction: :increasing }, Property.direction),
+    (Fact { over: nonnegative, direction: :decreasing }, Property.direction),
+    (Fact { curvature: :concave }, Property.curvature),
+    (Fact { over: between(1.0, 2.0), curvature: :affine }, Property.curvature),
+    (Fact { values: between(1.5, F64.infinity()) }, Property.values),
+    (Fact { values: between(1.0, 1000.0) }, Property.values),
+  )
+  expect refuted_property(fact) == property
+}
+
+fn log_of(x: F64) -> F64 { x.ln() }
+fn product_of(point: [F64]) -> F64 { point[0] * point[1] }
+
+test "so is a domain that's too wide, or a curvature that only holds in each operand alone" {
+  expect declare("log", log_of, []) fails FalseDeclaration { property: :defined, .. }
+  expect declare("log", log_of, [Fact { curvature: :convex }], positive) fails FalseDeclaration {
+    property: :curvature,
+    ..,
+  }
+
+  fact = JointFact {
+    over: [positive, positive],
+    directions: [:unknown, :unknown],
+    curvature: :convex,
+  }
+
+  expect declare_joint("product", product_of, [fact], [positive, positive]) fails FalseDeclaration {
+    property: :curvature,
+    ..,
+  }
+}
+
+fn steep(x: F64) -> F64 { 1e9 * (x - 1000.1) }
+
+test "a true fact isn't refused for a rounding error" {
+  _ = declare(
+    "steep",
+    steep,
+    [Fact { curvature: :affine, direction: :increasing }],
+    between(1000.0, 1000.2),
+  )
+  _ = declare(
+    "log",
+    log_of,
+    [Fact { curvature: :concave, direction: :increasing }],
+    convexity.positive_up_to(5e-324),
+  )
 }
