@@ -6,6 +6,7 @@
 pub module
 
 import ./core/declared { Definition, default_tolerance }
+import ./core/entropy
 import ./core/graphs { Graph }
 import ./core/labels
 import ./core/operations { Operation }
@@ -141,6 +142,9 @@ pub fn Formula.exp(take self) -> Formula { @wrapped(:exp) }
 
 // The natural logarithm of a positive formula.
 pub fn Formula.log(take self) -> Formula { @wrapped(:log) }
+
+// a * log(a) where a isn't negative, which is convex. It's 0 where a is.
+pub fn Formula.x_log_x(take self) -> Formula { @wrapped(entropy.x_log_x()) }
 
 // The sum of no terms is 0.
 pub fn sum(take terms: List<Formula>) -> Formula fails ConflictingRanges {

@@ -75,6 +75,13 @@ test "functions of several operands have their textbook shapes" {
   expect labels(square_over(x, y.sqrt())) == (:convex, :decreasing)
 }
 
+test "x_log_x is convex, and turns at 1/e" {
+  expect labels(x_in(0.0, 0.36).x_log_x()) == (:convex, :decreasing)
+  expect labels(x_in(0.37, 9.0).x_log_x()) == (:convex, :increasing)
+  expect labels(x_in(0.0, 1.0).x_log_x()) == (:convex, :unknown)
+  expect x_in(0.0, 1.0).x_log_x().range() == between(-0.36787944117144233, 0.0)
+}
+
 test "log_sum_exp doesn't overflow" {
   f = log_sum_exp([x_in(1000.0, 2000.0), y_in(0.0, 2000.0)])
   expect f.range() is some(range) and range.low == 1000.0 and range.high < 2000.7

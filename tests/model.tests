@@ -2,7 +2,7 @@
 import convexity { Formula, Range, between, constant, variable }
 import random { Rng }
 
-pub type Unary = negate | abs | exp | log | power(F64)
+pub type Unary = negate | abs | exp | log | x_log_x | power(F64)
 
 pub type Binary =
   | add
@@ -36,7 +36,10 @@ pub fn random_tree(edit rng: Rng, depth: Int) -> Tree {
   first = random_tree(edit rng, depth - 1)
   if rng.chance(0.45) {
     power = Unary.power(pick(edit rng, exponents))
-    return :unary(pick(edit rng, [Unary.negate, :abs, :exp, :log, power, power, power]), first)
+    return :unary(
+      pick(edit rng, [Unary.negate, :abs, :exp, :log, :x_log_x, power, power, power]),
+      first,
+    )
   }
 
   arithmetic = [Binary.add, :subtract, :multiply, :divide]
@@ -103,6 +106,7 @@ pub fn built(tree: Tree, domain: Domain) -> Formula {
         :abs => a.abs()
         :exp => a.exp()
         :log => a.log()
+        :x_log_x => a.x_log_x()
         :power(exponent) => a.power(exponent)
       }
     }
@@ -141,6 +145,7 @@ pub fn value_of(tree: Tree, point: Point) -> F64? {
         :abs => a.abs()
         :exp => if a > -700.0 { a.exp() } else { return none }
         :log => if a > 0.0 { a.ln() } else { undefined }
+        :x_log_x => if a == 0.0 { 0.0 } else { a * a.ln() }
         :power(exponent) => if a == 0.0 and exponent < 0.0 { undefined } else { a.pow(exponent) }
       }
     }
