@@ -5,6 +5,7 @@
 
 pub module
 
+import ./core/blame
 import ./core/declared { Definition, default_tolerance }
 import ./core/entropy
 import ./core/graphs { Graph }
@@ -15,9 +16,11 @@ import ./core/spot_check
 import ./core/values
 import ./core/writing
 
+pub type Cause = blame.Cause
 pub type Curvature = labels.Curvature
 pub type Direction = labels.Direction
 pub type Fact = declared.Fact
+pub type Goal = blame.Goal
 pub type JointFact = declared.JointFact
 pub type Property = spot_check.Property
 pub type Range = ranges.Range
@@ -277,4 +280,28 @@ pub fn Formula.narrowed(self, name: Str, range: Range) -> Formula
 // rounds. The point may have other variables too.
 pub fn Formula.value_at(self, point: Map<Text, F64>) -> F64 fails NoValue {
   values.value_at(@graph, point)
+}
+
+// Why a formula doesn't meet a goal. `explanation` finishes a sentence that begins with the part.
+pub data Obstacle { part: Formula, cause: Cause, explanation: Text }
+
+pub Obstacle is Shown {
+  fn text(self) -> Text { "{@part.quoted()} {@explanation}" }
+}
+
+fn Formula.quoted(self) -> Text { writing.quoted(@graph, @graph.root()) }
+
+// Points to the smallest part that keeps the formula from a goal, or returns none if it meets the
+// goal. If the formula may be undefined, that's what is reported, whatever the goal.
+pub fn Formula.why_not(self, goal: Goal) -> Obstacle? fails UnknownVariable {
+  if goal is :increasing(name) | :decreasing(name) and not @graph.variables.has(name) {
+    fail UnknownVariable { name }
+  }
+
+  found = try blame.find(@graph, goal)
+  Obstacle {
+    part: Formula { graph: @graph.extracted(found.path[0]) },
+    cause: found.cause,
+    explanation: found.explanation,
+  }
 }

@@ -83,12 +83,13 @@ pub fn defined(
   Definition { name, domain, evaluator, facts: clipped, tolerance }
 }
 
-pub fn are_within(inputs: [Range], limits: [Range]) -> Bool {
+// Returns the position of the first input that isn't within its limit.
+pub fn first_outside(inputs: [Range], limits: [Range]) -> Size? {
   for at, input in inputs {
-    if not input.is_within(limits[at]) { return false }
+    if not input.is_within(limits[at]) { return at }
   }
 
-  true
+  none
 }
 
 // Returns NaN outside the domain.
@@ -113,7 +114,7 @@ pub fn Definition.bracket(self, computed: F64) -> Bracket {
 
 // Returns none if the operands may leave the domain, or if the facts contradict each other.
 pub fn Definition.behavior(self, inputs: [Range]) -> Behavior? {
-  if not are_within(inputs, @domain) { return none }
+  if first_outside(inputs, @domain) is not none { return none }
 
   var behavior = Behavior {
     range: if inputs.size == 1 { try @image(inputs[0]) } else { anything },
@@ -122,7 +123,7 @@ pub fn Definition.behavior(self, inputs: [Range]) -> Behavior? {
   }
 
   for fact in @facts {
-    if not are_within(inputs, fact.over) { continue }
+    if first_outside(inputs, fact.over) is not none { continue }
     behavior.range = try behavior.range.overlap(fact.values)
     behavior.curvature = behavior.curvature.and_also(fact.curvature)
     for at, direction in fact.directions {

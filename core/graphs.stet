@@ -74,6 +74,28 @@ pub fn combined(take operation: Operation, take operands: List<Graph>) -> Graph
 
 pub fn Graph.root(self) -> Id { @parts.size - 1 }
 
+pub fn Graph.range_of(self, id: Id) -> Range {
+  @parts[id].shape?.range else panic("callers only ask about parts that are defined")
+}
+
+// Returns one part as a formula of its own.
+pub fn Graph.extracted(self, root: Id) -> Graph {
+  var is_used = List.filled(root + 1, false)
+  is_used[root] = true
+  for id in reverse 0..=root {
+    if not is_used[id] { continue }
+    for operand in @parts[id].operands { is_used[operand] = true }
+  }
+
+  var graph = Graph {}, ids = Map<Id, Id>()
+  for id, part in @parts[..=root] {
+    if not is_used[id] { continue }
+    ids[id] = graph.store(Part { ..part, operands: part.operands.map(operand => ids[operand]) })
+  }
+
+  graph
+}
+
 // Returns the id of this operation on these operands, and adds that part if it's new.
 pub fn Graph.add(edit self, take operation: Operation, take operands: List<Id>) -> Id {
   shape = @shape_of(operation, operands)
