@@ -5,6 +5,7 @@
 
 pub module
 
+import ./core/advice
 import ./core/blame
 import ./core/declared { Definition, default_tolerance }
 import ./core/entropy
@@ -283,10 +284,19 @@ pub fn Formula.value_at(self, point: Map<Text, F64>) -> F64 fails NoValue {
 }
 
 // Why a formula doesn't meet a goal. `explanation` finishes a sentence that begins with the part.
-pub data Obstacle { part: Formula, cause: Cause, explanation: Text }
+// Suggestions that meet the goal come first, and any others are a step toward it.
+pub data Obstacle { part: Formula, cause: Cause, explanation: Text, suggestions: List<Suggestion> }
 
 pub Obstacle is Shown {
   fn text(self) -> Text { "{@part.quoted()} {@explanation}" }
+}
+
+// An equivalent form. `formula` is the whole formula, with `replacement` wherever it had
+// `original`, and has the same value throughout the declared ranges.
+pub data Suggestion { original: Formula, replacement: Formula, formula: Formula, identity: Text }
+
+pub Suggestion is Shown {
+  fn text(self) -> Text { "write {@original.quoted()} as {@replacement.quoted()}" }
 }
 
 fn Formula.quoted(self) -> Text { writing.quoted(@graph, @graph.root()) }
@@ -303,5 +313,11 @@ pub fn Formula.why_not(self, goal: Goal) -> Obstacle? fails UnknownVariable {
     part: Formula { graph: @graph.extracted(found.path[0]) },
     cause: found.cause,
     explanation: found.explanation,
+    suggestions: advice.advice_for(@graph, goal, found).map(item => Suggestion {
+      original: Formula { graph: item.original },
+      replacement: Formula { graph: item.replacement },
+      formula: Formula { graph: item.whole },
+      identity: item.identity,
+    }),
   }
 }

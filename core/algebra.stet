@@ -39,17 +39,22 @@ pub fn Draft.plus(edit self, a: Id, b: Id) -> Id {
   @apply(:add, [a, b])
 }
 
+pub fn Draft.minus(edit self, a: Id, b: Id) -> Id {
+  if @exact_value(b) == 0.0 { a } else { @apply(:subtract, [a, b]) }
+}
+
 pub fn Draft.times(edit self, a: Id, b: Id) -> Id {
   if @exact_value(a) == 1.0 { return b }
   if @exact_value(b) == 1.0 { return a }
   if @exact_value(a) == -1.0 { return @apply(:negate, [b]) }
+  if @exact_value(b) == -1.0 { return @apply(:negate, [a]) }
   @apply(:multiply, [a, b])
 }
 
 // Adds `weight * base` to a total, and writes a negative weight as a subtraction.
 fn Draft.plus_term(edit self, total: Id, term: Weighted) -> Id {
   if @exact_value(term.weight) is some(weight) and weight < 0.0 and @exact_value(total) != 0.0 {
-    return @apply(:subtract, [total, @times(@number(-weight), term.base)])
+    return @minus(total, @times(@number(-weight), term.base))
   }
 
   @plus(total, @times(term.weight, term.base))

@@ -8,6 +8,20 @@ import ./writing
 // A label that a caller would like a formula to have. A Text is a variable's name.
 pub type Goal = defined | convex | concave | affine | increasing(Text) | decreasing(Text)
 
+// What a goal asks of a formula, besides being defined.
+pub type Target = curvature(Curvature) | direction(Text, Direction)
+
+internal fn Goal.target(self) -> Target {
+  match self {
+    :defined => :curvature(:unknown)
+    :convex => :curvature(:convex)
+    :concave => :curvature(:concave)
+    :affine => :curvature(:affine)
+    :increasing(variable) => :direction(variable, :increasing)
+    :decreasing(variable) => :direction(variable, :decreasing)
+  }
+}
+
 pub type Cause =
   | outside_domain     // An operand's range has values that the part's operation doesn't accept.
   | no_curvature       // The operation isn't known to be convex or concave on its operands' ranges.
@@ -22,14 +36,17 @@ pub data Blame { path: List<Id>, cause: Cause, explanation: Text }
 // Returns none if the formula meets the goal.
 pub fn find(graph: Graph, goal: Goal) -> Blame? {
   if graph.parts[graph.root()].shape is none { return domain_blame(graph) }
-  match goal {
-    :defined => none
-    :convex => curvature_blame(graph, :convex)
-    :concave => curvature_blame(graph, :concave)
-    :affine => curvature_blame(graph, :affine)
-    :increasing(variable) => direction_blame(graph, variable, :increasing)
-    :decreasing(variable) => direction_blame(graph, variable, :decreasing)
+  match goal.target() {
+    :curvature(needed) => curvature_blame(graph, needed)
+    :direction(variable, needed) => direction_blame(graph, variable, needed)
   }
+}
+
+// Returns the smallest piece of a part that has no curvature, or else the part itself.
+pub fn innermost_unlabeled(graph: Graph, start: Id) -> Id {
+  path_to_culprit(graph, start, id => {
+    graph.parts[id].operands.filter(operand => graph.parts[operand].curvature() is :unknown)
+  })[0]
 }
 
 // Follows the blame down from `start`, and returns the path from the smallest part that can't pass

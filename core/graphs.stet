@@ -167,6 +167,18 @@ pub fn Graph.with_range(self, variable: Str, range: Range) -> Graph {
   graph
 }
 
+// Adds a version of `root` that has `replacement` wherever it had `original`, and returns its id.
+pub fn Graph.substitute(edit self, root: Id, original: Id, replacement: Id) -> Id {
+  var changed = Map.of_pairs([(original, replacement)])
+  for id in original + 1..=root {
+    if not @parts[id].operands.any(operand => changed.has(operand)) { continue }
+    operands = @parts[id].operands.map(operand => changed.get(operand) else operand)
+    changed[id] = @add(@parts[id].operation, operands)
+  }
+
+  changed[root]
+}
+
 // Returns each part's direction in one variable.
 pub fn Graph.directions_in(self, variable: Str) -> List<Direction> {
   var directions = List<Direction>()

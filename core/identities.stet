@@ -134,9 +134,9 @@ fn divided_out(edit draft: Draft, top: Id, bottom: Id) -> Form? {
   if a.base != b.base { return none }
 
   ratio = draft.apply(:divide, [a.slope, b.slope])
-  shortfall = draft.apply(:subtract, [draft.times(ratio, b.offset), a.offset])
+  shortfall = draft.minus(draft.times(ratio, b.offset), a.offset)
   Form {
-    id: draft.apply(:subtract, [ratio, draft.apply(:divide, [shortfall, bottom])]),
+    id: draft.minus(ratio, draft.apply(:divide, [shortfall, bottom])),
     identity: "(a + p) / (a + q) = 1 - (q - p) / (a + q)",
   }
 }
