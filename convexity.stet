@@ -263,9 +263,15 @@ pub fn Formula.direction(self, name: Str) -> Direction? {
   @graph.directions_in(name)[@graph.root()]
 }
 
+// Returns the direction in each variable, in the order of their names. It takes about as long as
+// one call of `direction`.
+pub fn Formula.directions(self) -> Map<Text, Direction> { by_name(@graph.directions()) }
+
 // Returns each variable's range, in the order of their names.
-pub fn Formula.variables(self) -> Map<Text, Range> {
-  Map.of(@graph.variables.keys().sorted(), name => (name, @graph.variables[name]))
+pub fn Formula.variables(self) -> Map<Text, Range> { by_name(@graph.variables) }
+
+fn by_name<T: Copy + Owned>(entries: Map<Text, T>) -> Map<Text, T> {
+  Map.of(entries.keys().sorted(), name => (name, entries[name]))
 }
 
 // Returns the same formula over a part of one variable's range. It keeps every label, and may gain

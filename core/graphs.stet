@@ -198,3 +198,26 @@ fn Part.direction_in(self, variable: Str, earlier: [Direction]) -> Direction {
 
   direction
 }
+
+// Returns the whole formula's direction in every variable, in one pass from the root down.
+pub fn Graph.directions(self) -> Map<Text, Direction> {
+  if @parts[@root()].shape is none {
+    return Map.of(@variables.keys(), name => (name, Direction.unknown))
+  }
+
+  // How the whole formula moves as each part rises.
+  var influences = List.filled(@parts.size, Direction.constant)
+  influences[@root()] = :increasing
+
+  var directions = Map<Text, Direction>()
+  for id, part in reverse @parts {
+    shape = part.shape else panic("every part of a defined formula is defined")
+    influence: Direction = if shape.curvature is :constant { :constant } else { influences[id] }
+    if part.operation is :variable(name, _) { directions[name] = influence }
+    for at, operand in part.operands {
+      influences[operand] = influences[operand].shared_with(shape.slopes[at].through(influence))
+    }
+  }
+
+  directions
+}

@@ -145,3 +145,12 @@ test "narrowing keeps every property, and agrees with building the formula again
     }
   }
 }
+
+test "all the directions at once agree with each one alone" {
+  var rng = random.new(2)
+  for _ in 0..10_000 {
+    f = built(random_tree(edit rng, 4), random_domain(edit rng, modest_ends))
+    expect f.directions().keys() == f.variables().keys()
+    for name, direction in f.directions() { expect f.direction(name) == direction }
+  }
+}
