@@ -2,6 +2,7 @@
 //
 // A proof has no real numbers, so the laws about values speak of integers of any size. Fractions
 // reduce to those, since multiplying by a common denominator changes no comparison.
+import ./convexity { Formula, Sign }
 import ./core/labels { Curvature, Direction, composed }
 
 // What a direction promises about a value, before and after its input rises.
@@ -108,4 +109,42 @@ pub proof fn knowing_more_never_loses_a_curvature(
   claim better_operand.through(better_slope).implies(operand.through(slope))
   claim better_other.shared_with(better_operand).implies(other.shared_with(operand))
   claim composed(better_other, better_operand).implies(composed(other, operand))
+}
+
+table opposite_sign(sign: Sign) -> Sign {
+  :positive    => :negative
+  :nonnegative => :nonpositive
+  :zero        => :zero
+  :nonpositive => :nonnegative
+  :negative    => :positive
+  :unknown     => :unknown
+}
+
+// The laws of negation are about whole formulas, so each is a function that makes the real calls.
+pub fn negating_swaps_curvature_and_sign(f: Formula) -> Bool {
+  claim result
+
+  negated = f.negated()
+  negated.is_convex() == f.is_concave()
+    and negated.is_concave() == f.is_convex()
+    and negated.sign() == opposite_sign(f.sign())
+}
+
+pub fn negating_swaps_directions(f: Formula, name: Str) -> Bool {
+  claim result
+
+  before = f.direction(name)
+  after = f.negated().direction(name)
+  after?.is_increasing == before?.is_decreasing and after?.is_decreasing == before?.is_increasing
+}
+
+pub fn negating_twice_restores_every_label(f: Formula, name: Str) -> Bool {
+  claim result
+
+  negated = f.negated()
+  restored = negated.negated()
+  restored.range() == f.range()
+    and restored.sign() == f.sign()
+    and restored.curvature() == f.curvature()
+    and restored.direction(name) == f.direction(name)
 }

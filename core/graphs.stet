@@ -10,12 +10,13 @@ import ./ranges { Range }
 pub type Id = Size
 
 // What's known of a part. `own_curvature` and `slopes` describe its operation alone.
-pub data Shape {
-  range: Range,
-  curvature: Curvature,
-  own_curvature: Curvature,
-  slopes: List<Direction>,
+pub type Shape {
+  pub readonly range: Range,
+  pub readonly curvature: Curvature,
+  pub readonly own_curvature: Curvature,
+  pub readonly slopes: List<Direction>,
 }
+  claim if @range.is_point() { @curvature is :constant }
 
 // `shape` is none if the part isn't known to have a value throughout the variables' ranges.
 pub data Part { operation: Operation, operands: List<Id>, shape: Shape? }
@@ -51,9 +52,27 @@ pub fn leaf(take operation: Operation) -> Graph {
   graph
 }
 
+pub spec fn negates(after: Graph, before: Graph) -> Bool {
+  size = before.parts.size
+  size > 0
+    and after.parts.size == size + 1
+    and identical(after.parts[..size], before.parts[..])
+    and identical(after.variables, before.variables)
+    and after.parts[size].operation is :negate
+    and after.parts[size].operands == [size - 1]
+    and is_negation(after.parts[size].shape, before.parts[size - 1].shape)
+}
+
 pub fn Graph.wrapped(take self, take operation: Operation) -> Graph {
+  claim if old operation is :negate { negates(result, old self) }
+
   var graph = self
-  _ = graph.add(operation, [graph.root()])
+  operands: List<Id> = [graph.root()]
+  shape = graph.shape_of(operation, operands)
+
+  // Nothing uses the root yet, so this part is new.
+  part = Part { operation, operands, shape }
+  graph.append(key_of(part), part)
   graph
 }
 
@@ -109,10 +128,14 @@ fn Graph.store(edit self, take part: Part) -> Id {
     key.serial += 1
   }
 
+  @append(key, part)
+  @root()
+}
+
+fn Graph.append(edit self, take key: Key, take part: Part) {
   if part.operation is :variable(name, range) { @variables[name] = range }
   @ids[key] = @parts.size
   @parts.push(part)
-  @root()
 }
 
 // Adds another graph's parts, and returns the id that its root has here.
@@ -131,9 +154,28 @@ fn Graph.absorb(edit self, other: Graph) -> Id fails ConflictingRanges {
   ids[other.root()]
 }
 
+pub spec fn is_negation(negation: Shape?, original: Shape?) -> Bool {
+  before = original else return negation is none
+  after = negation else return false
+  after.range.low == -before.range.high
+    and after.range.high == -before.range.low
+    and after.range.excludes_zero == before.range.excludes_zero
+    and after.curvature == before.curvature.negated()
+    and after.slopes == [:decreasing]
+}
+
 fn Graph.shape_of(self, operation: Operation, ids: [Id]) -> Shape? {
+  claim if operation is :negate and ids.size == 1 and ids[0] < @parts.size {
+    is_negation(result, @parts[ids[0]].shape)
+  }
+
   var operands = List<Operand>()
-  for id in ids {
+  for at, id in ids {
+    invariant operands.size == at
+    invariant if at > 0 {
+      @parts[ids[0]].shape is some(first) and operands[0].range == first.range
+    }
+
     shape = try @parts[id].shape
     operands.push(Operand { range: shape.range, is_constant: shape.curvature is :constant })
   }
@@ -141,6 +183,10 @@ fn Graph.shape_of(self, operation: Operation, ids: [Id]) -> Shape? {
   behavior = try operation.behavior(operands)
   var inner: Curvature = if operation is :variable(_, _) { :affine } else { :constant }
   for at, id in ids {
+    invariant if operation is :negate and ids.size == 1 {
+      inner == if at == 0 { :constant } else { @parts[ids[0]].curvature().negated() }
+    }
+
     inner = inner.shared_with(@parts[id].curvature().through(behavior.slopes[at]))
   }
 
@@ -181,9 +227,27 @@ pub fn Graph.substitute(edit self, root: Id, original: Id, replacement: Id) -> I
 
 // Returns each part's direction in one variable.
 pub fn Graph.directions_in(self, variable: Str) -> List<Direction> {
+  claim result == directions_of(@parts, variable)
+
   var directions = List<Direction>()
-  for part in @parts { directions.push(part.direction_in(variable, directions)) }
+  for id, part in @parts {
+    invariant directions == directions_of(@parts[..id], variable)
+
+    directions.push(part.direction_in(variable, directions))
+  }
+
   directions
+}
+
+// Says that a part's direction depends only on the parts before it.
+pub spec fn directions_of(parts: [Part], variable: Str) -> [Direction] {
+  require parts.size <= Size.max_items()
+
+  claim result.size == parts.size
+
+  last = parts.last() else return []
+  earlier = directions_of(parts[..parts.size - 1], variable)
+  earlier + [last.direction_in(variable, earlier)]
 }
 
 fn Part.direction_in(self, variable: Str, earlier: [Direction]) -> Direction {

@@ -54,6 +54,13 @@ pub data Behavior { range: Range, curvature: Curvature, slopes: List<Direction> 
 
 // Returns none if the operands' ranges reach outside the operation's domain.
 pub fn Operation.behavior(self, operands: [Operand]) -> Behavior? {
+  claim if self is :negate and operands.size == 1 {
+    result is some(behavior)
+      and behavior.range == operands[0].range.negated()
+      and behavior.curvature is :affine
+      and behavior.slopes == [:decreasing]
+  }
+
   inputs = operands.map(operand => operand.range)
   match self {
     :constant(value) => Behavior { range: spanning(value, value), curvature: :constant, slopes: [] }

@@ -16,6 +16,7 @@ pub table Sign | is_nonnegative: Bool | is_nonpositive: Bool {
 // The real numbers from `low` to `high`. It includes its ends, unless one is infinite, or is a zero
 // and `excludes_zero` is true. That keeps exp(x) positive where its lower bound rounds to zero.
 pub type Range { pub readonly low: F64, pub readonly high: F64, pub readonly excludes_zero: Bool }
+  where low <= high
 
 Range is Equal
 
@@ -97,6 +98,8 @@ internal fn Range.joined_with(self, other: Range) -> Range {
 }
 
 pub fn Range.negated(self) -> Range {
+  claim result.low == -@high and result.high == -@low and result.excludes_zero == @excludes_zero
+
   Range { low: 0.0 - @high, high: 0.0 - @low, excludes_zero: @excludes_zero }
 }
 
