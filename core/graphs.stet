@@ -230,12 +230,7 @@ pub fn Graph.directions_in(self, variable: Str) -> List<Direction> {
   claim result == directions_of(@parts, variable)
 
   var directions = List<Direction>()
-  for id, part in @parts {
-    invariant directions == directions_of(@parts[..id], variable)
-
-    directions.push(part.direction_in(variable, directions))
-  }
-
+  for part in @parts { directions.push(part.direction_in(variable, directions)) }
   directions
 }
 
