@@ -298,7 +298,7 @@ pub Obstacle is Shown {
 }
 
 // An equivalent form. `formula` is the whole formula, with `replacement` wherever it had
-// `original`, and has the same value throughout the declared ranges.
+// `original`, and has the same variables, and the same value throughout the declared ranges.
 pub data Suggestion { original: Formula, replacement: Formula, formula: Formula, identity: Text }
 
 pub Suggestion is Shown {

@@ -46,7 +46,7 @@ pub fn advice_for(graph: Graph, goal: Goal, found: Blame) -> List<Advice> {
   candidates.map(candidate => Advice {
     original: draft.graph.extracted(candidate.original),
     replacement: draft.graph.extracted(candidate.replacement),
-    whole: draft.graph.extracted(candidate.whole),
+    whole: draft.graph.rerooted(candidate.whole),
     identity: candidate.identity,
   })
 }

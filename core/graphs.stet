@@ -32,7 +32,7 @@ fn key_of(part: Part) -> Key {
   Key { symbol: part.operation.symbol(), bits, operands: part.operands }
 }
 
-// The last part is the whole formula.
+// The last part is the whole formula. `variables` may have some that no part uses.
 pub type Graph {
   pub readonly parts: List<Part> = [],
   pub readonly variables: Map<Text, Range> = Map(),
@@ -115,6 +115,11 @@ pub fn Graph.extracted(self, root: Id) -> Graph {
   graph
 }
 
+// The same, but it keeps every variable, so that it can stand in for the whole formula.
+pub fn Graph.rerooted(self, root: Id) -> Graph {
+  Graph { ..@extracted(root), variables: @variables }
+}
+
 // Returns the id of this operation on these operands, and adds that part if it's new.
 pub fn Graph.add(edit self, take operation: Operation, take operands: List<Id>) -> Id {
   shape = @shape_of(operation, operands)
@@ -144,6 +149,8 @@ fn Graph.absorb(edit self, other: Graph) -> Id fails ConflictingRanges {
     if @variables.get(name) is some(first) and first != second {
       fail ConflictingRanges { name, first, second }
     }
+
+    @variables[name] = second
   }
 
   var ids = List<Id>()
@@ -201,7 +208,8 @@ fn Graph.shape_of(self, operation: Operation, ids: [Id]) -> Shape? {
 
 // Returns the same formula with another range for one variable, and every shape worked out again.
 pub fn Graph.with_range(self, variable: Str, range: Range) -> Graph {
-  var graph = Graph {}
+  var graph = Graph { variables: @variables }
+  graph.variables[variable] = range
   for part in @parts {
     is_changed = part.operation is :variable(name, _) and name == variable
     _ = graph.add(
@@ -268,7 +276,7 @@ pub fn Graph.directions(self) -> Map<Text, Direction> {
   var influences = List.filled(@parts.size, Direction.constant)
   influences[@root()] = :increasing
 
-  var directions = Map<Text, Direction>()
+  var directions = Map.of(@variables.keys(), name => (name, Direction.constant))
   for id, part in reverse @parts {
     shape = part.shape else panic("every part of a defined formula is defined")
     influence: Direction = if shape.curvature is :constant { :constant } else { influences[id] }

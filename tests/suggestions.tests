@@ -46,6 +46,16 @@ test "they can bring a formula into its domain, and go on from there" {
   expect followed(x.times(x).plus(y.times(y)).sqrt(), :convex) == "norm(x, y)"
 }
 
+test "a variable that cancels out can still be asked about" {
+  x = x_in(0.0, 1.0)
+  obstacle = x.minus(x).why_not(:increasing("x")) else panic("its terms oppose each other")
+  zero = obstacle.suggestions[0].formula
+  expect "{zero}" == "0" and zero.why_not(:increasing("x")) is none
+  expect zero.directions()["x"] == :constant
+  expect zero.narrowed("x", between(0.0, 0.5)).variables()["x"] == between(0.0, 0.5)
+  expect y_in(0.0, 1.0).exp().plus(zero).variables().keys() == ["x", "y"]
+}
+
 test "a form that only holds for other ranges isn't suggested" {
   negative_product = x_in(-2.0, -1.0).times(y_in(-2.0, -1.0))
   expect followed(negative_product.log(), :concave) == "stuck at log(x * y)"
@@ -108,6 +118,7 @@ test "every suggestion has the same values, and every identity is tried" {
     goal = pick(edit rng, [Goal.convex, :concave, :affine, :increasing("x")])
     obstacle = f.why_not(goal) else continue
     for suggestion in obstacle.suggestions {
+      expect suggestion.formula.variables() == f.variables()
       expect suggestion.formula.is_defined() or not f.is_defined()
       for _ in 0..4 {
         point = random_point(edit rng, domain)
