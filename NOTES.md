@@ -12,10 +12,28 @@
 ## Rules that must always hold
 1. A formula is called convex, concave, increasing or decreasing only when that holds throughout its
    declared ranges.
-2. A formula's value never leaves its range or contradicts its sign, however the floats round.
+2. A formula's exact value never leaves its range or contradicts its sign, however the floats round.
 3. Negating swaps convex with concave and rising with falling, and negating twice restores every
    label.
 4. Narrowing a variable's range never loses a property already established.
 5. Whenever a label is missing, the package points to a part that's responsible, and no smaller
-   piece of that part has lost its label.
+   piece that affects that part has lost its label.
 6. A suggested form has the same value as the original throughout the declared ranges.
+
+## Other rules
+- Variables with the same name are one variable. Combining two ranges for it fails.
+- A constant is exactly the float that was given, so `0.1` isn't quite one tenth.
+- A part whose range is one point is constant, even if it's a variable.
+- Anything to the power 0 is 1, and `x_log_x` of 0 is 0. A negative base needs a whole exponent.
+- `sum` of an empty list is 0, and the other functions of a list refuse one.
+- For a name that the formula doesn't have, `direction` is none, and `narrowed` and `why_not` fail.
+- `narrowed` fails unless the new range is within the old one.
+- `value_at` fails outside the declared ranges, and where any part is undefined or overflows. It
+  rounds, so its answer can be a rounding error outside `range()`.
+- If a formula may be undefined, `why_not` reports that, whatever the goal.
+- Of several parts that are responsible, `why_not` names the one with the fewest symbols.
+- A suggestion meets the goal, brings the formula into its domain, or gives a label to a part that
+  had none. It never makes a defined formula undefined, but its `range()` may be looser.
+- A message quotes about 120 bytes of a formula. Printing the formula itself writes all of it.
+- A declared function of several operands gets its range only from its facts' `values`.
+- Where a declared function's `values` contradict each other, it's treated as undefined.
