@@ -1,5 +1,5 @@
 // The spec's three laws, on random formulas.
-import convexity { Formula, Range, Sign, between }
+import convexity { Formula, Range, Sign, between, maximum, variable }
 import random { Rng }
 import ./helpers { at }
 import ./model {
@@ -153,4 +153,22 @@ test "all the directions at once agree with each one alone" {
     expect f.directions().keys() == f.variables().keys()
     for name, direction in f.directions() { expect f.direction(name) == direction }
   }
+}
+
+// Random trees only give a function two operands, and a third is what makes ties awkward.
+test "a maximum of three keeps its labels when narrowed, and is only affine with one contender" {
+  spans = [(0.0, 0.0), (1.0, 1.0), (2.0, 2.0), (0.0, 1.0), (1.0, 2.0), (0.0, 2.0)].map(
+    ((low, high)) => between(low, high)
+  )
+  ranges = [each(spans), each(spans), each(spans)]
+  wide = maximum([variable("x", ranges[0]), variable("y", ranges[1]), variable("z", ranges[2])])
+  for name, declared in wide.variables() {
+    for span in spans.filter(span => span.is_within(declared)) {
+      expect keeps_all(wide.narrowed(name, span), wide)
+    }
+  }
+
+  floor = max(ranges[0].low, max(ranges[1].low, ranges[2].low))
+  contenders = ranges.filter(range => range.high > floor)
+  expect wide.is_concave() == (contenders.size <= 1 and contenders.all(range => range.low == floor))
 }

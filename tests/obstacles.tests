@@ -1,7 +1,7 @@
 import convexity { Fact, Formula, Goal, UnknownVariable, between, constant, declare, maximum, sum }
 import random
 import ./helpers { x_in, y_in }
-import ./model { built, modest_ends, random_domain, random_tree }
+import ./model { built, extreme_ends, modest_ends, random_domain, random_tree }
 
 fn why_not(f: Formula, goal: Goal) -> Text { f.why_not(goal)?.text() else "no obstacle" }
 
@@ -84,9 +84,10 @@ fn meets(f: Formula, goal: Goal) -> Bool {
 
 test "there's an obstacle exactly when a goal isn't met, and its part has the fault that it names" {
   goal = each(Goal.defined, :convex, :concave, :affine, :increasing("x"), :decreasing("x"))
+  ends = if each(false, true) { extreme_ends[..] } else { modest_ends[..] }
   var rng = random.new(1)
   for _ in 0..4000 {
-    f = built(random_tree(edit rng, 4), random_domain(edit rng, modest_ends))
+    f = built(random_tree(edit rng, 4), random_domain(edit rng, ends))
     if not f.variables().has("x") { continue }
     expect (f.why_not(goal) is none) == meets(f, goal)
 
