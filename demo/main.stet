@@ -2,7 +2,7 @@
 // uses is only right for a convex formula, so it makes sure of that first.
 import convexity { Formula, between, constant, variable }
 
-type NotShownConvex {}
+data NotShownConvex {}
 
 // She runs x meters along the shore at 5 m/s, and then swims at 2 m/s. The swimmer is 50 m along
 // and 20 m out.
