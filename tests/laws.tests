@@ -155,7 +155,7 @@ test "all the directions at once agree with each one alone" {
   }
 }
 
-// Random trees only give a function two operands, and a third is what makes ties awkward.
+// Random trees seldom tie three operands for the lead.
 test "a maximum of three keeps its labels when narrowed, and is only affine with one contender" {
   spans = [(0.0, 0.0), (1.0, 1.0), (2.0, 2.0), (0.0, 1.0), (1.0, 2.0), (0.0, 2.0)].map(
     ((low, high)) => between(low, high)

@@ -4,19 +4,16 @@ import random { Rng }
 
 pub type Unary = negate | abs | exp | log | x_log_x | power(F64)
 
-pub type Binary =
-  | add
-  | subtract
-  | multiply
-  | divide
-  | maximum
-  | minimum
-  | norm
-  | log_sum_exp
-  | geometric_mean
-  | square_over
+pub type Binary = add | subtract | multiply | divide | geometric_mean | square_over
+pub type OfList = sum | maximum | minimum | norm | log_sum_exp
 
-pub type Tree = x | y | number(F64) | unary(Unary, Tree) | binary(Binary, Tree, Tree)
+pub type Tree =
+  | x
+  | y
+  | number(F64)
+  | unary(Unary, Tree)
+  | binary(Binary, Tree, Tree)
+  | of_list(OfList, List<Tree>)
 
 pub data Domain { x: Range, y: Range }
 pub data Point { x: F64, y: F64 }
@@ -42,9 +39,25 @@ pub fn random_tree(edit rng: Rng, depth: Int) -> Tree {
     )
   }
 
+  if rng.chance(0.3) {
+    return :of_list(pick(edit rng, OfList.all), random_list(edit rng, first, depth - 1))
+  }
+
   arithmetic = [Binary.add, :subtract, :multiply, :divide]
   binary = if rng.chance(0.5) { pick(edit rng, arithmetic) } else { pick(edit rng, Binary.all) }
   :binary(binary, first, random_tree(edit rng, depth - 1))
+}
+
+// Returns operands that have `first` somewhere among them. The others are shallow, or a long list
+// would seldom have a label to try.
+fn random_list(edit rng: Rng, take first: Tree, depth: Int) -> List<Tree> {
+  var operands: List<Tree> = [first]
+  for _ in 1..pick(edit rng, [1, 2, 2, 2, 3, 3, 4, 5, 9]) {
+    operands.push(random_tree(edit rng, min(depth, rng.between(0, 2))))
+  }
+
+  rng.shuffle(edit operands)
+  operands
 }
 
 pub const modest_ends = [-3.0, -1.0, -0.5, 0.0, 0.0, 0.25, 1.0, 1.0, 2.0, 4.0]
@@ -118,12 +131,18 @@ pub fn built(tree: Tree, domain: Domain) -> Formula {
         :subtract => a.minus(b)
         :multiply => a.times(b)
         :divide => a.over(b)
-        :maximum => convexity.maximum([a, b])
-        :minimum => convexity.minimum([a, b])
-        :norm => convexity.norm([a, b])
-        :log_sum_exp => convexity.log_sum_exp([a, b])
         :geometric_mean => convexity.geometric_mean(a, b)
         :square_over => convexity.square_over(a, b)
+      }
+    }
+    :of_list(function, trees) => {
+      operands = trees.map(operand => built(operand, domain))
+      match function {
+        :sum => convexity.sum(operands)
+        :maximum => convexity.maximum(operands)
+        :minimum => convexity.minimum(operands)
+        :norm => convexity.norm(operands)
+        :log_sum_exp => convexity.log_sum_exp(operands)
       }
     }
   }
@@ -158,12 +177,20 @@ pub fn value_of(tree: Tree, point: Point) -> F64? {
         :subtract => a - b
         :multiply => a * b
         :divide => if b != 0.0 { a / b } else { undefined }
-        :maximum => max(a, b)
-        :minimum => min(a, b)
-        :norm => (a * a + b * b).sqrt()
-        :log_sum_exp => (a.exp() + b.exp()).ln()
         :geometric_mean => if a >= 0.0 and b >= 0.0 { (a * b).sqrt() } else { undefined }
         :square_over => if b > 0.0 { a * a / b } else { undefined }
+      }
+    }
+    :of_list(function, trees) => {
+      var operands = List<F64>()
+      for operand in trees { operands.push(try value_of(operand, point)) }
+      if operands.any(a => a.is_nan()) { return undefined }
+      match function {
+        :sum => operands.sum()
+        :maximum => try operands.max()
+        :minimum => try operands.min()
+        :norm => operands.sum(a => a * a).sqrt()
+        :log_sum_exp => operands.sum(a => a.exp()).ln()
       }
     }
   }
