@@ -1,6 +1,7 @@
 // The spec's three laws, on random formulas.
 import convexity { Formula, Range, Sign, between, maximum, variable }
 import random { Rng }
+import ./declarations { declare_all }
 import ./helpers { at }
 import ./model {
   Domain, Point, Tree, built, extreme_ends, is_at_most, modest_ends, random_domain, random_point,
@@ -50,11 +51,12 @@ fn refuted(f: Formula, tree: Tree, p: Point, q: Point, weight: F64) -> Str? {
 fn mix(a: F64, b: F64, weight: F64) -> F64 { a + (b - a) * weight }
 
 test "every label holds at points throughout the declared ranges" {
+  functions = declare_all()
   var rng = random.new(each(0..8)), curved = 0
   for _ in 0..6000 {
     tree = random_tree(edit rng, rng.between(1, 4))
     domain = random_domain(edit rng, modest_ends)
-    f = built(tree, domain)
+    f = built(tree, domain, functions)
     if f.curvature() is :convex | :concave { curved += 1 }
 
     for _ in 0..20 {
@@ -102,9 +104,10 @@ const opposites = [
 ]
 
 test "negating swaps the labels, and negating twice restores them" (seed: u64, is_extreme: Bool) {
+  functions = declare_all()
   var rng = random.new(seed)
   ends = if is_extreme { extreme_ends[..] } else { modest_ends[..] }
-  f = built(random_tree(edit rng, 3), random_domain(edit rng, ends))
+  f = built(random_tree(edit rng, 3), random_domain(edit rng, ends), functions)
   before = properties(f)
   after = properties(f.negated())
   for (one, other) in opposites {
@@ -127,12 +130,13 @@ fn keeps_all(narrow: Formula, wide: Formula) -> Bool {
 }
 
 test "narrowing keeps every property, and agrees with building the formula again" {
+  functions = declare_all()
   var rng = random.new(each(0..4))
   ends = if each(false, true) { extreme_ends[..] } else { modest_ends[..] }
   for _ in 0..2500 {
     tree = random_tree(edit rng, rng.between(1, 4))
     domain = random_domain(edit rng, ends)
-    wide = built(tree, domain)
+    wide = built(tree, domain, functions)
     if not wide.variables().has("x") { continue }
 
     // Moving an end by one float is what would show a wobble in the rounding.
@@ -140,16 +144,17 @@ test "narrowing keeps every property, and agrees with building the formula again
     for range in [random_range(edit rng, ends, domain.x), nudged.overlap(domain.x) else domain.x] {
       narrow = wide.narrowed("x", range)
       if not keeps_all(narrow, wide) { panic("{wide} over {domain} lost something in {range}") }
-      rebuilt = built(tree, Domain { ..domain, x: range })
+      rebuilt = built(tree, Domain { ..domain, x: range }, functions)
       expect properties(rebuilt) == properties(narrow) and rebuilt.range() == narrow.range()
     }
   }
 }
 
 test "all the directions at once agree with each one alone" {
+  functions = declare_all()
   var rng = random.new(2)
   for _ in 0..10_000 {
-    f = built(random_tree(edit rng, 4), random_domain(edit rng, modest_ends))
+    f = built(random_tree(edit rng, 4), random_domain(edit rng, modest_ends), functions)
     expect f.directions().keys() == f.variables().keys()
     for name, direction in f.directions() { expect f.direction(name) == direction }
   }

@@ -1,6 +1,7 @@
 // Random formulas as plain trees, with values that owe nothing to the package's reasoning.
 import convexity { Formula, Range, between, constant, variable }
 import random { Rng }
+import ./declarations { Declared, Functions }
 
 pub type Unary = negate | abs | exp | log | x_log_x | power(F64)
 
@@ -14,6 +15,7 @@ pub type Tree =
   | unary(Unary, Tree)
   | binary(Binary, Tree, Tree)
   | of_list(OfList, List<Tree>)
+  | declared(Declared, List<Tree>)
 
 pub data Domain { x: Range, y: Range }
 pub data Point { x: F64, y: F64 }
@@ -40,7 +42,13 @@ pub fn random_tree(edit rng: Rng, depth: Int) -> Tree {
   }
 
   if rng.chance(0.3) {
-    return :of_list(pick(edit rng, OfList.all), random_list(edit rng, first, depth - 1))
+    count = pick(edit rng, [1, 2, 2, 2, 3, 3, 4, 5, 9])
+    return :of_list(pick(edit rng, OfList.all), random_list(edit rng, first, count, depth - 1))
+  }
+
+  if rng.chance(0.2) {
+    function = pick(edit rng, Declared.all)
+    return :declared(function, random_list(edit rng, first, function.operand_count, depth - 1))
   }
 
   arithmetic = [Binary.add, :subtract, :multiply, :divide]
@@ -50,9 +58,9 @@ pub fn random_tree(edit rng: Rng, depth: Int) -> Tree {
 
 // Returns operands that have `first` somewhere among them. The others are shallow, or a long list
 // would seldom have a label to try.
-fn random_list(edit rng: Rng, take first: Tree, depth: Int) -> List<Tree> {
+fn random_list(edit rng: Rng, take first: Tree, count: Int, depth: Int) -> List<Tree> {
   var operands: List<Tree> = [first]
-  for _ in 1..pick(edit rng, [1, 2, 2, 2, 3, 3, 4, 5, 9]) {
+  for _ in 1..count {
     operands.push(random_tree(edit rng, min(depth, rng.between(0, 2))))
   }
 
@@ -107,13 +115,13 @@ pub fn random_point(edit rng: Rng, domain: Domain) -> Point {
   Point { x: random_number(edit rng, domain.x), y: random_number(edit rng, domain.y) }
 }
 
-pub fn built(tree: Tree, domain: Domain) -> Formula {
+pub fn built(tree: Tree, domain: Domain, functions: Functions) -> Formula {
   match tree {
     :x => variable("x", domain.x)
     :y => variable("y", domain.y)
     :number(number) => constant(number)
     :unary(unary, operand) => {
-      a = built(operand, domain)
+      a = built(operand, domain, functions)
       match unary {
         :negate => a.negated()
         :abs => a.abs()
@@ -124,8 +132,8 @@ pub fn built(tree: Tree, domain: Domain) -> Formula {
       }
     }
     :binary(binary, first, second) => {
-      a = built(first, domain)
-      b = built(second, domain)
+      a = built(first, domain, functions)
+      b = built(second, domain, functions)
       match binary {
         :add => a.plus(b)
         :subtract => a.minus(b)
@@ -136,7 +144,7 @@ pub fn built(tree: Tree, domain: Domain) -> Formula {
       }
     }
     :of_list(function, trees) => {
-      operands = trees.map(operand => built(operand, domain))
+      operands = trees.map(operand => built(operand, domain, functions))
       match function {
         :sum => convexity.sum(operands)
         :maximum => convexity.maximum(operands)
@@ -145,6 +153,8 @@ pub fn built(tree: Tree, domain: Domain) -> Formula {
         :log_sum_exp => convexity.log_sum_exp(operands)
       }
     }
+    :declared(function, trees) =>
+      functions[function].of(trees.map(operand => built(operand, domain, functions)))
   }
 }
 
@@ -182,8 +192,7 @@ pub fn value_of(tree: Tree, point: Point) -> F64? {
       }
     }
     :of_list(function, trees) => {
-      var operands = List<F64>()
-      for operand in trees { operands.push(try value_of(operand, point)) }
+      operands = try values_of(trees, point)
       if operands.any(a => a.is_nan()) { return undefined }
       match function {
         :sum => operands.sum()
@@ -193,9 +202,19 @@ pub fn value_of(tree: Tree, point: Point) -> F64? {
         :log_sum_exp => operands.sum(a => a.exp()).ln()
       }
     }
+    :declared(function, trees) => {
+      operands = try values_of(trees, point)
+      if operands.any(a => a.is_nan()) { undefined } else { function.value_at(operands) }
+    }
   }
 
   if value.abs() > 1e4 or 0.0 < value.abs() < 1e-4 { none } else { value }
+}
+
+fn values_of(trees: [Tree], point: Point) -> List<F64>? {
+  var values = List<F64>()
+  for tree in trees { values.push(try value_of(tree, point)) }
+  values
 }
 
 // Says whether a is at most b, apart from the rounding in `value_of`.

@@ -1,5 +1,6 @@
 import convexity { Fact, Formula, Goal, UnknownVariable, between, constant, declare, maximum, sum }
 import random
+import ./declarations { declare_all }
 import ./helpers { x_in, y_in }
 import ./model { built, extreme_ends, modest_ends, random_domain, random_tree }
 
@@ -85,9 +86,10 @@ fn meets(f: Formula, goal: Goal) -> Bool {
 test "there's an obstacle exactly when a goal isn't met, and its part has the fault that it names" {
   goal = each(Goal.defined, :convex, :concave, :affine, :increasing("x"), :decreasing("x"))
   ends = if each(false, true) { extreme_ends[..] } else { modest_ends[..] }
+  functions = declare_all()
   var rng = random.new(1)
   for _ in 0..4000 {
-    f = built(random_tree(edit rng, 4), random_domain(edit rng, ends))
+    f = built(random_tree(edit rng, 4), random_domain(edit rng, ends), functions)
     if not f.variables().has("x") { continue }
     expect (f.why_not(goal) is none) == meets(f, goal)
 

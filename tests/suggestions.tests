@@ -1,5 +1,6 @@
 import convexity { Formula, Goal, Range, between, constant }
 import random { Rng }
+import ./declarations { declare_all }
 import ./helpers { at, x_in, y_in }
 import ./model {
   Binary, Point, Tree, Unary, built, modest_ends, pick, random_domain, random_point, random_tree,
@@ -108,11 +109,12 @@ fn tempting_tree(edit rng: Rng) -> Tree {
 }
 
 test "every suggestion has the same values, and every identity is tried" {
+  functions = declare_all()
   var rng = random.new(each(0..4)), uses = Map<Text, Int>()
   for _ in 0..20_000 {
     tree = if rng.chance(0.8) { tempting_tree(edit rng) } else { random_tree(edit rng, 4) }
     domain = random_domain(edit rng, modest_ends)
-    f = built(tree, domain)
+    f = built(tree, domain, functions)
     if not f.variables().has("x") { continue }
 
     goal = pick(edit rng, [Goal.convex, :concave, :affine, :increasing("x")])
