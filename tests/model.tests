@@ -24,7 +24,9 @@ pub fn pick<T: Copy>(edit rng: Rng, choices: [T]) -> T {
   rng.choice(choices) else panic("there's a choice")
 }
 
-const exponents = [2.0, 2.0, 0.5, 0.5, 3.0, 4.0, 1.0, 0.0, -1.0, -2.0, -3.0, 1.5, 0.3, -0.5]
+const exponents = [
+  2.0, 2.0, 0.5, 0.5, 3.0, 4.0, 1.0, 0.0, -1.0, -2.0, -3.0, 1.5, 0.3, -0.5, 65.0, -66.0,
+]
 
 pub fn random_tree(edit rng: Rng, depth: Int) -> Tree {
   if depth == 0 or rng.chance(0.15) {
