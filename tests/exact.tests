@@ -80,6 +80,13 @@ fn is_surely_outside(value: Bounds, range: Range) -> Bool {
     or (range.excludes_zero and value.is_zero())
 }
 
+// Says whether a formula's range is surely wrong about a tree's value at one point.
+pub fn misses_value(f: Formula, tree: Tree, x: F64, y: F64) -> Bool {
+  range = f.range() else return false
+  value = value_of(tree, Point { x: exactly(x), y: exactly(y) }) catch e { return e is :undefined }
+  is_surely_outside(value, range)
+}
+
 // A range holds real numbers, so some of these are too large or too small for any float.
 fn random_number(edit rng: Rng, range: Range) -> Number {
   loop {

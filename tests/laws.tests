@@ -129,6 +129,12 @@ fn keeps_all(narrow: Formula, wide: Formula) -> Bool {
   is_range_kept and properties(wide).all(property => kept.has(property))
 }
 
+// Returns the part of a range between these ends, or all of it if no number is there.
+fn clipped(range: Range, low: F64, high: F64) -> Range {
+  limits = between(low, high) catch _ { return range }
+  limits.overlap(range) else range
+}
+
 test "narrowing keeps every property, and agrees with building the formula again" {
   functions = declare_all()
   var rng = random.new(each(0..4))
@@ -140,8 +146,9 @@ test "narrowing keeps every property, and agrees with building the formula again
     if not wide.variables().has("x") { continue }
 
     // Moving an end by one float is what would show a wobble in the rounding.
-    nudged = between(domain.x.low.nextafter(domain.x.high), domain.x.high) catch _ { domain.x }
-    for range in [random_range(edit rng, ends, domain.x), nudged.overlap(domain.x) else domain.x] {
+    raised = clipped(domain.x, domain.x.low.nextafter(domain.x.high), domain.x.high)
+    lowered = clipped(domain.x, domain.x.low, domain.x.high.nextafter(domain.x.low))
+    for range in [random_range(edit rng, ends, domain.x), raised, lowered] {
       narrow = wide.narrowed("x", range)
       if not keeps_all(narrow, wide) { panic("{wide} over {domain} lost something in {range}") }
       rebuilt = built(tree, Domain { ..domain, x: range }, functions)

@@ -104,10 +104,16 @@ pub fn random_domain(edit rng: Rng, ends: [F64]) -> Domain {
   Domain { x: random_range(edit rng, ends), y: random_range(edit rng, ends) }
 }
 
-// The ends and zero are where rules tend to go wrong. The range has to be finite.
+// The ends and zero are where rules tend to go wrong.
 fn random_number(edit rng: Rng, range: Range) -> F64 {
+  width = range.high - range.low
   loop {
-    inside = range.low + (range.high - range.low) * rng.float()
+    inside = if width.is_finite() {
+      range.low + width * rng.float()
+    } else {
+      pick(edit rng, extreme_ends)
+    }
+
     number = pick(edit rng, [range.low, range.high, 0.0, inside, inside, inside])
     if range.has(number) { return number }
   }

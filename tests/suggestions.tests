@@ -1,10 +1,11 @@
-import convexity { Formula, Goal, Range, between, constant }
+import convexity { Formula, Goal, between, constant }
 import random { Rng }
 import ./declarations { declare_all }
+import ./exact { misses_value }
 import ./helpers { at, x_in, y_in }
 import ./model {
-  Binary, Point, Tree, Unary, built, modest_ends, pick, random_domain, random_point, random_tree,
-  value_of,
+  Binary, Point, Tree, Unary, built, extreme_ends, modest_ends, pick, random_domain, random_point,
+  random_tree, value_of,
 }
 
 // Takes the first suggestion until the goal is met or there's none.
@@ -109,11 +110,14 @@ fn tempting_tree(edit rng: Rng) -> Tree {
 }
 
 test "every suggestion has the same values, and every identity is tried" {
+  set_time_limit(120s)
   functions = declare_all()
   var rng = random.new(each(0..4)), uses = Map<Text, Int>()
+  is_extreme = each(false, true)
+  ends = if is_extreme { extreme_ends[..] } else { modest_ends[..] }
   for _ in 0..20_000 {
     tree = if rng.chance(0.8) { tempting_tree(edit rng) } else { random_tree(edit rng, 4) }
-    domain = random_domain(edit rng, modest_ends)
+    domain = random_domain(edit rng, ends)
     f = built(tree, domain, functions)
     if not f.variables().has("x") { continue }
 
@@ -124,9 +128,17 @@ test "every suggestion has the same values, and every identity is tried" {
       expect suggestion.formula.is_defined() or not f.is_defined()
       for _ in 0..4 {
         point = random_point(edit rng, domain)
-        if value_of(tree, point)?.is_nan() == true { expect not suggestion.formula.is_defined() }
-        expected = range_at(f, point) else continue
-        found = range_at(suggestion.formula, point) else continue
+        expect not misses_value(suggestion.formula, tree, point.x, point.y)
+
+        // At an extreme point, floats can round a divisor to zero where the exact one isn't.
+        if not is_extreme and value_of(tree, point)?.is_nan() == true {
+          expect not suggestion.formula.is_defined()
+        }
+
+        expected = pinned(f, point).range() else continue
+        rewritten = pinned(suggestion.formula, point)
+        found = rewritten.range() else continue
+        expect not misses_value(rewritten, tree, point.x, point.y)
         uses.increment(suggestion.identity)
         if found.overlap(expected) is none { panic("{f} isn't {suggestion.formula} at {point}") }
       }
@@ -137,12 +149,13 @@ test "every suggestion has the same values, and every identity is tried" {
 }
 
 // Plain floats can't compare two forms at the edge of a domain, where they may round to opposite
-// sides of it. This range holds the exact value, and is seldom more than a few floats wide.
-fn range_at(f: Formula, point: Point) -> Range? {
-  var pinned = f
+// sides of it. This formula's range holds the exact value, and is seldom more than a few floats
+// wide.
+fn pinned(f: Formula, point: Point) -> Formula {
+  var narrow = f
   for name, value in at(point.x, point.y) {
-    if f.variables().has(name) { pinned = pinned.narrowed(name, between(value, value)) }
+    if f.variables().has(name) { narrow = narrow.narrowed(name, between(value, value)) }
   }
 
-  pinned.range()
+  narrow
 }
