@@ -1,36 +1,7 @@
 // This file is only here for its proofs, and the package's users can't import it.
-//
-// A proof has no real numbers, so the laws about values speak of integers of any size. Fractions
-// reduce to those, since multiplying by a common denominator changes no comparison.
 import ./convexity { Formula, Sign }
 import ./core/labels { Curvature, Direction, composed }
-
-// What a direction promises about a value, before and after its input rises.
-spec fn moves(direction: Direction, before: Int, after: Int) -> Bool {
-  match direction {
-    :constant => before == after
-    :increasing => before <= after
-    :decreasing => before >= after
-    :unknown => true
-  }
-}
-
-// What a curvature promises about the height of a graph, against that of a chord at the same place.
-spec fn bends(curvature: Curvature, graph: Int, chord: Int) -> Bool {
-  match curvature {
-    :constant | :affine => graph == chord
-    :convex => graph <= chord
-    :concave => graph >= chord
-    :unknown => true
-  }
-}
-
-// What a slope promises about a function's values at any two inputs.
-spec fn responds(slope: Direction, a: Int, b: Int, at_a: Int, at_b: Int) -> Bool {
-  (a > b or moves(slope, at_a, at_b))
-    and (b > a or moves(slope, at_b, at_a))
-    and (a != b or at_a == at_b)
-}
+import ./core/proofs/meaning { Heights, bends, moves, responds }
 
 // A function's operands are changed one at a time. The earlier ones took its value from `start` to
 // `before`, and now one more goes from `a` to `b`, which takes the value to `after`.
@@ -49,36 +20,62 @@ pub proof fn the_direction_rule_is_sound(
   claim moves(so_far.shared_with(operand.through(slope)), start, after)
 }
 
-// The same, where each operand is moved from its graph to its chord.
+// The same, where each operand is moved from its place on its graph to its start, its end and its
+// chord. Each height of `before` and `after` is the function's value with its operands moved there.
 pub proof fn the_operand_rule_is_sound(
   so_far: Curvature,
   operand: Curvature,
   slope: Direction,
-  graph: Int,
-  chord: Int,
-  start: Int,
-  before: Int,
-  after: Int,
+  heights: Heights,
+  before: Heights,
+  after: Heights,
 ) {
-  require bends(so_far, start, before), bends(operand, graph, chord)
-  require responds(slope, graph, chord, before, after)
+  require bends(so_far, before), bends(operand, heights), after.graph == before.graph
+  require responds(slope, heights.graph, heights.start, before.start, after.start)
+  require responds(slope, heights.graph, heights.end, before.end, after.end)
+  require responds(slope, heights.graph, heights.chord, before.chord, after.chord)
 
-  claim bends(so_far.shared_with(operand.through(slope)), start, after)
+  claim bends(so_far.shared_with(operand.through(slope)), after)
 }
 
-// `between` is the function's value once all of its operands are on their chords. If the function
-// or all that it depends on is constant, its graph and its chord are the same.
+// `on_chords` is the function's value once all of its operands are on their chords.
 pub proof fn the_composition_rule_is_sound(
   outer: Curvature,
   inner: Curvature,
-  graph: Int,
-  between: Int,
-  chord: Int,
+  whole: Heights,
+  on_chords: Int,
 ) {
-  require bends(inner, graph, between), bends(outer, between, chord)
-  require if outer is :constant or inner is :constant { graph == chord }
+  require min(whole.start, whole.end) <= whole.chord <= max(whole.start, whole.end)
+  require bends(inner, Heights { ..whole, chord: on_chords })
+  require bends(outer, Heights { ..whole, graph: on_chords })
 
-  claim bends(composed(outer, inner), graph, chord)
+  // A constant function has one value, wherever its operands are.
+  require if outer is :constant { whole.graph == on_chords }
+
+  claim bends(composed(outer, inner), whole)
+}
+
+// Joining two facts about one function neither invents a promise nor drops one.
+pub proof fn joined_directions_are_exact(a: Direction, b: Direction, before: Int, after: Int) {
+  claim moves(a.and_also(b), before, after) == (moves(a, before, after) and moves(b, before, after))
+}
+
+pub proof fn joined_curvatures_are_exact(a: Curvature, b: Curvature, heights: Heights) {
+  claim bends(a.and_also(b), heights) == (bends(a, heights) and bends(b, heights))
+}
+
+// The claims about narrowing rely on `implies`, so this ties it to values.
+pub proof fn a_direction_keeps_what_it_implies(
+  a: Direction,
+  b: Direction,
+  before: Int,
+  after: Int,
+) {
+  claim if a.implies(b) and moves(a, before, after) { moves(b, before, after) }
+}
+
+pub proof fn a_curvature_keeps_what_it_implies(a: Curvature, b: Curvature, heights: Heights) {
+  claim if a.implies(b) and bends(a, heights) { bends(b, heights) }
 }
 
 pub proof fn knowing_more_never_loses_a_direction(
@@ -94,6 +91,7 @@ pub proof fn knowing_more_never_loses_a_direction(
 
   claim better_so_far.shared_with(better_operand.through(better_slope))
     .implies(so_far.shared_with(operand.through(slope)))
+  claim better_so_far.and_also(better_slope).implies(so_far.and_also(slope))
 }
 
 pub proof fn knowing_more_never_loses_a_curvature(
@@ -108,6 +106,7 @@ pub proof fn knowing_more_never_loses_a_curvature(
 
   claim better_operand.through(better_slope).implies(operand.through(slope))
   claim better_other.shared_with(better_operand).implies(other.shared_with(operand))
+  claim better_other.and_also(better_operand).implies(other.and_also(operand))
   claim composed(better_other, better_operand).implies(composed(other, operand))
 }
 
