@@ -13,10 +13,18 @@ pub table Sign | is_nonnegative: Bool | is_nonpositive: Bool {
   unknown      | false                | false
 }
 
+spec fn has_sign(x: F64, sign: Sign) -> Bool {
+  (x >= 0.0 or not sign.is_nonnegative)
+    and (x <= 0.0 or not sign.is_nonpositive)
+    and (x != 0.0 or sign is not :positive | :negative)
+}
+
 // The real numbers from `low` to `high`. It includes its ends, unless one is infinite, or is a zero
 // and `excludes_zero` is true. That keeps exp(x) positive where its lower bound rounds to zero.
 pub type Range { pub readonly low: F64, pub readonly high: F64, pub readonly excludes_zero: Bool }
-  where low <= high
+  where low <= high and low < infinity and high > -infinity,
+    // Quotients rely on a range without zero being all on one side of it.
+    if excludes_zero { (low >= 0.0) != (high <= 0.0) } else { low <= 0.0 <= high }
 
 Range is Equal
 
@@ -61,12 +69,20 @@ pub fn Range.has(self, x: F64) -> Bool {
 
 // Says whether every number in this range is also in `other`.
 pub fn Range.is_within(self, other: Range) -> Bool {
+  claim every x: F64 {
+    if result and @has(x) { other.has(x) }
+  }
+
   other.low <= @low and @high <= other.high and (@excludes_zero or not other.excludes_zero)
 }
 
 pub fn Range.is_point(self) -> Bool { @low == @high }
 
 pub fn Range.sign(self) -> Sign {
+  claim every x: F64 {
+    if @has(x) { has_sign(x, result) }
+  }
+
   if @low >= 0.0 and @high <= 0.0 { return :zero }
   if @low >= 0.0 {
     return if @excludes_zero { :positive } else { :nonnegative }
@@ -84,6 +100,10 @@ internal fn Range.as_slope(self) -> Direction { direction_of(@low >= 0.0, @high 
 
 // Returns the numbers that are in both ranges, or none if there aren't any.
 pub fn Range.overlap(self, other: Range) -> Range? {
+  claim every x: F64 {
+    (result is some(both) and both.has(x)) == (@has(x) and other.has(x))
+  }
+
   low = max(@low, other.low)
   high = min(@high, other.high)
   excludes_zero = @excludes_zero or other.excludes_zero
@@ -93,12 +113,15 @@ pub fn Range.overlap(self, other: Range) -> Range? {
 
 // Returns the smallest range that contains both.
 internal fn Range.joined_with(self, other: Range) -> Range {
+  claim @is_within(result) and other.is_within(result)
+
   is_one_sided = @excludes_zero and @sign() == other.sign()
   spanning(min(@low, other.low), max(@high, other.high), is_one_sided)
 }
 
 pub fn Range.negated(self) -> Range {
   claim result.low == -@high and result.high == -@low and result.excludes_zero == @excludes_zero
+  claim every x: F64 { result.has(-x) == @has(x) }
 
   Range { low: 0.0 - @high, high: 0.0 - @low, excludes_zero: @excludes_zero }
 }
@@ -138,6 +161,12 @@ internal fn Range.over(self, divisor: Range) -> Range {
 
 // The range of the larger of two values.
 internal fn Range.larger(self, other: Range) -> Range {
+  claim every x: F64 {
+    every y: F64 {
+      if @has(x) and other.has(y) { result.has(max(x, y)) }
+    }
+  }
+
   either_is_positive = @is_within(positive) or other.is_within(positive)
   spanning(
     max(@low, other.low),
@@ -147,5 +176,9 @@ internal fn Range.larger(self, other: Range) -> Range {
 }
 
 internal fn Range.abs(self) -> Range {
+  claim every x: F64 {
+    if @has(x) { result.has(x.abs()) }
+  }
+
   spanning(max(0.0, max(@low, -@high)), max(-@low, @high), @excludes_zero)
 }
