@@ -2,6 +2,7 @@
 //
 // A result holds every exact answer. Narrower operands never give a wider result.
 import ./labels { Direction, direction_of }
+import ./proofs/arithmetic { is_product, is_quotient, is_sum }
 import ./rounding { infinity }
 
 pub table Sign | is_nonnegative: Bool | is_nonpositive: Bool {
@@ -127,6 +128,8 @@ pub fn Range.negated(self) -> Range {
 }
 
 internal fn Range.plus(self, other: Range) -> Range {
+  claim is_sum(result, self, other)
+
   cannot_cancel = (@low >= 0.0 and other.low >= 0.0) or (@high <= 0.0 and other.high <= 0.0)
   spanning(
     rounding.sum(@low, other.low).down,
@@ -136,6 +139,8 @@ internal fn Range.plus(self, other: Range) -> Range {
 }
 
 internal fn Range.times(self, other: Range) -> Range {
+  claim is_product(result, self, other)
+
   var low = infinity, high = -infinity
   for a in [@low, @high] {
     for b in [other.low, other.high] {
@@ -150,6 +155,8 @@ internal fn Range.times(self, other: Range) -> Range {
 
 internal fn Range.over(self, divisor: Range) -> Range {
   require divisor.excludes_zero
+
+  claim is_quotient(result, self, divisor)
 
   (top, bottom) = if divisor.low < 0.0 { (@negated(), divisor.negated()) } else { (self, divisor) }
   spanning(
