@@ -114,6 +114,8 @@ pub fn Definition.bracket(self, computed: F64) -> Bracket {
 
 // Returns none if the operands may leave the domain, or if the facts contradict each other.
 pub fn Definition.behavior(self, inputs: [Range]) -> Behavior? {
+  claim if result is some(behavior) { behavior.slopes.size == inputs.size }
+
   if first_outside(inputs, @domain) is not none { return none }
 
   var behavior = Behavior {

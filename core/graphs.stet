@@ -2,24 +2,25 @@
 //
 // The parts are a flat list in which operands come before what uses them, and equal parts are
 // stored once. So no pass recurses, and none repeats its work on a part that's used many times.
-import ./labels { Curvature, Direction, composed }
+import ./labels { Curvature, Direction }
 import ./operations { Operand, Operation }
 import ./ranges { Range }
+import ./shapes { Shape, is_negation, is_shape_of, shape_of }
 
 // A part's position in its graph.
 pub type Id = Size
 
-// What's known of a part. `own_curvature` and `slopes` describe its operation alone.
-pub type Shape {
-  pub readonly range: Range,
-  pub readonly curvature: Curvature,
-  pub readonly own_curvature: Curvature,
-  pub readonly slopes: List<Direction>,
-}
-  claim if @range.is_point() { @curvature is :constant }
-
 // `shape` is none if the part isn't known to have a value throughout the variables' ranges.
-pub data Part { operation: Operation, operands: List<Id>, shape: Shape? }
+// `inputs` is what was known of the operands when the shape was worked out.
+pub type Part {
+  pub readonly operation: Operation,
+  pub readonly operands: List<Id>,
+  pub readonly shape: Shape?,
+  pub readonly inputs: ProofOnly<List<Operand>>,
+}
+  claim if @shape is some(shape) {
+    @inputs.size == @operands.size and is_shape_of(shape, @operation, @inputs)
+  }
 
 pub fn Part.curvature(self) -> Curvature { @shape?.curvature else :unknown }
 
@@ -37,6 +38,29 @@ pub type Graph {
   pub readonly parts: List<Part> = [],
   pub readonly variables: Map<Text, Range> = Map(),
   ids: Map<Key, Id> = Map(),
+}
+  // No shape is out of date, however its part was merged, copied or narrowed.
+  claim every id, part in @parts { rests_on(part, @parts, id) }
+  // A variable has one range.
+  claim every part in @parts { is_declared_in(part.operation, @variables) }
+
+// Says that a part's shape came from the shapes of its operands, which are among the first `count`.
+pub spec fn rests_on(part: Part, parts: [Part], count: Int) -> Bool {
+  part.shape is none or are_known_as(part.operands, part.inputs, parts, count)
+}
+
+pub spec fn are_known_as(ids: [Id], inputs: [Operand], parts: [Part], count: Int) -> Bool {
+  count <= parts.size and inputs.size == ids.size and every at, id in ids {
+    id < count
+      and parts[id].shape is some(shape)
+      and shape.range == inputs[at].range
+      and shape.curvature == inputs[at].curvature
+  }
+}
+
+spec fn is_declared_in(operation: Operation, variables: Map<Text, Range>) -> Bool {
+  :variable(name, range) = operation else return true
+  variables.get(name) == range
 }
 
 // One formula had the same variable with two different ranges.
@@ -67,11 +91,9 @@ pub fn Graph.wrapped(take self, take operation: Operation) -> Graph {
   claim if old operation is :negate { negates(result, old self) }
 
   var graph = self
-  operands: List<Id> = [graph.root()]
-  shape = graph.shape_of(operation, operands)
 
   // Nothing uses the root yet, so this part is new.
-  part = Part { operation, operands, shape }
+  part = graph.part_for(operation, [graph.root()])
   graph.append(key_of(part), part)
   graph
 }
@@ -98,7 +120,18 @@ pub fn Graph.range_of(self, id: Id) -> Range {
 }
 
 // Returns one part as a formula of its own.
-pub fn Graph.extracted(self, root: Id) -> Graph {
+pub fn Graph.extracted(self, root: Id) -> Graph { @copied_into(Graph {}, root) }
+
+// The same, but it keeps every variable, so that it can stand in for the whole formula.
+pub fn Graph.rerooted(self, root: Id) -> Graph {
+  @copied_into(Graph { variables: @variables }, root)
+}
+
+spec fn is_copy(parts: [Part], id: Id, originals: [Part], original: Id) -> Bool {
+  id < parts.size and original < originals.size and parts[id].shape == originals[original].shape
+}
+
+fn Graph.copied_into(self, take empty: Graph, root: Id) -> Graph {
   var is_used = List.filled(root + 1, false)
   is_used[root] = true
   for id in reverse 0..=root {
@@ -106,8 +139,10 @@ pub fn Graph.extracted(self, root: Id) -> Graph {
     for operand in @parts[id].operands { is_used[operand] = true }
   }
 
-  var graph = Graph {}, ids = Map<Id, Id>()
+  var graph = empty, ids = Map<Id, Id>()
   for id, part in @parts[..=root] {
+    invariant every from, to in ids { is_copy(graph.parts, to, @parts, from) }
+
     if not is_used[id] { continue }
     ids[id] = graph.store(Part { ..part, operands: part.operands.map(operand => ids[operand]) })
   }
@@ -115,21 +150,21 @@ pub fn Graph.extracted(self, root: Id) -> Graph {
   graph
 }
 
-// The same, but it keeps every variable, so that it can stand in for the whole formula.
-pub fn Graph.rerooted(self, root: Id) -> Graph {
-  Graph { ..@extracted(root), variables: @variables }
-}
-
 // Returns the id of this operation on these operands, and adds that part if it's new.
 pub fn Graph.add(edit self, take operation: Operation, take operands: List<Id>) -> Id {
-  shape = @shape_of(operation, operands)
-  @store(Part { operation, operands, shape })
+  @store(@part_for(operation, operands))
 }
 
 fn Graph.store(edit self, take part: Part) -> Id {
+  proved require rests_on(part, @parts, @parts.size)
+
+  claim result < @parts.size and @parts[result].shape == part.shape
+  claim @parts.size >= old @parts.size
+  claim every id, before in old @parts { identical(@parts[id], before) }
+
   var key = key_of(part)
   while @ids.get(key) is some(id) {
-    if @parts[id].operation == part.operation { return id }
+    if @parts[id].operation == part.operation and @parts[id].shape == part.shape { return id }
     key.serial += 1
   }
 
@@ -138,7 +173,12 @@ fn Graph.store(edit self, take part: Part) -> Id {
 }
 
 fn Graph.append(edit self, take key: Key, take part: Part) {
-  if part.operation is :variable(name, range) { @variables[name] = range }
+  proved require rests_on(part, @parts, @parts.size)
+
+  if part.operation is :variable(name, range) {
+    if @variables.get_or_insert(name, range) != range { panic("callers refuse a second range") }
+  }
+
   @ids[key] = @parts.size
   @parts.push(part)
 }
@@ -155,55 +195,45 @@ fn Graph.absorb(edit self, other: Graph) -> Id fails ConflictingRanges {
 
   var ids = List<Id>()
   for part in other.parts {
+    invariant every from, to in ids { is_copy(@parts, to, other.parts, from) }
+
     ids.push(@store(Part { ..part, operands: part.operands.map(id => ids[id]) }))
   }
 
   ids[other.root()]
 }
 
-pub spec fn is_negation(negation: Shape?, original: Shape?) -> Bool {
-  before = original else return negation is none
-  after = negation else return false
-  after.range.low == -before.range.high
-    and after.range.high == -before.range.low
-    and after.range.excludes_zero == before.range.excludes_zero
-    and after.curvature == before.curvature.negated()
-    and after.slopes == [:decreasing]
+// Works out a new part, without adding it.
+fn Graph.part_for(self, take operation: Operation, take operands: List<Id>) -> Part {
+  claim identical(result.operation, old operation) and result.operands == old operands
+  claim rests_on(result, @parts, @parts.size)
+  claim if old operation is :negate and old operands.size == 1 and (old operands)[0] < @parts.size {
+    is_negation(result.shape, @parts[(old operands)[0]].shape)
+  }
+
+  inputs = @inputs_at(operands)
+    else return Part { operation, operands, shape: none, inputs: proof_only([]) }
+  shape = shape_of(operation, inputs)
+  Part { operation, operands, shape, inputs: proof_only(inputs) }
 }
 
-fn Graph.shape_of(self, operation: Operation, ids: [Id]) -> Shape? {
-  claim if operation is :negate and ids.size == 1 and ids[0] < @parts.size {
-    is_negation(result, @parts[ids[0]].shape)
+// Returns none if any of these parts may be undefined.
+fn Graph.inputs_at(self, ids: [Id]) -> List<Operand>? {
+  claim if result is some(inputs) {
+    are_known_as(ids, inputs, @parts, @parts.size)
+  } else {
+    any id in ids { id < @parts.size and @parts[id].shape is none }
   }
 
-  var operands = List<Operand>()
+  var inputs = List<Operand>()
   for at, id in ids {
-    invariant operands.size == at
-    invariant if at > 0 {
-      @parts[ids[0]].shape is some(first) and operands[0].range == first.range
-    }
+    invariant are_known_as(ids[..at], inputs, @parts, @parts.size)
 
     shape = try @parts[id].shape
-    operands.push(Operand { range: shape.range, is_constant: shape.curvature is :constant })
+    inputs.push(Operand { range: shape.range, curvature: shape.curvature })
   }
 
-  behavior = try operation.behavior(operands)
-  var inner: Curvature = if operation is :variable(_, _) { :affine } else { :constant }
-  for at, id in ids {
-    invariant if operation is :negate and ids.size == 1 {
-      inner == if at == 0 { :constant } else { @parts[ids[0]].curvature().negated() }
-    }
-
-    inner = inner.shared_with(@parts[id].curvature().through(behavior.slopes[at]))
-  }
-
-  own_curvature: Curvature = if behavior.range.is_point() { :constant } else { behavior.curvature }
-  Shape {
-    range: behavior.range,
-    curvature: composed(own_curvature, inner),
-    own_curvature,
-    slopes: behavior.slopes,
-  }
+  inputs
 }
 
 // Returns the same formula with another range for one variable, and every shape worked out again.
@@ -212,12 +242,12 @@ pub fn Graph.with_range(self, variable: Str, range: Range) -> Graph {
   graph.variables[variable] = range
   for part in @parts {
     is_changed = part.operation is :variable(name, _) and name == variable
-    _ = graph.add(
-      if is_changed { :variable(variable, range) } else { part.operation },
-      part.operands,
-    )
+    operation: Operation = if is_changed { :variable(variable, range) } else { part.operation }
+    graph.parts.push(graph.part_for(operation, part.operands))
   }
 
+  // Every part keeps its place and its key.
+  graph.ids = @ids
   graph
 }
 

@@ -46,7 +46,10 @@ pub fn Operation.symbol(self) -> Str {
   }
 }
 
-pub data Operand { range: Range, is_constant: Bool }
+pub data Operand { range: Range, curvature: Curvature }
+  where not range.is_point() or curvature is :constant
+
+pub fn Operand.is_constant(self) -> Bool { @curvature is :constant }
 
 // What holds of an operation while each operand moves freely in its range. `slopes` has its
 // direction in each operand.
@@ -91,7 +94,7 @@ fn affine(range: Range, take slopes: List<Direction>) -> Behavior {
 fn product(a: Operand, b: Operand) -> Behavior {
   Behavior {
     range: a.range.times(b.range),
-    curvature: if a.is_constant or b.is_constant { :affine } else { :unknown },
+    curvature: if a.is_constant() or b.is_constant() { :affine } else { :unknown },
     slopes: [b.range.as_slope(), a.range.as_slope()],
   }
 }
@@ -101,9 +104,9 @@ fn quotient(top: Operand, bottom: Operand) -> Behavior? {
   range = top.range.over(bottom.range)
 
   // The second derivative of c / x has the sign of c / x.
-  curvature: Curvature = if bottom.is_constant {
+  curvature: Curvature = if bottom.is_constant() {
     :affine
-  } else if top.is_constant {
+  } else if top.is_constant() {
     curvature_of(range.low >= 0.0, range.high <= 0.0)
   } else {
     :unknown
