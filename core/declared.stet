@@ -3,7 +3,7 @@
 // The facts are data and not callbacks. A narrower operand falls under every fact that a wider one
 // did, so no declaration can make narrowing lose a label.
 import ./curves
-import ./labels { Curvature, Direction }
+import ./labels { Curvature, Direction, curvature_of, direction_of }
 import ./operations { Behavior }
 import ./ranges { Range, anything, spanning }
 import ./rounding { Bracket, infinity }
@@ -83,8 +83,47 @@ pub fn defined(
   Definition { name, domain, evaluator, facts: clipped, tolerance }
 }
 
+pub spec fn are_within(inputs: [Range], limits: [Range]) -> Bool {
+  inputs.size <= limits.size and every at, input in inputs { input.is_within(limits[at]) }
+}
+
+// The promises of the facts that cover every operand's whole range, and no others.
+pub spec fn stated_curvature(facts: [JointFact], inputs: [Range]) -> Curvature {
+  if any fact in facts {
+    are_within(inputs, fact.over) and fact.curvature is :constant
+  } {
+    return :constant
+  }
+
+  curvature_of(
+    any fact in facts { are_within(inputs, fact.over) and fact.curvature.is_convex },
+    any fact in facts { are_within(inputs, fact.over) and fact.curvature.is_concave },
+  )
+}
+
+pub spec fn stated_slope(facts: [JointFact], inputs: [Range], at: Int) -> Direction {
+  direction_of(
+    any fact in facts {
+      are_within(inputs, fact.over) and direction_at(fact, at).is_increasing
+    },
+    any fact in facts {
+      are_within(inputs, fact.over) and direction_at(fact, at).is_decreasing
+    },
+  )
+}
+
+pub spec fn is_stated_value(facts: [JointFact], inputs: [Range], x: F64) -> Bool {
+  x.is_finite() and every fact in facts { not are_within(inputs, fact.over) or fact.values.has(x) }
+}
+
+spec fn direction_at(fact: JointFact, at: Int) -> Direction {
+  if 0 <= at < fact.directions.size { fact.directions[at] } else { :unknown }
+}
+
 // Returns the position of the first input that isn't within its limit.
 pub fn first_outside(inputs: [Range], limits: [Range]) -> Size? {
+  claim (result is none) == are_within(inputs, limits)
+
   for at, input in inputs {
     if not input.is_within(limits[at]) { return at }
   }
@@ -114,7 +153,16 @@ pub fn Definition.bracket(self, computed: F64) -> Bracket {
 
 // Returns none if the operands may leave the domain, or if the facts contradict each other.
 pub fn Definition.behavior(self, inputs: [Range]) -> Behavior? {
-  claim if result is some(behavior) { behavior.slopes.size == inputs.size }
+  claim if result is some(behavior) {
+    are_within(inputs, @domain)
+      and behavior.curvature == stated_curvature(@facts, inputs)
+      and behavior.slopes.size == inputs.size
+      and every at, slope in behavior.slopes { slope == stated_slope(@facts, inputs, at) }
+  }
+
+  claim if result is some(behavior) and inputs.size > 1 {
+    every x: F64 { behavior.range.has(x) == is_stated_value(@facts, inputs, x) }
+  }
 
   if first_outside(inputs, @domain) is not none { return none }
 
@@ -124,11 +172,34 @@ pub fn Definition.behavior(self, inputs: [Range]) -> Behavior? {
     slopes: List.filled(inputs.size, Direction.unknown),
   }
 
-  for fact in @facts {
+  for done, fact in @facts {
+    invariant behavior.curvature == stated_curvature(@facts[..done], inputs)
+    invariant behavior.slopes.size == inputs.size
+    invariant if inputs.size > 1 {
+      every x: F64 {
+        behavior.range.has(x) == is_stated_value(@facts[..done], inputs, x)
+      }
+    }
+
+    invariant every at, slope in behavior.slopes {
+      slope == stated_slope(@facts[..done], inputs, at)
+    }
+
     if first_outside(inputs, fact.over) is not none { continue }
     behavior.range = try behavior.range.overlap(fact.values)
     behavior.curvature = behavior.curvature.and_also(fact.curvature)
+    spec before = behavior
     for at, direction in fact.directions {
+      invariant behavior.slopes.size == inputs.size and behavior.curvature == before.curvature
+      invariant every other, slope in behavior.slopes {
+        slope
+          == if other < at {
+            before.slopes[other].and_also(fact.directions[other])
+          } else {
+            before.slopes[other]
+          }
+      }
+
       behavior.slopes[at] = behavior.slopes[at].and_also(direction)
     }
   }
