@@ -88,6 +88,9 @@ pub fn positive_up_to(high: F64) -> Range fails EmptyRange {
 // A formula is a value, and each operation returns a new one.
 pub type Formula { graph: Graph }
 
+// Lets proved.stet state laws about a formula's parts.
+internal spec fn Formula.inside(self) -> Graph { @graph }
+
 pub Formula is Shown {
   fn text(self) -> Text { writing.in_full(@graph) }
 }

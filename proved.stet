@@ -1,7 +1,43 @@
 // This file is only here for its proofs, and the package's users can't import it.
 import ./convexity { Formula, Sign }
+import ./core/graphs { directions_of }
 import ./core/labels { Curvature, Direction, composed }
-import ./core/proofs/meaning { Heights, bends, moves, responds }
+import ./core/proofs/meaning { Heights, Place, Trace, bends, moves, responds }
+import ./core/proofs/truth {
+  are_traces, curvatures_are_true, directions_are_true, directions_follow, only_rises,
+}
+
+// A formula's curvature is true along every line segment in its ranges. `traces` has the values of
+// its parts there, and `are_traces` says what's taken for granted of each operation alone.
+pub proof fn a_formula_bends_as_it_says(f: Formula, traces: [Trace], place: Place) {
+  require are_traces(traces, f.inside(), place), traces.size > 0
+
+  claim bends(f.curvature(), traces[traces.size - 1].heights())
+
+  curvatures_are_true(f.inside(), traces, place, traces.size)
+}
+
+// So is its direction in a variable, along every segment on which just that variable rises.
+pub proof fn a_formula_moves_as_it_says(f: Formula, name: Str, traces: [Trace], place: Place) {
+  require are_traces(traces, f.inside(), place),
+    traces.size > 0,
+    only_rises(name, traces, f.inside())
+
+  spec whole = traces[traces.size - 1]
+  claim if f.direction(name) returns some(direction) {
+    moves(direction, whole.start.output, whole.end.output)
+  }
+
+  directions_follow(f.inside().parts, name)
+  directions_are_true(
+    f.inside(),
+    traces,
+    place,
+    name,
+    directions_of(f.inside().parts, name),
+    traces.size,
+  )
+}
 
 // A function's operands are changed one at a time. The earlier ones took its value from `start` to
 // `before`, and now one more goes from `a` to `b`, which takes the value to `after`.

@@ -2,7 +2,7 @@
 //
 // The parts are a flat list in which operands come before what uses them, and equal parts are
 // stored once. So no pass recurses, and none repeats its work on a part that's used many times.
-import ./labels { Curvature, Direction }
+import ./labels { Curvature, Direction, direction_of }
 import ./operations { Operand, Operation }
 import ./ranges { Range }
 import ./shapes { Shape, is_negation, is_shape_of, shape_of }
@@ -280,16 +280,46 @@ pub spec fn directions_of(parts: [Part], variable: Str) -> [Direction] {
 
   last = parts.last() else return []
   earlier = directions_of(parts[..parts.size - 1], variable)
-  earlier + [last.direction_in(variable, earlier)]
+  earlier + [direction_from(last, variable, earlier)]
+}
+
+// A part's direction has just the promises that all of its operands pass on.
+pub spec fn direction_from(part: Part, variable: Str, earlier: [Direction]) -> Direction {
+  shape = part.shape else return :unknown
+  if shape.curvature is :constant { return :constant }
+  if part.operation is :variable(name, _) and name == variable { return :increasing }
+  pushed_by(part.operands, shape.slopes, earlier, part.operands.size)
+}
+
+pub spec fn pushed_by(
+  operands: [Id],
+  slopes: [Direction],
+  earlier: [Direction],
+  count: Int,
+) -> Direction {
+  require count <= operands.size, count <= slopes.size
+
+  direction_of(
+    every at in 0..count {
+      (earlier.get(operands[at]) else :unknown).through(slopes[at]).is_increasing
+    },
+    every at in 0..count {
+      (earlier.get(operands[at]) else :unknown).through(slopes[at]).is_decreasing
+    },
+  )
 }
 
 fn Part.direction_in(self, variable: Str, earlier: [Direction]) -> Direction {
+  claim result == direction_from(self, variable, earlier)
+
   shape = @shape else return :unknown
   if shape.curvature is :constant { return :constant }
   if @operation is :variable(name, _) and name == variable { return :increasing }
 
   var direction = Direction.constant
   for at, id in @operands {
+    invariant direction == pushed_by(@operands, shape.slopes, earlier, at)
+
     direction = direction.shared_with(earlier[id].through(shape.slopes[at]))
   }
 

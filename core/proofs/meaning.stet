@@ -34,3 +34,57 @@ pub spec fn bends(curvature: Curvature, heights: Heights) -> Bool {
     :unknown => true
   }
 }
+
+// The values of an operation's operands, and its answer for them.
+pub spec data Call { inputs: List<Int>, output: Int }
+
+// What an operation's slopes promise: its answer doesn't fall unless some operand pushes it down.
+pub spec fn obeys(slopes: [Direction], before: Call, after: Call) -> Bool {
+  before.output <= after.output or any at, slope in slopes {
+    at < before.inputs.size
+      and at < after.inputs.size
+      and may_lower(slope, before.inputs[at], after.inputs[at])
+  }
+}
+
+pub spec fn may_lower(slope: Direction, before: Int, after: Int) -> Bool {
+  (before < after and not slope.is_increasing) or (before > after and not slope.is_decreasing)
+}
+
+// A place on a line segment, which weighs the two ends as a mean does.
+pub spec data Place { start: Int, end: Int }
+
+pub spec fn is_chord(chord: Int, place: Place, start: Int, end: Int) -> Bool {
+  opaque
+  place.start >= 0
+    and place.end >= 0
+    and place.start + place.end > 0
+    and chord * (place.start + place.end) == start * place.start + end * place.end
+}
+
+// One part's calls as the variables go along a line segment: at its ends, at a place on it, and
+// with each operand on its own chord at that place. `chord` is the height of this part's chord
+// there.
+pub spec data Trace { start: Call, end: Call, graph: Call, on_chords: Call, chord: Int }
+
+pub spec fn Trace.heights(self) -> Heights {
+  Heights { start: @start.output, end: @end.output, graph: @graph.output, chord: @chord }
+}
+
+pub spec fn Trace.has_operands(self, count: Int) -> Bool {
+  @start.inputs.size == count
+    and @end.inputs.size == count
+    and @graph.inputs.size == count
+    and @on_chords.inputs.size == count
+}
+
+pub spec fn Trace.operand(self, at: Int) -> Heights {
+  require @has_operands(@start.inputs.size), 0 <= at < @start.inputs.size
+
+  Heights {
+    start: @start.inputs[at],
+    end: @end.inputs[at],
+    graph: @graph.inputs[at],
+    chord: @on_chords.inputs[at],
+  }
+}

@@ -1,0 +1,158 @@
+// Every label of every part is true, if each operation alone does what's stated of it.
+import ../graphs { Graph, Part, direction_from, directions_of, rests_on }
+import ../labels { Direction }
+import ../operations { Operand }
+import ../shapes { Shape }
+import ./meaning { Call, Heights, Place, Trace, bends, is_chord, moves, obeys }
+
+// Says that `traces` has the values of each defined part along one line segment.
+pub spec fn are_traces(traces: [Trace], graph: Graph, place: Place) -> Bool {
+  traces.size == graph.parts.size
+    and every id, part in graph.parts { is_trace(traces, id, part, place) }
+}
+
+spec fn is_trace(traces: [Trace], id: Int, part: Part, place: Place) -> Bool {
+  require 0 <= id < traces.size
+
+  shape = part.shape else return true
+  trace = traces[id]
+  trace.has_operands(part.operands.size)
+    and (every at, operand in part.operands {
+      operand < traces.size and trace.operand(at) == traces[operand].heights()
+    })
+    and is_chord(trace.chord, place, trace.start.output, trace.end.output)
+    and (not shape.range.is_point() or is_level(trace))
+    and if part.operation is :variable(_, _) {
+      trace.graph.output == trace.chord
+    } else {
+      not are_constants_true(part.inputs, trace) or has_own_facts(shape, trace)
+    }
+}
+
+// A product's own facts are allowed to rely on an operand that's called constant being so.
+pub spec fn are_constants_true(inputs: [Operand], trace: Trace) -> Bool {
+  trace.has_operands(inputs.size) and every at, input in inputs {
+    not input.is_constant() or bends(:constant, trace.operand(at))
+  }
+}
+
+pub spec fn is_level(trace: Trace) -> Bool {
+  trace.start.output == trace.end.output == trace.graph.output == trace.on_chords.output
+}
+
+// Says that an operation's slopes and its own curvature are true of these calls.
+pub spec fn has_own_facts(shape: Shape, trace: Trace) -> Bool {
+  obeys_both_ways(shape.slopes, trace.start, trace.end)
+    and obeys_both_ways(shape.slopes, trace.start, trace.graph)
+    and obeys_both_ways(shape.slopes, trace.graph, trace.on_chords)
+    and bends(shape.own_curvature, Heights { ..trace.heights(), graph: trace.on_chords.output })
+    and (shape.own_curvature is not :constant or is_level(trace))
+}
+
+pub spec fn obeys_both_ways(slopes: [Direction], a: Call, b: Call) -> Bool {
+  obeys(slopes, a, b) and obeys(slopes, b, a)
+}
+
+// Says that from the segment's start to its end, one variable doesn't fall and the rest are held.
+pub spec fn only_rises(variable: Str, traces: [Trace], graph: Graph) -> Bool {
+  traces.size == graph.parts.size and every id, part in graph.parts {
+    if part.operation is :variable(name, _) {
+      moves(
+        if name == variable { :increasing } else { :constant },
+        traces[id].start.output,
+        traces[id].end.output,
+      )
+    }
+  }
+}
+
+pub proof fn a_level_chord(chord: Int, place: Place, start: Int, end: Int) {
+  require is_chord(chord, place, start, end)
+
+  claim if start == end { chord == start }
+
+  unfold is_chord(chord, place, start, end)
+}
+
+proof fn one_curvature_is_true(part: Part, shape: Shape, trace: Trace) {
+  require part.shape is some(found) and identical(found, shape),
+    trace.has_operands(part.operands.size)
+  require every at, input in part.inputs { bends(input.curvature, trace.operand(at)) }
+  require trace.start.output != trace.end.output or trace.chord == trace.start.output
+  require has_own_facts(shape, trace), part.operation is not :variable(_, _)
+
+  claim bends(shape.curvature, trace.heights())
+}
+
+pub proof fn curvatures_are_true(graph: Graph, traces: [Trace], place: Place, count: Int) {
+  require are_traces(traces, graph, place), 0 <= count <= graph.parts.size
+  decreases count
+
+  claim every id in 0..count { bends(graph.parts[id].curvature(), traces[id].heights()) }
+
+  if count == 0 { return }
+  curvatures_are_true(graph, traces, place, count - 1)
+  part = graph.parts[count - 1]
+  trace = traces[count - 1]
+  prove is_trace(traces, count - 1, part, place) and rests_on(part, graph.parts, count - 1)
+  if part.shape is some(shape) {
+    a_level_chord(trace.chord, place, trace.start.output, trace.end.output)
+    if part.operation is not :variable(_, _) {
+      prove every at, input in part.inputs { bends(input.curvature, trace.operand(at)) }
+      one_curvature_is_true(part, shape, trace)
+    }
+
+    prove bends(shape.curvature, trace.heights())
+  }
+}
+
+// Says that each part's direction follows from those of its operands.
+pub spec fn are_directions(directions: [Direction], parts: [Part], variable: Str) -> Bool {
+  directions.size == parts.size
+    and every id, part in parts { directions[id] == direction_from(part, variable, directions) }
+}
+
+pub proof fn directions_follow(parts: [Part], variable: Str) {
+  require parts.size <= Size.max_items(),
+    every id, part in parts {
+      part.shape is none or every operand in part.operands { operand < id }
+    }
+
+  decreases parts.size
+
+  claim are_directions(directions_of(parts, variable), parts, variable)
+
+  if parts.size > 0 { directions_follow(parts[..parts.size - 1], variable) }
+}
+
+pub proof fn directions_are_true(
+  graph: Graph,
+  traces: [Trace],
+  place: Place,
+  variable: Str,
+  directions: [Direction],
+  count: Int,
+) {
+  require are_traces(traces, graph, place), only_rises(variable, traces, graph)
+  require are_directions(directions, graph.parts, variable), 0 <= count <= graph.parts.size
+  decreases count
+
+  claim every id in 0..count {
+    moves(directions[id], traces[id].start.output, traces[id].end.output)
+  }
+
+  if count == 0 { return }
+  directions_are_true(graph, traces, place, variable, directions, count - 1)
+  curvatures_are_true(graph, traces, place, count)
+  part = graph.parts[count - 1]
+  trace = traces[count - 1]
+  prove is_trace(traces, count - 1, part, place) and rests_on(part, graph.parts, count - 1)
+  if part.shape is some(shape) {
+    prove are_constants_true(part.inputs, trace)
+    prove every at, operand in part.operands {
+      moves(directions[operand], trace.start.inputs[at], trace.end.inputs[at])
+    }
+
+    prove moves(direction_from(part, variable, directions), trace.start.output, trace.end.output)
+  }
+}
