@@ -2,6 +2,7 @@
 import ./curves
 import ./declared { Definition }
 import ./labels { Curvature, Direction, curvature_of }
+import ./proofs/extremes { is_extreme, is_led_by }
 import ./ranges { Range, nonnegative, positive, spanning }
 
 pub type Operation =
@@ -157,9 +158,21 @@ fn log(input: Range) -> Behavior? {
 // An operand that can never pass the leader has no effect. A tie for the lead goes to the one that
 // can rise furthest, or narrowing another to a point could take the lead from it.
 fn maximum(inputs: [Range]) -> Behavior {
+  claim is_extreme(result.slopes, result.curvature, inputs, :maximum)
+
   leader = inputs.find_max_by(input => (input.low, input.high)) else panic("there's an operand")
   var range = inputs[leader], slopes = List<Direction>()
   for at, input in inputs {
+    invariant slopes.size == at
+    invariant every other, slope in slopes {
+      slope
+        == if other == leader or inputs[other].high > inputs[leader].low {
+          :increasing
+        } else {
+          :constant
+        }
+    }
+
     range = range.larger(input)
     slopes.push(
       if at == leader or input.high > inputs[leader].low { :increasing } else { :constant }
@@ -167,11 +180,22 @@ fn maximum(inputs: [Range]) -> Behavior {
   }
 
   contenders = slopes.count(slope => slope is :increasing)
-  Behavior { range, curvature: if contenders == 1 { :affine } else { :convex }, slopes }
+  curvature: Curvature = if contenders == 1 { :affine } else { :convex }
+  prove is_led_by(leader, slopes, curvature, inputs, :maximum)
+  Behavior { range, curvature, slopes }
 }
 
 fn minimum(inputs: [Range]) -> Behavior {
-  mirrored = maximum(inputs.map(input => input.negated()))
+  claim is_extreme(result.slopes, result.curvature, inputs, :minimum)
+
+  negated = inputs.map(input => input.negated())
+  mirrored = maximum(negated)
+  prove every leader in 0..inputs.size {
+    if is_led_by(leader, mirrored.slopes, mirrored.curvature, negated, :maximum) {
+      is_led_by(leader, mirrored.slopes, mirrored.curvature.negated(), inputs, :minimum)
+    }
+  }
+
   Behavior { ..mirrored, range: mirrored.range.negated(), curvature: mirrored.curvature.negated() }
 }
 

@@ -88,3 +88,16 @@ pub spec fn Trace.operand(self, at: Int) -> Heights {
     chord: @on_chords.inputs[at],
   }
 }
+
+// The heights of the operation alone, whose graph is over the operands' chords.
+pub spec fn Trace.own_heights(self) -> Heights {
+  Heights { ..@heights(), graph: @on_chords.output }
+}
+
+pub spec fn Trace.has_chords(self, place: Place) -> Bool {
+  @has_operands(@start.inputs.size)
+    and is_chord(@chord, place, @start.output, @end.output)
+    and every at, chord in @on_chords.inputs {
+      is_chord(chord, place, @start.inputs[at], @end.inputs[at])
+    }
+}
