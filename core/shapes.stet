@@ -1,6 +1,6 @@
 // Works out what's known of a part, from its operation and what's known of its operands.
 import ./labels { Curvature, Direction, composed, curvature_of }
-import ./operations { Operand, Operation }
+import ./operations { Behavior, Operand, Operation }
 import ./ranges { Range }
 
 // What's known of a part. `own_curvature` and `slopes` describe its operation alone.
@@ -43,13 +43,21 @@ pub spec fn is_shape_of(shape: Shape, operation: Operation, inputs: [Operand]) -
 
 // Says that a shape's range, slopes and own curvature are what its operation gives.
 pub spec fn has_behavior(shape: Shape, operation: Operation, inputs: [Operand]) -> Bool {
-  opaque
-  inputs.size <= Size.max_items()
-    and operation.behavior(inputs) is some(behavior)
+  behavior_of(operation, inputs) is some(behavior)
     and identical(shape.range, behavior.range)
     and shape.slopes == behavior.slopes
     and shape.own_curvature
       == if behavior.range.is_point() { :constant } else { behavior.curvature }
+}
+
+// This keeps a proof from looking into every operation when it needs none of them.
+pub spec fn behavior_of(operation: Operation, inputs: [Operand]) -> Behavior? {
+  opaque
+  if inputs.size <= Size.max_items() { operation.behavior(inputs) } else { none }
+}
+
+pub spec fn gives(operation: Operation, inputs: [Operand], behavior: Behavior) -> Bool {
+  behavior_of(operation, inputs) is some(found) and identical(found, behavior)
 }
 
 // Says that a shape's curvature is its own, composed with the bends that its operands pass on.

@@ -62,10 +62,25 @@ pub spec fn is_chord(chord: Int, place: Place, start: Int, end: Int) -> Bool {
     and chord * (place.start + place.end) == start * place.start + end * place.end
 }
 
+pub proof fn a_level_chord(chord: Int, place: Place, start: Int, end: Int) {
+  require is_chord(chord, place, start, end)
+
+  claim if start == end { chord == start }
+
+  unfold is_chord(chord, place, start, end)
+}
+
 // One part's calls as the variables go along a line segment: at its ends, at a place on it, and
 // with each operand on its own chord at that place. `chord` is the height of this part's chord
 // there.
-pub spec data Trace { start: Call, end: Call, graph: Call, on_chords: Call, chord: Int }
+pub spec data Trace {
+  start: Call,
+  end: Call,
+  graph: Call,
+  on_chords: Call,
+  chord: Int,
+  denominator: Int,
+}
 
 pub spec fn Trace.heights(self) -> Heights {
   Heights { start: @start.output, end: @end.output, graph: @graph.output, chord: @chord }

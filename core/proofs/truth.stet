@@ -1,9 +1,11 @@
 // Every label of every part is true, if each operation alone does what's stated of it.
 import ../graphs { Graph, Part, direction_from, directions_of, rests_on }
 import ../labels { Direction }
-import ../operations { Operand }
 import ../shapes { Shape }
-import ./meaning { Call, Heights, Place, Trace, bends, is_chord, moves, obeys }
+import ./meaning { Place, Trace, a_level_chord, bends, is_chord, moves }
+import ./own_facts {
+  are_constants_true, has_own_facts, is_arithmetic, is_computed, is_level, arithmetic_has_its_facts,
+}
 
 // Says that `traces` has the values of each defined part along one line segment.
 pub spec fn are_traces(traces: [Trace], graph: Graph, place: Place) -> Bool {
@@ -24,33 +26,33 @@ spec fn is_trace(traces: [Trace], id: Int, part: Part, place: Place) -> Bool {
     and (not shape.range.is_point() or is_level(trace))
     and if part.operation is :variable(_, _) {
       trace.graph.output == trace.chord
+    } else if is_arithmetic(part.operation) {
+      is_computed(part.operation, part.inputs, shape.range, trace)
     } else {
-      not are_constants_true(part.inputs, trace) or has_own_facts(shape, trace)
+      has_own_facts(shape, trace)
     }
 }
 
-// A product's own facts are allowed to rely on an operand that's called constant being so.
-pub spec fn are_constants_true(inputs: [Operand], trace: Trace) -> Bool {
-  trace.has_operands(inputs.size) and every at, input in inputs {
-    not input.is_constant() or bends(:constant, trace.operand(at))
+proof fn a_part_has_its_facts(graph: Graph, traces: [Trace], place: Place, id: Int) {
+  require are_traces(traces, graph, place), 0 <= id < graph.parts.size
+  require every earlier in 0..id {
+    bends(graph.parts[earlier].curvature(), traces[earlier].heights())
   }
-}
 
-pub spec fn is_level(trace: Trace) -> Bool {
-  trace.start.output == trace.end.output == trace.graph.output == trace.on_chords.output
-}
+  spec part = graph.parts[id]
+  claim if part.shape is some(shape) and part.operation is not :variable(_, _) {
+    has_own_facts(shape, traces[id])
+  }
 
-// Says that an operation's slopes and its own curvature are true of these calls.
-pub spec fn has_own_facts(shape: Shape, trace: Trace) -> Bool {
-  obeys_both_ways(shape.slopes, trace.start, trace.end)
-    and obeys_both_ways(shape.slopes, trace.start, trace.graph)
-    and obeys_both_ways(shape.slopes, trace.graph, trace.on_chords)
-    and bends(shape.own_curvature, Heights { ..trace.heights(), graph: trace.on_chords.output })
-    and (shape.own_curvature is not :constant or is_level(trace))
-}
+  prove is_trace(traces, id, part, place) and rests_on(part, graph.parts, id)
+  if part.shape is some(shape) and is_arithmetic(part.operation) {
+    prove every at, operand in part.operands {
+      is_trace(traces, operand, graph.parts[operand], place)
+    }
 
-pub spec fn obeys_both_ways(slopes: [Direction], a: Call, b: Call) -> Bool {
-  obeys(slopes, a, b) and obeys(slopes, b, a)
+    prove traces[id].has_chords(place) and are_constants_true(part.inputs, traces[id])
+    arithmetic_has_its_facts(part.operation, part.inputs, shape, traces[id], place)
+  }
 }
 
 // Says that from the segment's start to its end, one variable doesn't fall and the rest are held.
@@ -64,14 +66,6 @@ pub spec fn only_rises(variable: Str, traces: [Trace], graph: Graph) -> Bool {
       )
     }
   }
-}
-
-pub proof fn a_level_chord(chord: Int, place: Place, start: Int, end: Int) {
-  require is_chord(chord, place, start, end)
-
-  claim if start == end { chord == start }
-
-  unfold is_chord(chord, place, start, end)
 }
 
 proof fn one_curvature_is_true(part: Part, shape: Shape, trace: Trace) {
@@ -92,6 +86,7 @@ pub proof fn curvatures_are_true(graph: Graph, traces: [Trace], place: Place, co
 
   if count == 0 { return }
   curvatures_are_true(graph, traces, place, count - 1)
+  a_part_has_its_facts(graph, traces, place, count - 1)
   part = graph.parts[count - 1]
   trace = traces[count - 1]
   prove is_trace(traces, count - 1, part, place) and rests_on(part, graph.parts, count - 1)
@@ -144,11 +139,11 @@ pub proof fn directions_are_true(
   if count == 0 { return }
   directions_are_true(graph, traces, place, variable, directions, count - 1)
   curvatures_are_true(graph, traces, place, count)
+  a_part_has_its_facts(graph, traces, place, count - 1)
   part = graph.parts[count - 1]
   trace = traces[count - 1]
   prove is_trace(traces, count - 1, part, place) and rests_on(part, graph.parts, count - 1)
   if part.shape is some(shape) {
-    prove are_constants_true(part.inputs, trace)
     prove every at, operand in part.operands {
       moves(directions[operand], trace.start.inputs[at], trace.end.inputs[at])
     }
