@@ -1,4 +1,5 @@
 // The ranges of exponentials, logarithms, powers and other functions that only rise.
+import ./proofs/arithmetic { is_product }
 import ./ranges { Range, anything, nonnegative, positive, spanning }
 import ./rounding { Bracket, around, exactly, infinity }
 
@@ -58,8 +59,17 @@ pub fn log(range: Range) -> Range {
 pub fn is_whole(x: F64) -> Bool { x == x.floor() }
 pub fn is_even(x: F64) -> Bool { is_whole(x) and x == 2.0 * (x / 2.0).floor() }
 
+pub spec fn can_be_raised(range: Range, exponent: F64) -> Bool {
+  (range.low >= 0.0 or is_whole(exponent)) and (range.excludes_zero or not (exponent < 0.0))
+}
+
 // Returns none if the range has a number that can't be raised to this exponent.
 pub fn power(range: Range, exponent: F64) -> Range? {
+  claim (result is not none) == can_be_raised(range, exponent)
+  claim if exponent == 2.0 {
+    result is some(squared) and is_product(squared, range.abs(), range.abs())
+  }
+
   if exponent == 0.0 { return spanning(1.0, 1.0) }
   if range.low < 0.0 and not is_whole(exponent) { return none }
   if exponent < 0.0 and not range.excludes_zero { return none }
@@ -89,6 +99,8 @@ const most_factors = 64
 fn rising_power(range: Range, exponent: F64) -> Range {
   require range.low >= 0.0, exponent > 0.0
 
+  claim if exponent == 2.0 { is_product(result, range, range) }
+
   if exponent == 0.5 {
     low = rounding.square_root(range.low).down
     return spanning(low, rounding.square_root(range.high).up, range.excludes_zero)
@@ -96,7 +108,13 @@ fn rising_power(range: Range, exponent: F64) -> Range {
 
   if is_whole(exponent) and exponent.to_int(1, most_factors) is some(factors) {
     var product = range
-    for _ in 1..factors { product = product.times(range) }
+    for count in 1..factors {
+      invariant if count == 1 { identical(product, range) }
+      invariant if count == 2 { is_product(product, range, range) }
+
+      product = product.times(range)
+    }
+
     return product
   }
 

@@ -2,7 +2,8 @@
 import ./curves
 import ./declared { Definition }
 import ./labels { Curvature, Direction, curvature_of }
-import ./proofs/extremes { is_extreme, is_led_by }
+import ./proofs/extremes { is_extreme, is_extreme_range, is_led_by }
+import ./proofs/own_ranges { is_in_domain, is_range_of }
 import ./ranges { Range, nonnegative, positive, spanning }
 
 pub type Operation =
@@ -58,6 +59,12 @@ pub data Behavior { range: Range, curvature: Curvature, slopes: List<Direction> 
 
 // Returns none if the operands' ranges reach outside the operation's domain.
 pub fn Operation.behavior(self, operands: [Operand]) -> Behavior? {
+  claim if result is some(behavior) {
+    is_in_domain(self, operands) and is_range_of(behavior.range, self, operands)
+  } else {
+    not is_in_domain(self, operands) or self is :declared(_)
+  }
+
   claim if self is :negate and operands.size == 1 {
     result is some(behavior)
       and behavior.range == operands[0].range.negated()
@@ -159,11 +166,13 @@ fn log(input: Range) -> Behavior? {
 // can rise furthest, or narrowing another to a point could take the lead from it.
 fn maximum(inputs: [Range]) -> Behavior {
   claim is_extreme(result.slopes, result.curvature, inputs, :maximum)
+  claim is_extreme_range(result.range, inputs, :maximum)
 
   leader = inputs.find_max_by(input => (input.low, input.high)) else panic("there's an operand")
   var range = inputs[leader], slopes = List<Direction>()
   for at, input in inputs {
     invariant slopes.size == at
+    invariant is_extreme_range(range, [inputs[leader]] + inputs[..at], :maximum)
     invariant every other, slope in slopes {
       slope
         == if other == leader or inputs[other].high > inputs[leader].low {
@@ -187,6 +196,7 @@ fn maximum(inputs: [Range]) -> Behavior {
 
 fn minimum(inputs: [Range]) -> Behavior {
   claim is_extreme(result.slopes, result.curvature, inputs, :minimum)
+  claim is_extreme_range(result.range, inputs, :minimum)
 
   negated = inputs.map(input => input.negated())
   mirrored = maximum(negated)

@@ -183,6 +183,9 @@ internal fn Range.larger(self, other: Range) -> Range {
 }
 
 internal fn Range.abs(self) -> Range {
+  claim result.low == if @low > 0.0 { @low } else if @high < 0.0 { -@high } else { 0.0 }
+  claim result.high == if -@low > @high { -@low } else { @high }
+  claim result.excludes_zero == @excludes_zero
   claim every x: F64 {
     if @has(x) { result.has(x.abs()) }
   }

@@ -15,7 +15,7 @@ spec fn covers(range: Range, bracket: Bracket) -> Bool {
 }
 
 // Says that a range has an exact answer, given the answer's bounds and whether it's zero.
-spec fn holds_answer(range: Range, bounds: Bracket, is_zero: Bool) -> Bool {
+pub spec fn holds_answer(range: Range, bounds: Bracket, is_zero: Bool) -> Bool {
   covers(range, bounds) and not (is_zero and range.excludes_zero and reaches(range, 0.0))
 }
 

@@ -48,6 +48,21 @@ pub spec fn is_led_by(
   }
 }
 
+pub spec fn is_extreme_range(range: Range, inputs: [Range], extreme: Extreme) -> Bool {
+  (every input in inputs {
+    worst(input, extreme) <= worst(range, extreme) and best(input, extreme) <= best(range, extreme)
+  })
+    and (any input in inputs { worst(input, extreme) == worst(range, extreme) })
+    and (any input in inputs { best(input, extreme) == best(range, extreme) })
+    and range.excludes_zero
+      == ((any input in inputs { beats_zero(input, extreme) })
+        or every input in inputs { input.excludes_zero })
+}
+
+pub spec fn beats_zero(range: Range, extreme: Extreme) -> Bool {
+  range.excludes_zero and worst(range, extreme) >= 0.0
+}
+
 // Says that a call gives the greatest or the least of its inputs.
 pub spec fn picks(call: Call, extreme: Extreme) -> Bool {
   call.inputs.has(call.output)
