@@ -281,6 +281,8 @@ fn by_name<T: Copy + Owned>(entries: Map<Text, T>) -> Map<Text, T> {
 // more.
 pub fn Formula.narrowed(self, name: Str, range: Range) -> Formula
     fails UnknownVariable | NotNarrower {
+  claim succeeds == (@graph.variables.get(name) is some(wide) and range.is_within(wide))
+
   declared = @graph.variables.get(name) else fail UnknownVariable { name }
   if not range.is_within(declared) { fail NotNarrower { name, declared, requested: range } }
   Formula { graph: @graph.with_range(name, range) }

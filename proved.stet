@@ -1,8 +1,10 @@
 // This file is only here for its proofs, and the package's users can't import it.
-import ./convexity { Formula, Sign }
+import ./convexity { Formula, Range, Sign }
 import ./core/graphs { directions_of }
 import ./core/labels { Curvature, Direction, composed }
 import ./core/proofs/meaning { Heights, Place, Trace, bends, moves, responds }
+import ./core/proofs/narrowing { curves_narrow, directions_are_kept, parts_are_kept }
+import ./core/proofs/order { rounding_keeps_order }
 import ./core/proofs/truth {
   are_traces, curvatures_are_true, directions_are_true, directions_follow, only_rises,
 }
@@ -37,6 +39,51 @@ pub proof fn a_formula_moves_as_it_says(f: Formula, name: Str, traces: [Trace], 
     directions_of(f.inside().parts, name),
     traces.size,
   )
+}
+
+// Narrowing keeps a formula defined, and keeps its range, its sign, its curvature and its direction
+// in each variable. The second `require` is what's taken for granted of floats.
+pub proof fn narrowing_loses_nothing(
+  f: Formula,
+  name: Str,
+  range: Range,
+  narrow: Formula,
+  asked: Str,
+) {
+  require f.narrowed(name, range) returns found and identical(found, narrow)
+  require rounding_keeps_order(), curves_narrow(narrow.inside(), f.inside())
+
+  claim if f.range() returns some(before) {
+    narrow.range() is some(after) and after.is_within(before)
+  }
+
+  claim if f.sign() returns before and narrow.sign() returns after { keeps_sign(after, before) }
+  claim if f.curvature() returns before { narrow.curvature().implies(before) }
+  claim if f.direction(asked) returns some(before) and narrow.direction(asked) returns found {
+    found is some(after) and after.implies(before)
+  }
+
+  spec (parts, wide_parts) = (narrow.inside().parts, f.inside().parts)
+  parts_are_kept(narrow.inside(), f.inside(), parts.size)
+  directions_follow(parts, asked)
+  directions_follow(wide_parts, asked)
+  directions_are_kept(
+    narrow.inside(),
+    f.inside(),
+    asked,
+    directions_of(parts, asked),
+    directions_of(wide_parts, asked),
+    parts.size,
+  )
+}
+
+spec fn keeps_sign(after: Sign, before: Sign) -> Bool {
+  match before {
+    :positive | :zero | :negative => after == before
+    :nonnegative => after.is_nonnegative
+    :nonpositive => after.is_nonpositive
+    :unknown => true
+  }
 }
 
 // A function's operands are changed one at a time. The earlier ones took its value from `start` to

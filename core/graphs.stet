@@ -5,7 +5,7 @@
 import ./labels { Curvature, Direction, direction_of }
 import ./operations { Operand, Operation }
 import ./ranges { Range }
-import ./shapes { Shape, is_negation, is_shape_of, shape_of }
+import ./shapes { Shape, is_negation, is_shape_of, may_be_undefined, shape_of }
 
 // A part's position in its graph.
 pub type Id = Size
@@ -47,6 +47,14 @@ pub type Graph {
 // Says that a part's shape came from the shapes of its operands, which are among the first `count`.
 pub spec fn rests_on(part: Part, parts: [Part], count: Int) -> Bool {
   part.shape is none or are_known_as(part.operands, part.inputs, parts, count)
+}
+
+// Says that if a part has no shape, that's because of its operands.
+pub spec fn is_excused(part: Part, parts: [Part], count: Int) -> Bool {
+  part.shape is not none
+    or (count <= parts.size and any id in part.operands { id < count and parts[id].shape is none })
+    or (are_known_as(part.operands, part.inputs, parts, count)
+      and may_be_undefined(part.operation, part.inputs))
 }
 
 pub spec fn are_known_as(ids: [Id], inputs: [Operand], parts: [Part], count: Int) -> Bool {
@@ -206,7 +214,7 @@ fn Graph.absorb(edit self, other: Graph) -> Id fails ConflictingRanges {
 // Works out a new part, without adding it.
 fn Graph.part_for(self, take operation: Operation, take operands: List<Id>) -> Part {
   claim identical(result.operation, old operation) and result.operands == old operands
-  claim rests_on(result, @parts, @parts.size)
+  claim rests_on(result, @parts, @parts.size) and is_excused(result, @parts, @parts.size)
   claim if old operation is :negate and old operands.size == 1 and (old operands)[0] < @parts.size {
     is_negation(result.shape, @parts[(old operands)[0]].shape)
   }
@@ -236,11 +244,39 @@ fn Graph.inputs_at(self, ids: [Id]) -> List<Operand>? {
   inputs
 }
 
+// Says that two graphs have the same parts and variables, and no variable is wider in the first.
+pub spec fn is_narrowing(narrow: Graph, wide: Graph) -> Bool {
+  narrow.parts.size == wide.parts.size
+    and (every name, _ in wide.variables { narrow.variables.has(name) })
+    and every id, part in narrow.parts {
+      is_same_part(part, wide.parts[id]) and is_excused(part, narrow.parts, id)
+    }
+}
+
+pub spec fn is_same_part(narrow: Part, wide: Part) -> Bool {
+  narrow.operands == wide.operands and match (narrow.operation, wide.operation) {
+    (:variable(name, range), :variable(wide_name, wide_range)) =>
+      name == wide_name and range.is_within(wide_range)
+    else => identical(narrow.operation, wide.operation)
+  }
+}
+
 // Returns the same formula with another range for one variable, and every shape worked out again.
 pub fn Graph.with_range(self, variable: Str, range: Range) -> Graph {
+  claim if @variables.get(variable) is some(declared) and range.is_within(declared) {
+    is_narrowing(result, self)
+  }
+
   var graph = Graph { variables: @variables }
   graph.variables[variable] = range
-  for part in @parts {
+  for done, part in @parts {
+    invariant graph.parts.size == done
+    invariant if @variables.get(variable) is some(declared) and range.is_within(declared) {
+      every id, narrow in graph.parts {
+        is_same_part(narrow, @parts[id]) and is_excused(narrow, graph.parts, id)
+      }
+    }
+
     is_changed = part.operation is :variable(name, _) and name == variable
     operation: Operation = if is_changed { :variable(variable, range) } else { part.operation }
     graph.parts.push(graph.part_for(operation, part.operands))

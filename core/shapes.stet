@@ -1,6 +1,7 @@
 // Works out what's known of a part, from its operation and what's known of its operands.
 import ./labels { Curvature, Direction, composed, curvature_of }
 import ./operations { Behavior, Operand, Operation }
+import ./proofs/own_ranges { is_in_domain }
 import ./ranges { Range }
 
 // What's known of a part. `own_curvature` and `slopes` describe its operation alone.
@@ -14,7 +15,12 @@ pub type Shape {
 
 // Returns none if the operands' ranges reach outside the operation's domain.
 pub fn shape_of(operation: Operation, inputs: [Operand]) -> Shape? {
-  claim if result is some(shape) { is_shape_of(shape, operation, inputs) }
+  claim if result is some(shape) {
+    is_shape_of(shape, operation, inputs)
+  } else {
+    may_be_undefined(operation, inputs)
+  }
+
   claim if operation is :negate and inputs.size == 1 {
     result is some(shape) and negates(shape, inputs[0].range, inputs[0].curvature)
   }
@@ -35,6 +41,11 @@ pub fn shape_of(operation: Operation, inputs: [Operand]) -> Shape? {
     own_curvature,
     slopes: behavior.slopes,
   }
+}
+
+// Inside its domain, only a declared function whose facts contradict each other has no shape.
+pub spec fn may_be_undefined(operation: Operation, inputs: [Operand]) -> Bool {
+  not is_in_domain(operation, inputs) or operation is :declared(_)
 }
 
 pub spec fn is_shape_of(shape: Shape, operation: Operation, inputs: [Operand]) -> Bool {
