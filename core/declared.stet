@@ -174,7 +174,6 @@ pub fn Definition.behavior(self, inputs: [Range]) -> Behavior? {
 
   for done, fact in @facts {
     invariant behavior.curvature == stated_curvature(@facts[..done], inputs)
-    invariant behavior.slopes.size == inputs.size
     invariant if inputs.size > 1 {
       every x: F64 {
         behavior.range.has(x) == is_stated_value(@facts[..done], inputs, x)
@@ -188,18 +187,7 @@ pub fn Definition.behavior(self, inputs: [Range]) -> Behavior? {
     if first_outside(inputs, fact.over) is not none { continue }
     behavior.range = try behavior.range.overlap(fact.values)
     behavior.curvature = behavior.curvature.and_also(fact.curvature)
-    spec before = behavior
     for at, direction in fact.directions {
-      invariant behavior.slopes.size == inputs.size and behavior.curvature == before.curvature
-      invariant every other, slope in behavior.slopes {
-        slope
-          == if other < at {
-            before.slopes[other].and_also(fact.directions[other])
-          } else {
-            before.slopes[other]
-          }
-      }
-
       behavior.slopes[at] = behavior.slopes[at].and_also(direction)
     }
   }

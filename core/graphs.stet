@@ -234,9 +234,7 @@ fn Graph.inputs_at(self, ids: [Id]) -> List<Operand>? {
   }
 
   var inputs = List<Operand>()
-  for at, id in ids {
-    invariant are_known_as(ids[..at], inputs, @parts, @parts.size)
-
+  for id in ids {
     shape = try @parts[id].shape
     inputs.push(Operand { range: shape.range, curvature: shape.curvature })
   }

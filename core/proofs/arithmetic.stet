@@ -4,7 +4,7 @@ import ../ranges { Range }
 import ../rounding { Bracket }
 import ./order {
   is_at_most, product_of, products_follow_signs, quotient_of, quotients_rise, quotients_shrink,
-  rounding_keeps_order, sum_of, sums_rise, zero_over_anything,
+  rounding_keeps_order, sum_of, sums_rise,
 }
 
 // Unlike `has`, this includes an end that's infinite or left out.
@@ -145,8 +145,7 @@ proof fn quotients_are_between_corners(range: Range, a: Range, b: Range, x: F64,
 
   claim covers(range, quotient_of(x, y))
 
-  zero_over_anything(y)
-  zero_over_anything(b.low)
+  // Each end is reached by moving one operand at a time, or by way of zero if the signs differ.
   prove range.low <= quotient_of(x, y).down by {
     if a.low >= 0.0 {
       quotients_shrink(a.low, y, b.high)
@@ -162,6 +161,7 @@ proof fn quotients_are_between_corners(range: Range, a: Range, b: Range, x: F64,
     }
   }
 
+  // The same, for the upper end.
   if a.high < 0.0 {
     quotients_shrink(a.high, y, b.high)
     quotients_rise(x, a.high, y)
@@ -170,7 +170,6 @@ proof fn quotients_are_between_corners(range: Range, a: Range, b: Range, x: F64,
       quotients_rise(x, a.high, b.low)
       quotients_shrink(x, b.low, y)
     } else {
-      zero_over_anything(b.high)
       quotients_rise(0.0, a.high, if a.high > 0.0 { b.low } else { b.high })
       quotients_rise(x, 0.0, y)
     }

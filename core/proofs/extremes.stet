@@ -113,24 +113,14 @@ pub proof fn an_extreme_obeys_its_slopes(
   require are_in_order(a.inputs, ranges), are_in_order(b.inputs, ranges)
 
   claim obeys(slopes, a, b)
-
-  prove every leader in 0..ranges.size {
-    if is_led_by(leader, slopes, curvature, ranges, extreme) { obeys(slopes, a, b) }
-  } by {
-    a_contender_wins(a, leader, slopes, curvature, ranges, extreme)
-    a_contender_wins(b, leader, slopes, curvature, ranges, extreme)
-  }
 }
 
-pub proof fn chords_keep_order(low: Heights, high: Heights, place: Place) {
+proof fn chords_keep_order(low: Heights, high: Heights, place: Place) {
   require is_chord(low.chord, place, low.start, low.end),
     is_chord(high.chord, place, high.start, high.end)
 
   claim if low.start <= high.start and low.end <= high.end { low.chord <= high.chord }
   claim if low.start >= high.start and low.end >= high.end { low.chord >= high.chord }
-
-  unfold is_chord(low.chord, place, low.start, low.end)
-  unfold is_chord(high.chord, place, high.start, high.end)
 }
 
 pub proof fn an_extreme_has_its_bend(

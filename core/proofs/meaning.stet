@@ -66,13 +66,11 @@ pub proof fn a_level_chord(chord: Int, place: Place, start: Int, end: Int) {
   require is_chord(chord, place, start, end)
 
   claim if start == end { chord == start }
-
-  unfold is_chord(chord, place, start, end)
 }
 
 // One part's calls as the variables go along a line segment: at its ends, at a place on it, and
 // with each operand on its own chord at that place. `chord` is the height of this part's chord
-// there.
+// there. Each value is a numerator over `denominator`.
 pub spec data Trace {
   start: Call,
   end: Call,

@@ -117,10 +117,6 @@ proof fn more_facts_apply(facts: [JointFact], ranges: [Range], wide: [Range]) {
   claim every at in 0..ranges.size {
     stated_slope(facts, ranges, at).implies(stated_slope(facts, wide, at))
   }
-
-  prove every fact in facts {
-    if are_within(wide, fact.over) { are_within(ranges, fact.over) }
-  }
 }
 
 proof fn an_operation_keeps_its_labels(
@@ -197,8 +193,6 @@ proof fn a_shape_is_as_stated(shape: Shape, operation: Operation, inputs: [Opera
   claim if operation is :variable(_, _) {
     shape.slopes.size == 0 and (shape.range.is_point() or shape.own_curvature is :affine)
   }
-
-  unfold behavior_of(operation, inputs)
 }
 
 proof fn a_domain_is_kept(operation: Operation, inputs: [Operand], wide_inputs: [Operand]) {
@@ -249,7 +243,6 @@ proof fn a_part_is_kept(narrow: Graph, wide: Graph, id: Int) {
     prove are_narrower(part.inputs, wide_part.inputs)
     a_shape_is_as_stated(before, wide_part.operation, wide_part.inputs)
     a_domain_is_kept(wide_part.operation, part.inputs, wide_part.inputs)
-    prove part.shape is not none
     if part.shape is some(after) {
       a_shape_is_as_stated(after, part.operation, part.inputs)
       if is_arithmetic(part.operation) {
@@ -258,7 +251,6 @@ proof fn a_part_is_kept(narrow: Graph, wide: Graph, id: Int) {
         )
       }
 
-      prove after.range.is_within(before.range)
       if part.operation is not :variable(_, _) {
         a_shape_is_kept(part.operation, after, part.inputs, before, wide_part.inputs)
       }
@@ -286,13 +278,10 @@ pub proof fn directions_are_kept(
   directions_are_kept(narrow, wide, variable, after, before, count - 1)
   spec (part, wide_part) = (narrow.parts[count - 1], wide.parts[count - 1])
   prove is_same_part(part, wide_part) and keeps_part(part, wide_part)
-  prove rests_on(part, narrow.parts, count - 1) and rests_on(wide_part, wide.parts, count - 1)
   if part.shape is some(shape) and wide_part.shape is some(wide_shape) {
     prove every at, operand in part.operands {
       after[operand].through(shape.slopes[at])
         .implies(before[operand].through(wide_shape.slopes[at]))
     }
   }
-
-  prove direction_from(part, variable, after).implies(direction_from(wide_part, variable, before))
 }

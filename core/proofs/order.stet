@@ -43,8 +43,6 @@ proof fn order_at(low: F64, high: F64, other: F64) {
   require rounding_keeps_order()
 
   claim keeps_order(low, high, other)
-
-  unfold rounding_keeps_order()
 }
 
 // These stand for the rounding functions in a proof, and keep it from getting lost in their bodies.
@@ -111,5 +109,3 @@ pub proof fn quotients_shrink(top: F64, low: F64, high: F64) {
 
   order_at(low, high, top)
 }
-
-pub proof fn zero_over_anything(divisor: F64) { claim quotient_of(0.0, divisor) == exactly(0.0) }

@@ -5,9 +5,7 @@ import ../labels { Direction }
 import ../operations { Behavior, Operand, Operation }
 import ../ranges { Range }
 import ../shapes { Shape, behavior_of, gives, has_behavior }
-import ./extremes {
-  an_extreme_has_its_bend, an_extreme_obeys_its_slopes, are_in_order, chords_keep_order, picks,
-}
+import ./extremes { an_extreme_has_its_bend, an_extreme_obeys_its_slopes, are_in_order, picks }
 import ./meaning { Call, Heights, Place, Trace, a_level_chord, bends, is_chord, may_lower, obeys }
 
 pub spec fn is_arithmetic(operation: Operation) -> Bool {
@@ -107,8 +105,6 @@ proof fn a_product_rises(
   require b == d or (b < d and c >= 0) or (b > d and c <= 0)
 
   claim before <= after
-
-  prove a * b <= c * b and c * b <= c * d
 }
 
 proof fn a_quotient_rises(
@@ -126,10 +122,6 @@ proof fn a_quotient_rises(
   require b == d or (b < d and a <= 0) or (b > d and a >= 0)
 
   claim before <= after
-
-  prove (after - before) * (b * d) == (c * b - a * d) * denominator
-  prove a * d <= a * b and a * b <= c * b
-  prove b * d > 0
 }
 
 proof fn a_square_rises(a: Int, b: Int, before: Int, after: Int, denominator: Int) {
@@ -220,9 +212,6 @@ proof fn a_line_is_affine(
   claim own.graph == own.chord
 
   spec whole = place.start + place.end
-  prove whole > 0 and own.chord * whole == own.start * place.start + own.end * place.end
-  prove a.chord * whole == a.start * place.start + a.end * place.end
-  prove b.chord * whole == b.start * place.start + b.end * place.end
   prove own.graph * scale * whole == own.chord * scale * whole
 }
 
@@ -234,12 +223,6 @@ proof fn abs_is_convex(own: Heights, a: Heights, place: Place) {
 
   claim own.graph <= own.chord
   claim if (a.start >= 0 and a.end >= 0) or (a.start <= 0 and a.end <= 0) { own.graph == own.chord }
-
-  spec negated = Heights { start: -a.start, end: -a.end, graph: -a.graph, chord: -a.chord }
-  prove has_chord(negated, place)
-  chords_keep_order(a, own, place)
-  chords_keep_order(negated, own, place)
-  chords_keep_order(negated, a, place)
 }
 
 proof fn a_square_is_convex(own: Heights, a: Heights, place: Place, denominator: Int) {
@@ -251,11 +234,10 @@ proof fn a_square_is_convex(own: Heights, a: Heights, place: Place, denominator:
 
   spec whole = place.start + place.end
   spec gap = a.end - a.start
-  prove place.start >= 0 and place.end >= 0 and whole > 0
   prove own.chord * whole == own.start * place.start + own.end * place.end
   prove a.chord * whole == a.start * place.start + a.end * place.end
-  prove (own.chord - own.graph) * (denominator * whole * whole)
-    == (place.start * place.end) * (gap * gap)
+
+  // The chord is above the graph by a multiple of a square.
   signs_agree(
     own.chord - own.graph,
     denominator * whole * whole,
@@ -284,12 +266,8 @@ proof fn a_reciprocal_bends_by_its_sign(own: Heights, b: Heights, place: Place, 
   prove place.start >= 0 and place.end >= 0 and whole > 0
   prove own.chord * whole == own.start * place.start + own.end * place.end
   prove b.chord * whole == b.start * place.start + b.end * place.end
-  prove (own.chord - own.graph) * (b.chord * b.end * (whole * whole))
-    == own.start * (place.start * place.end * (gap * gap))
-  prove b.chord * b.end > 0
-    and whole * whole > 0
-    and place.start * place.end >= 0
-    and gap * gap >= 0
+
+  // The gap between the chord and the graph is a value of the function, times a square.
   signs_agree(
     own.chord - own.graph,
     b.chord * b.end * (whole * whole),

@@ -82,9 +82,11 @@ pub proof fn an_answer_is_in_its_range(
   if inputs.size == 1 { return }
 
   spec (b, y) = (inputs[1].range, values[1])
+
+  // Each operation of two operands has its lemma in arithmetic.stet.
   if operation is :add { a_sum_is_in_its_range(range, a, b, x, y) }
-  if operation is :subtract { a_sum_is_in_its_range(range, a, b.negated(), x, -y) }
   if operation is :multiply { a_product_is_in_its_range(range, a, b, x, y) }
+  if operation is :subtract { a_sum_is_in_its_range(range, a, b.negated(), x, -y) }
   if operation is :divide { a_quotient_is_in_its_range(range, a, b, x, y) }
 }
 
@@ -132,7 +134,6 @@ pub proof fn an_arithmetic_range_narrows(
   }
 
   spec (a, wide_a) = (inputs[0].range, wide_inputs[0].range)
-  prove a.is_within(wide_a)
   an_abs_narrows(a, wide_a)
   if operation is :negate | :abs { return }
 
@@ -143,7 +144,6 @@ pub proof fn an_arithmetic_range_narrows(
   if operation is :power(_) { return }
 
   spec (b, wide_b) = (inputs[1].range, wide_inputs[1].range)
-  prove b.is_within(wide_b)
   if operation is :add { a_sum_narrows(range, a, b, wide, wide_a, wide_b) }
   if operation is :subtract {
     a_sum_narrows(range, a, b.negated(), wide, wide_a, wide_b.negated())

@@ -1,4 +1,5 @@
-// Every label of every part is true, if each operation alone does what's stated of it.
+// Every label of every part is true, if the ranges are, and what's stated of exp, log and their
+// kin.
 import ../graphs { Graph, Part, direction_from, directions_of, rests_on }
 import ../labels { Direction }
 import ../shapes { Shape }
@@ -7,7 +8,9 @@ import ./own_facts {
   are_constants_true, has_own_facts, is_arithmetic, is_computed, is_level, arithmetic_has_its_facts,
 }
 
-// Says that `traces` has the values of each defined part along one line segment.
+// Says that `traces` has the values of each defined part along one line segment. It takes for
+// granted that those are in the parts' ranges, and that an operation that isn't arithmetic has its
+// own facts.
 pub spec fn are_traces(traces: [Trace], graph: Graph, place: Place) -> Bool {
   traces.size == graph.parts.size
     and every id, part in graph.parts { is_trace(traces, id, part, place) }
@@ -44,13 +47,7 @@ proof fn a_part_has_its_facts(graph: Graph, traces: [Trace], place: Place, id: I
     has_own_facts(shape, traces[id])
   }
 
-  prove is_trace(traces, id, part, place) and rests_on(part, graph.parts, id)
   if part.shape is some(shape) and is_arithmetic(part.operation) {
-    prove every at, operand in part.operands {
-      is_trace(traces, operand, graph.parts[operand], place)
-    }
-
-    prove traces[id].has_chords(place) and are_constants_true(part.inputs, traces[id])
     arithmetic_has_its_facts(part.operation, part.inputs, shape, traces[id], place)
   }
 }
@@ -89,15 +86,8 @@ pub proof fn curvatures_are_true(graph: Graph, traces: [Trace], place: Place, co
   a_part_has_its_facts(graph, traces, place, count - 1)
   part = graph.parts[count - 1]
   trace = traces[count - 1]
-  prove is_trace(traces, count - 1, part, place) and rests_on(part, graph.parts, count - 1)
   if part.shape is some(shape) {
-    a_level_chord(trace.chord, place, trace.start.output, trace.end.output)
-    if part.operation is not :variable(_, _) {
-      prove every at, input in part.inputs { bends(input.curvature, trace.operand(at)) }
-      one_curvature_is_true(part, shape, trace)
-    }
-
-    prove bends(shape.curvature, trace.heights())
+    if part.operation is not :variable(_, _) { one_curvature_is_true(part, shape, trace) }
   }
 }
 
@@ -144,10 +134,6 @@ pub proof fn directions_are_true(
   trace = traces[count - 1]
   prove is_trace(traces, count - 1, part, place) and rests_on(part, graph.parts, count - 1)
   if part.shape is some(shape) {
-    prove every at, operand in part.operands {
-      moves(directions[operand], trace.start.inputs[at], trace.end.inputs[at])
-    }
-
     prove moves(direction_from(part, variable, directions), trace.start.output, trace.end.output)
   }
 }
