@@ -8,6 +8,9 @@
   either end may be infinite, since "any positive number" is a common range in optimization.
 - **What of a formula that may have no value, such as `log(x)` for x from -1 to 1?** It can be built,
   but it has no range and no label until it's narrowed. It isn't called concave "where it's defined".
+- **What if narrowing shows a user's declared facts to be false?** If the narrower range falls under
+  facts whose `values` contradict each other, the formula becomes undefined, and so loses its labels.
+  The spec says both that narrowing loses nothing and that no label is false. Here the second wins.
 
 ## Rules that must always hold
 1. A formula is called convex, concave, increasing or decreasing only when that holds throughout its

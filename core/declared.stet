@@ -1,7 +1,7 @@
 // Functions that are described by facts about them, as a user's own are.
 //
 // The facts are data and not callbacks. A narrower operand falls under every fact that a wider one
-// did, so no declaration can make narrowing lose a label.
+// did, so narrowing only loses a label if it reaches facts that contradict each other.
 import ./curves
 import ./labels { Curvature, Direction, curvature_of, direction_of }
 import ./operations { Behavior }

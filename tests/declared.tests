@@ -77,6 +77,23 @@ test "outside its domain it has no label and no value" {
   expect f.value_at(at(-1.0)) fails NoValue.not_finite("harmonic_mean(x, 2)")
 }
 
+fn overflowing(_point: [F64]) -> F64 { F64.infinity() }
+
+test "narrowing into facts that contradict each other takes their labels back" {
+  wide = JointFact {
+    over: [anything, anything],
+    directions: [:unknown, :unknown],
+    curvature: :convex,
+    values: between(0.0, 1.0),
+  }
+
+  corner = JointFact { ..wide, over: [anything, nonnegative], values: between(2.0, 3.0) }
+  odd = declare_joint("odd", overflowing, [wide, corner], [anything, anything])
+  f = odd.of([x_in(-1.0, 1.0), y_in(-1.0, 1.0)])
+  expect f.is_convex() and f.narrowed("x", between(0.0, 1.0)).is_convex()
+  expect not f.narrowed("y", between(0.0, 1.0)).is_defined()
+}
+
 test "a malformed declaration is refused" {
   expect declare(
     "f",
