@@ -85,19 +85,45 @@ hundreds of megabytes. Equal parts are stored once, but a formula that you use a
 each use of a large one takes time in proportion to its size.
 
 ## What's proved
-- Negating any formula swaps convex with concave and rising with falling, and flips its sign.
-  Negating twice restores its range, sign, curvature and each variable's `direction`. This covers the
-  calls that return.
-- Each step that combines a function's labels with an operand's gives a true label from true ones.
-  The values in these proofs are integers of any size, which stand in for real numbers.
-- Those steps never give a weaker label from stronger ones.
+The laws are in proved.stet, and what they rest on is in core/proofs/. Each is about the calls that
+return. *Arithmetic* here means `+`, `-`, `*`, `/`, `negated`, `abs`, `square`, `maximum` and
+`minimum`. The *other functions* are roots, other powers, `exp`, `log`, `x_log_x`, `norm`,
+`log_sum_exp`, `geometric_mean`, `square_over` and those that you declare.
+
+- **A formula's curvature and each variable's `direction` are true,** and one that's called constant
+  is constant. This takes for granted that each part's values are in its range, and that the other
+  functions rise, fall and bend as the package or your facts state. For arithmetic, that's proved.
+  The values in this proof are fractions, which stand in for real numbers.
+- **Narrowing loses nothing.** The formula stays defined, its range gets no wider, and it keeps its
+  sign, its curvature and each `direction`. Any part of a variable's range is accepted. This takes
+  for granted that rounding keeps numbers in order, and that narrower operands never give one of the
+  other functions a wider range, or bring in declared facts that contradict each other.
+- **Negating** any formula swaps convex with concave and rising with falling, and flips its sign.
+  Negating twice restores its range, sign, curvature and each variable's `direction`.
+- **The range of one arithmetic step holds its answer,** for any floats in its operands' ranges. This
+  takes for granted that rounding keeps numbers in order, and gives true bounds on one answer.
+- A part is only called defined if its operands' ranges are in its domain.
+- A declared fact gives its direction and curvature just when it covers every operand's range. For a
+  function of several operands, so does its `values`.
+
+## What's checked at run time
+- That a range isn't empty, that one which leaves out zero is on one side of it, and that a variable
+  has one range throughout a formula.
+- A declaration's facts, on sample points only.
 
 ## What's only tested
-- That a whole formula's labels and range hold throughout its ranges. This also rests on each built-in
-  function's own facts, and on the code that applies the steps. Random formulas are compared with
-  plain evaluation at sample points.
-- That narrowing a whole formula loses nothing, on random formulas with ordinary and extreme ranges.
+Random formulas have every built-in function, lists of up to nine operands, and declared functions of
+one to three. Their ranges are ordinary, infinite, huge and tiny.
+
+- That a whole formula's range and sign hold, and that the other functions have their stated ranges,
+  slopes and bends. Labels and ranges are compared with bounds on the exact values, which are far
+  finer than floats, with no slack. A point where those bounds can't decide is skipped, as it is if
+  `exp` is given a number beyond 2^24 in size.
+- That the other functions' ranges narrow with their operands', and that a narrowed formula has the
+  labels that it would get if it were built again.
 - Rounding, which is compared with exact integers for `+`, `*`, `/` and `sqrt`. The bounds on `exp`,
   `log` and other powers rely on the accuracy that Stet's library documents.
+- That the parts stored for a formula are the ones that you built, that `value_at` works them out,
+  and that the usual convex formulas do get their labels.
 - That `directions()` agrees with `direction`, that the right part is blamed, and that each suggestion
   has the same values as the original.
