@@ -121,8 +121,9 @@ one to three. Their ranges are ordinary, infinite, huge and tiny.
   `exp` is given a number beyond 2^24 in size.
 - That the other functions' ranges narrow with their operands', and that a narrowed formula has the
   labels that it would get if it were built again.
-- Rounding, which is compared with exact integers for `+`, `*`, `/` and `sqrt`. The bounds on `exp`,
-  `log` and other powers rely on the accuracy that Stet's library documents.
+- Rounding, which is compared with exact integers for `+`, `*`, `/` and `sqrt`, and that it keeps
+  numbers in order. The bounds on `exp`, `log` and other powers rely on the accuracy that Stet's
+  library documents.
 - That the parts stored for a formula are the ones that you built, that `value_at` works them out,
   and that the usual convex formulas do get their labels.
 - That `directions()` agrees with `direction`, that the right part is blamed, and that each suggestion

@@ -74,6 +74,12 @@ pub fn Range.is_within(self, other: Range) -> Bool {
     if result and @has(x) { other.has(x) }
   }
 
+  // A range is within another that has, or shares, each of its ends.
+  claim if (other.has(@low) or (@low == other.low and not @has(@low)))
+      and (other.has(@high) or (@high == other.high and not @has(@high))) {
+    result
+  }
+
   other.low <= @low and @high <= other.high and (@excludes_zero or not other.excludes_zero)
 }
 
@@ -83,6 +89,9 @@ pub fn Range.sign(self) -> Sign {
   claim every x: F64 {
     if @has(x) { has_sign(x, result) }
   }
+
+  claim result.is_nonnegative == (@low >= 0.0) and result.is_nonpositive == (@high <= 0.0)
+  claim (result is :positive | :negative) == not @has(0.0)
 
   if @low >= 0.0 and @high <= 0.0 { return :zero }
   if @low >= 0.0 {
