@@ -1,4 +1,6 @@
-import convexity { NoValue, anything, constant, variable }
+import convexity {
+  Fact, NoValue, anything, constant, declare, geometric_mean, nonnegative, square_over, variable,
+}
 import ./helpers { at, x_in, y_in }
 
 test "a formula prints with the parentheses that it needs" {
@@ -27,6 +29,25 @@ test "a point has to be complete, and in the declared ranges" {
 test "a part with no value is named, even if a later step would hide it" {
   one = constant(1.0)
   expect one.over(one.over(x_in(0.0, 1.0))).value_at(at(0.0)) fails NoValue.not_finite("1 / x")
+}
+
+test "rounding doesn't take a defined formula out of its domain" {
+  f = geometric_mean(x_in(3.0, 5.0), y_in(3.0, 5.0)).minus(constant(3.0)).sqrt()
+  expect f.is_concave() and f.value_at(at(3.0, 3.0)) == 0.0
+}
+
+// Near zero, this can round to a little below zero.
+fn above_tangent(x: F64) -> F64 { x.exp() - 1.0 - x }
+
+test "nor does an error in a declared function that's within its tolerance" {
+  gap = declare("gap", above_tangent, [Fact { values: nonnegative }])
+  expect above_tangent(2e-9) < 0.0
+  expect gap.of([x_in(-1.0, 1.0)]).sqrt().value_at(at(2e-9)) == 0.0
+}
+
+test "square_over has a value where only its operands' ratio would overflow" {
+  (x, y) = (1.0.ldexp(-30), 1.0.ldexp(-1060))
+  expect square_over(x_in(0.0, 1.0), y_in(y, 1.0)).value_at(at(x, y)) == 1.0.ldexp(1000)
 }
 
 test "a message only quotes the start of an enormous part" {
