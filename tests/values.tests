@@ -1,7 +1,13 @@
 import convexity {
-  Fact, NoValue, anything, constant, declare, geometric_mean, nonnegative, square_over, variable,
+  Fact, NoValue, anything, between, constant, declare, geometric_mean, nonnegative, square_over,
+  variable,
 }
+import random
+import ./declarations { Functions, declare_all }
 import ./helpers { at, x_in, y_in }
+import ./model {
+  Domain, Tree, built, extreme_ends, modest_ends, random_domain, random_point, random_tree,
+}
 
 test "a formula prints with the parentheses that it needs" {
   x = x_in(1.0, 2.0)
@@ -48,6 +54,42 @@ test "nor does an error in a declared function that's within its tolerance" {
 test "square_over has a value where only its operands' ratio would overflow" {
   (x, y) = (1.0.ldexp(-30), 1.0.ldexp(-1060))
   expect square_over(x_in(0.0, 1.0), y_in(y, 1.0)).value_at(at(x, y)) == 1.0.ldexp(1000)
+}
+
+// Says that each part of a tree is defined, and is neither too large nor too small for a float.
+fn fits_in_floats(tree: Tree, domain: Domain, functions: Functions) -> Bool {
+  range = built(tree, domain, functions).range() else return false
+  range.has(range.low) and range.has(range.high) and match tree {
+    :x | :y | :number(_) => true
+    :unary(_, a) => fits_in_floats(a, domain, functions)
+    :binary(_, a, b) =>
+      fits_in_floats(a, domain, functions) and fits_in_floats(b, domain, functions)
+    :of_list(_, trees) | :declared(_, trees) => trees.all(a => fits_in_floats(a, domain, functions))
+  }
+}
+
+// A function is applied wherever its operand's range allows, so a value that left its range could
+// leave that function's domain.
+test "a defined formula has a value in its range, wherever floats can hold its parts" {
+  functions = declare_all()
+  ends: List<F64> = each(modest_ends[..], extreme_ends[..], [5e-324, 1e-200, 1e-10, 1.0, 1e200][..])
+  var rng = random.new(3), tried = 0
+  for _ in 0..20_000 {
+    tree = random_tree(edit rng, rng.between(1, 3))
+    domain = random_domain(edit rng, ends)
+    point = random_point(edit rng, domain)
+    pinned = Domain { x: between(point.x, point.x), y: between(point.y, point.y) }
+    if not fits_in_floats(tree, pinned, functions) { continue }
+
+    for f in [built(tree, domain, functions), built(tree, pinned, functions)] {
+      range = f.range() else continue
+      value = f.value_at(at(point.x, point.y)) catch e { panic("at {point}, {e}") }
+      if not range.has(value) { panic("{f} is {value} at {point}, which isn't in {range}") }
+      tried += 1
+    }
+  }
+
+  expect tried > 10_000
 }
 
 test "a message only quotes the start of an enormous part" {
