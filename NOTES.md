@@ -31,8 +31,10 @@
 - `sum` of an empty list is 0, and the other functions of a list refuse one.
 - For a name that the formula doesn't have, `direction` is none, and `narrowed` and `why_not` fail.
 - `narrowed` fails unless the new range is within the old one.
-- `value_at` fails outside the declared ranges, and where any part is undefined or overflows. It
-  rounds, so its answer can be a rounding error outside `range()`.
+- `value_at` fails outside the declared ranges, and where any part is undefined or overflows. It also
+  fails where a divisor or a logarithm's operand rounds to zero, as in `log(exp(x))` at -800.
+- `value_at` rounds, but never past the ends of `range()`. If a declared function's value shows one of
+  its facts to be false, that value is used as it is.
 - If a formula may be undefined, `why_not` reports that, whatever the goal.
 - Of several parts that are responsible, `why_not` names the one with the fewest symbols.
 - A suggestion meets the goal, brings the formula into its domain, or gives a label to a part that

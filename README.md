@@ -124,7 +124,7 @@ one to three. Their ranges are ordinary, infinite, huge and tiny.
 - Rounding, which is compared with exact integers for `+`, `*`, `/` and `sqrt`, and that it keeps
   numbers in order. The bounds on `exp`, `log` and other powers rely on the accuracy that Stet's
   library documents.
-- That the parts stored for a formula are the ones that you built, that `value_at` works them out,
-  and that the usual convex formulas do get their labels.
+- That the parts stored for a formula are the ones that you built, that `value_at` works them out
+  and stays in their ranges, and that the usual convex formulas do get their labels.
 - That `directions()` agrees with `direction`, that the right part is blamed, and that each suggestion
   has the same values as the original.

@@ -289,7 +289,7 @@ pub fn Formula.narrowed(self, name: Str, range: Range) -> Formula
 }
 
 // Works out the value at a point in the declared ranges. This is ordinary float arithmetic, so it
-// rounds. The point may have other variables too.
+// rounds, but never past the ends of a part's range. The point may have other variables too.
 pub fn Formula.value_at(self, point: Map<Text, F64>) -> F64 fails NoValue {
   values.value_at(@graph, point)
 }

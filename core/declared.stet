@@ -151,6 +151,12 @@ pub fn Definition.bracket(self, computed: F64) -> Bracket {
   Bracket { down: rounding.sum(computed, -error).down, up: rounding.sum(computed, error).up }
 }
 
+// Says whether a computed value is further outside a range than the tolerance allows.
+pub fn Definition.is_surely_outside(self, computed: F64, range: Range) -> Bool {
+  bracket = @bracket(computed)
+  bracket.up < range.low or bracket.down > range.high
+}
+
 // Returns none if the operands may leave the domain, or if the facts contradict each other.
 pub fn Definition.behavior(self, inputs: [Range]) -> Behavior? {
   claim if result is some(behavior) {

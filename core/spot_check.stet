@@ -52,8 +52,7 @@ fn sample(edit rng: Rng, range: Range) -> F64 {
 fn refuted(function: Definition, fact: JointFact, a: [F64], b: [F64]) -> (Property, List<F64>)? {
   value = function.value_at(a)
   if value.is_nan() { return (:defined, a) }
-  bracket = function.bracket(value)
-  if bracket.up < fact.values.low or bracket.down > fact.values.high { return (:values, a) }
+  if function.is_surely_outside(value, fact.values) { return (:values, a) }
 
   for at, direction in fact.directions {
     var lower = copy a, higher = copy a
@@ -71,6 +70,7 @@ fn refuted(function: Definition, fact: JointFact, a: [F64], b: [F64]) -> (Proper
   if fact.curvature is :constant and is_surely_above(function, a, b) { return (:curvature, a) }
 
   middle = List.filled_by(a.size, at => a[at] / 2.0 + b[at] / 2.0)
+  bracket = function.bracket(value)
   graph = function.bracket(function.value_at(middle))
   other = function.bracket(function.value_at(b))
 

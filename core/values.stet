@@ -1,7 +1,7 @@
 // Works out a formula's value at a point, in ordinary floats.
 import ./graphs { Graph }
 import ./operations { Operation }
-import ./ranges { Range }
+import ./ranges { Range, anything }
 import ./writing
 
 // `not_finite` quotes a part that's undefined at the point, or is beyond what a float can hold.
@@ -23,11 +23,19 @@ pub fn value_at(graph: Graph, point: Map<Text, F64>) -> F64 fails NoValue {
     if not range.has(value) { fail NoValue.out_of_range(name, range) }
   }
 
-  var values = List<F64>()
+  var values = List<F64>(), are_ranges_trusted = true
   for id, part in graph.parts {
     value = applied(part.operation, part.operands.map(operand => values[operand]), point)
     if not value.is_finite() { fail NoValue.not_finite(writing.quoted(graph, id)) }
-    values.push(value)
+
+    // A value that rounds out of its range is put back, or it could leave the next part's domain.
+    // But if a declared fact turns out to be false, so may the ranges that came from it.
+    range = part.shape?.range else anything
+    if part.operation is :declared(function) and function.is_surely_outside(value, range) {
+      are_ranges_trusted = false
+    }
+
+    values.push(if are_ranges_trusted { value.clamp(range.low, range.high) } else { value })
   }
 
   values[graph.root()]
@@ -52,12 +60,15 @@ fn applied(operation: Operation, operands: [F64], point: Map<Text, F64>) -> F64 
     :log_sum_exp => log_sum_exp(operands)
     :geometric_mean => operands[0].sqrt() * operands[1].sqrt()
     :declared(function) => function.value_at(operands)
-    :square_over => if operands[1] > 0.0 {
-      operands[0] * (operands[0] / operands[1])
-    } else {
-      F64.nan()
-    }
+    :square_over => square_over(operands[0], operands[1])
   }
+}
+
+// The ratio and the square can each overflow where the answer doesn't, but never both.
+fn square_over(top: F64, bottom: F64) -> F64 {
+  if bottom <= 0.0 { return F64.nan() }
+  ratio = top / bottom
+  if ratio.is_finite() { top * ratio } else { top * top / bottom }
 }
 
 fn largest(operands: [F64]) -> F64 { operands.max() else panic("there's an operand") }

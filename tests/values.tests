@@ -51,6 +51,15 @@ test "nor does an error in a declared function that's within its tolerance" {
   expect gap.of([x_in(-1.0, 1.0)]).sqrt().value_at(at(2e-9)) == 0.0
 }
 
+fn same(x: F64) -> F64 { x }
+
+test "a value that refutes a declared fact isn't changed to fit it" {
+  // The fact only fails beyond the sample points.
+  capped = declare("capped", same, [Fact { values: between(-1000.0, 1000.0) }])
+  f = capped.of([x_in(0.0, 9000.0)]).plus(constant(1.0))
+  expect f.range() == between(-999.0, 1001.0) and f.value_at(at(5000.0)) == 5001.0
+}
+
 test "square_over has a value where only its operands' ratio would overflow" {
   (x, y) = (1.0.ldexp(-30), 1.0.ldexp(-1060))
   expect square_over(x_in(0.0, 1.0), y_in(y, 1.0)).value_at(at(x, y)) == 1.0.ldexp(1000)
