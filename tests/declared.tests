@@ -173,3 +173,11 @@ test "a true fact isn't refused for a rounding error" {
     convexity.positive_up_to(5e-324),
   )
 }
+
+fn past(x: F64, start: F64) -> F64 { x - start }
+
+test "nor for being far from zero, as a time in seconds is" {
+  hour = between(1.7e9, 1.7e9 + 3600.0)
+  elapsed = declare("elapsed", past(_, hour.low), [Fact { curvature: :affine }], hour)
+  expect elapsed.of([variable("t", hour)]).curvature() == :affine
+}
