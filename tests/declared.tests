@@ -3,7 +3,9 @@ import convexity {
   WrongOperandCount, anything, between, constant, declare, declare_joint, nonnegative, nonpositive,
   positive, variable,
 }
+import random
 import ./helpers { at, x_in, y_in }
+import ./model { pick }
 
 fn cosh_of(x: F64) -> F64 { x.cosh() }
 
@@ -180,4 +182,46 @@ test "nor for being far from zero, as a time in seconds is" {
   hour = between(1.7e9, 1.7e9 + 3600.0)
   elapsed = declare("elapsed", past(_, hour.low), [Fact { curvature: :affine }], hour)
   expect elapsed.of([variable("t", hour)]).curvature() == :affine
+}
+
+// How far the first operand is ahead of the second, in units, or zero if it's behind. That's convex
+// and not concave, and on the ranges below it's computed exactly.
+fn lead(point: [F64], unit: F64) -> F64 { max((point[0] - point[1]) / unit, 0.0) }
+fn lead_on(x: F64, other: F64, unit: F64) -> F64 { lead([x, other], unit) }
+
+test "a curvature is accepted just when it's true, wherever its range is and however narrow" {
+  var rng = random.new(4)
+  for _ in 0..300 {
+    // The range is from 32 to 2^50 floats wide, and `unit` is the distance between two of them.
+    unit = 1.0.ldexp(pick(edit rng, [-1074, rng.between(-1074, 960), rng.between(-60, 10)]))
+    center = pick(edit rng, [-1.0, 1.0]) * F64(rng.between(5 << 50, 7 << 50)) * unit
+    reach = unit.ldexp(rng.between(4, 49))
+    whole = between(center - reach, center + reach)
+    ahead = between(center, whole.high)
+
+    of_one = lead_on(_, center, unit)
+    _ = declare(
+      "lead",
+      of_one,
+      [Fact { curvature: :convex }, Fact { over: ahead, curvature: :affine }],
+      whole,
+    )
+    expect declare("lead", of_one, [Fact { curvature: :concave }], whole) fails FalseDeclaration {
+      property: :curvature,
+      ..,
+    }
+
+    convex = JointFact {
+      over: [whole, whole],
+      directions: [:increasing, :decreasing],
+      curvature: :convex,
+    }
+
+    concave = JointFact { ..convex, curvature: :concave }
+    _ = declare_joint("lead", lead(_, unit), [convex], convex.over)
+    expect declare_joint("lead", lead(_, unit), [concave], convex.over) fails FalseDeclaration {
+      property: :curvature,
+      ..,
+    }
+  }
 }
