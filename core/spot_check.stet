@@ -3,6 +3,7 @@
 import random { Rng }
 import ./declared { Definition, JointFact }
 import ./ranges { Range }
+import ./rounding { infinity }
 
 pub type Property = defined | values | direction | curvature
 
@@ -69,21 +70,54 @@ fn refuted(function: Definition, fact: JointFact, a: [F64], b: [F64]) -> (Proper
 
   if fact.curvature is :constant and is_surely_above(function, a, b) { return (:curvature, a) }
 
-  middle = List.filled_by(a.size, at => a[at] / 2.0 + b[at] / 2.0)
+  middle = List.filled_by(a.size, at => halfway(a[at], b[at]))
   bracket = function.bracket(value)
   graph = function.bracket(function.value_at(middle))
   other = function.bracket(function.value_at(b))
 
-  // The middle is itself rounded, which matters where the function is steep.
+  // Labels don't rely on the values computed here, so a steep function may overrun its tolerance.
   margin = 1e-6 * (other.up - bracket.down).abs()
-  is_above_chord = graph.down > bracket.up / 2.0 + other.up / 2.0 + margin
-  is_below_chord = graph.up < bracket.down / 2.0 + other.down / 2.0 - margin
-  if (fact.curvature.is_convex and is_above_chord)
-      or (fact.curvature.is_concave and is_below_chord) {
-    return (:curvature, middle)
+  above_chord = graph.down - (bracket.up / 2.0 + other.up / 2.0 + margin)
+  below_chord = bracket.down / 2.0 + other.down / 2.0 - margin - graph.up
+  for (is_promised, excess) in [
+    (fact.curvature.is_convex, above_chord),
+    (fact.curvature.is_concave, below_chord),
+  ] {
+    if is_promised and excess > 0.0 and excess > rounding_effect(function, fact, a, b, middle) {
+      return (:curvature, middle)
+    }
   }
 
   none
+}
+
+// Halving the smallest floats rounds, which could take the answer past both.
+fn halfway(a: F64, b: F64) -> F64 { (a / 2.0 + b / 2.0).clamp(min(a, b), max(a, b)) }
+
+// The middle of `a` and `b` is rounded to floats, so even a straight line can miss its chord there.
+// This bounds that by how much the function moves as each operand goes to the next float.
+fn rounding_effect(
+  function: Definition,
+  fact: JointFact,
+  a: [F64],
+  b: [F64],
+  middle: [F64],
+) -> F64 {
+  here = function.bracket(function.value_at(middle))
+  var effect = 0.0, nearby = copy middle
+  for at, number in middle {
+    if a[at] == b[at] { continue }
+    for side in [-infinity, infinity] {
+      nearby[at] = number.nextafter(side)
+      if not fact.over[at].has(nearby[at]) { return infinity }
+      there = function.bracket(function.value_at(nearby))
+      effect += max(there.up - here.down, here.up - there.down)
+    }
+
+    nearby[at] = number
+  }
+
+  effect
 }
 
 fn is_surely_above(function: Definition, a: [F64], b: [F64]) -> Bool {

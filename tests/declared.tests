@@ -225,3 +225,12 @@ test "a curvature is accepted just when it's true, wherever its range is and how
     }
   }
 }
+
+fn fee(x: F64) -> F64 {
+  if x <= 0.3 { 0.0 } else { x }
+}
+
+test "a curvature that's only false at one end of its range is still refused" {
+  fact = Fact { over: between(0.3, 5.0), curvature: :affine }
+  expect declare("fee", fee, [fact]) fails FalseDeclaration { property: :curvature, .. }
+}
