@@ -96,6 +96,21 @@ test "narrowing into facts that contradict each other takes their labels back" {
   expect not f.narrowed("y", between(0.0, 1.0)).is_defined()
 }
 
+fn sinh_of(x: F64) -> F64 { x.sinh() }
+
+// Both facts are false at zero, but by too little for a sample to show it.
+test "facts that give one point opposite signs can't make narrowing lose a label" {
+  sinh = declare("sinh", sinh_of, [
+    Fact { over: nonnegative, values: positive },
+    Fact { over: nonpositive, values: convexity.negative },
+  ]) catch BadDeclaration(_) {
+    return
+  }
+
+  f = sinh.of([x_in(0.0, 1.0)])
+  expect f.narrowed("x", between(0.0, 0.0)).sign() == f.sign()
+}
+
 test "a malformed declaration is refused" {
   expect declare(
     "f",
