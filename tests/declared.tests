@@ -1,11 +1,11 @@
 import convexity {
-  BadDeclaration, Fact, FalseDeclaration, Formula, Function, JointFact, NoValue, Property,
-  WrongOperandCount, anything, between, constant, declare, declare_joint, nonnegative, nonpositive,
-  positive, variable,
+  BadDeclaration, Direction, Fact, FalseDeclaration, Formula, Function, JointFact, NoValue,
+  Property, Range, WrongOperandCount, anything, between, constant, declare, declare_joint,
+  nonnegative, nonpositive, positive, variable,
 }
-import random
+import random { Rng }
 import ./helpers { at, x_in, y_in }
-import ./model { pick }
+import ./model { modest_ends, pick, random_range }
 
 fn cosh_of(x: F64) -> F64 { x.cosh() }
 
@@ -109,6 +109,68 @@ test "facts that give one point opposite signs can't make narrowing lose a label
 
   f = sinh.of([x_in(0.0, 1.0)])
   expect f.narrowed("x", between(0.0, 0.0)).sign() == f.sign()
+}
+
+// Ranges with `modest_ends` that share any number share one of these.
+const landmarks = [-3.0, -1.0, -0.5, -0.25, 0.0, 0.125, 0.25, 1.0, 2.0, 4.0]
+
+fn random_ranges(edit rng: Rng, count: Int) -> List<Range> {
+  List.filled_by(count, _ => random_range(edit rng, modest_ends))
+}
+
+fn are_in(point: [F64], ranges: [Range]) -> Bool {
+  for at, range in ranges {
+    if not range.has(point[at]) { return false }
+  }
+
+  true
+}
+
+// No sample can refute a fact about `overflowing`, so only the facts themselves decide.
+test "facts are accepted just when they leave every point a value, and narrowing keeps it defined" {
+  count = each(1, 2)
+  points: List<List<F64>> = if count == 1 {
+    landmarks.map(x => [x])
+  } else {
+    landmarks.flat_map(x => landmarks.map(y => [x, y]))
+  }
+
+  var rng = random.new(5), accepted = 0
+  for _ in 0..600 {
+    facts = List.filled_by(rng.between(2, 5), _ => JointFact {
+      over: random_ranges(edit rng, count),
+      directions: List.filled(count, Direction.unknown),
+      values: random_range(edit rng, modest_ends),
+    })
+
+    is_possible = points.all(point => {
+      landmarks.any(
+        value => facts.all(fact => fact.values.has(value) or not are_in(point, fact.over))
+      )
+    })
+
+    odd = declare_joint(
+      "odd",
+      overflowing,
+      facts,
+      List.filled(count, anything),
+    ) catch BadDeclaration(_) {
+      expect not is_possible
+      continue
+    }
+
+    accepted += 1
+    wide = odd.of(List.filled_by(count, at => variable("x{at}", anything)))
+    for point in points {
+      var narrow = wide
+      for at, x in point { narrow = narrow.narrowed("x{at}", between(x, x)) }
+      if not narrow.is_defined() { panic("{facts} leave no value at {point}") }
+    }
+
+    expect is_possible
+  }
+
+  expect 100 < accepted < 500
 }
 
 test "a malformed declaration is refused" {
