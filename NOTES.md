@@ -8,9 +8,11 @@
   either end may be infinite, since "any positive number" is a common range in optimization.
 - **What of a formula that may have no value, such as `log(x)` for x from -1 to 1?** It can be built,
   but it has no range and no label until it's narrowed. It isn't called concave "where it's defined".
-- **What if narrowing shows a user's declared facts to be false?** If the narrower range falls under
-  facts whose `values` contradict each other, the formula becomes undefined, and so loses its labels.
-  The spec says both that narrowing loses nothing and that no label is false. Here the second wins.
+- **What if narrowing shows a user's declared facts to be false?** If a function's computed values on
+  the narrower range are all outside a fact's `values`, the formula becomes undefined, and so loses
+  its labels. That takes a function of one operand, with a direction, and a false fact that the
+  samples missed. The spec says both that narrowing loses nothing and that no label is false. Here
+  the second wins.
 
 ## Rules that must always hold
 1. A formula is called convex, concave, increasing or decreasing only when that holds throughout its
@@ -41,4 +43,3 @@
   had none. It never makes a defined formula undefined, but its `range()` may be looser.
 - A message quotes about 120 bytes of a formula. Printing the formula itself writes all of it.
 - A declared function of several operands gets its range only from its facts' `values`.
-- Where a declared function's `values` contradict each other, it's treated as undefined.

@@ -77,7 +77,8 @@ fn main() {
 
 `declare` also takes a `domain`, and a `tolerance` for how far off the computed values may be.
 `declare_joint` declares a function of several operands. **Your facts are trusted.** A declaration
-is refused if sample points refute it, but a false fact that they miss can give a false label.
+is refused if two of its facts' `values` contradict each other, or if sample points refute it. But a
+false fact that they miss can give a false label.
 
 ## Size
 A sum of 100,000 terms, or a nest that deep, is built and analyzed in a second or two, and takes some
@@ -97,7 +98,7 @@ return. *Arithmetic* here means `+`, `-`, `*`, `/`, `negated`, `abs`, `square`, 
 - **Narrowing loses nothing.** The formula stays defined, its range gets no wider, and it keeps its
   sign, its curvature and each `direction`. Any part of a variable's range is accepted. This takes
   for granted that rounding keeps numbers in order, and that narrower operands never give one of the
-  other functions a wider range, or bring in declared facts that contradict each other.
+  other functions a wider range, or reach values that refute a declared fact.
 - **Negating** any formula swaps convex with concave and rising with falling, and flips its sign.
   Negating twice restores its range, sign, curvature and each variable's `direction`.
 - **The range of one arithmetic step holds its answer,** for any floats in its operands' ranges. This
@@ -109,7 +110,7 @@ return. *Arithmetic* here means `+`, `-`, `*`, `/`, `negated`, `abs`, `square`, 
 ## What's checked at run time
 - That a range isn't empty, that one which leaves out zero is on one side of it, and that a variable
   has one range throughout a formula.
-- A declaration's facts, on sample points only.
+- That a declaration's `values` agree with each other. Its facts are only tried on sample points.
 
 ## What's only tested
 Random formulas have every built-in function, lists of up to nine operands, and declared functions of

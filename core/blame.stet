@@ -107,7 +107,7 @@ fn domain_explanation(graph: Graph, part: Part) -> Text {
     :square_over => (1, "positive")
     :declared(function) => {
       outside = declared.first_outside(inputs, function.domain)
-        else return "has declared facts that contradict each other on {inputs}"
+        else return "has values that refute its declared facts on {inputs[0]}"
       (outside, "in {function.domain[outside]}")
     }
     else => panic("the other operations accept any numbers")

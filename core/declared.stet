@@ -1,7 +1,7 @@
 // Functions that are described by facts about them, as a user's own are.
 //
 // The facts are data and not callbacks. A narrower operand falls under every fact that a wider one
-// did, so narrowing only loses a label if it reaches facts that contradict each other.
+// did, so narrowing only loses a label if it reaches computed values that refute a fact.
 import ./curves
 import ./labels { Curvature, Direction, curvature_of, direction_of }
 import ./operations { Behavior }
@@ -27,7 +27,7 @@ pub data JointFact {
 
 pub type Evaluator = of_one(fn(F64) -> F64) | of_several(fn([F64]) -> F64)
 
-// Each fact's ranges are within the domain.
+// Each fact's ranges are within the domain, and no two facts contradict each other.
 pub data Definition {
   name: Text,
   domain: List<Range>,
@@ -37,7 +37,12 @@ pub data Definition {
 }
 
 // A number is a fact's position in the list, from 0.
-pub type BadDeclaration = no_operands | bad_tolerance(F64) | wrong_size(Int) | outside_domain(Int)
+pub type BadDeclaration =
+  | no_operands
+  | bad_tolerance(F64)
+  | wrong_size(Int)
+  | outside_domain(Int)
+  | contradictory(Int, Int)
 
 pub BadDeclaration is Shown {
   fn text(self) -> Text {
@@ -46,6 +51,8 @@ pub BadDeclaration is Shown {
       :bad_tolerance(tolerance) => "a tolerance can't be {tolerance}"
       :wrong_size(fact) => "fact {fact} needs one range and one direction for each operand"
       :outside_domain(fact) => "fact {fact} is wholly outside the domain"
+      :contradictory(first, second) =>
+        "the values of facts {first} and {second} contradict each other"
     }
   }
 }
@@ -77,10 +84,25 @@ pub fn defined(
       over.push(range.overlap(domain[at]) else fail :outside_domain(position))
     }
 
-    clipped.push(JointFact { ..fact, over })
+    stated = JointFact { ..fact, over }
+    if clipped.find_where(earlier => earlier.contradicts(stated)) is some(first) {
+      fail :contradictory(first, position)
+    }
+
+    clipped.push(stated)
   }
 
   Definition { name, domain, evaluator, facts: clipped, tolerance }
+}
+
+// It's enough to compare facts in pairs, since ranges that overlap in pairs all share a number.
+fn JointFact.contradicts(self, other: JointFact) -> Bool {
+  if @values.overlap(other.values) is not none { return false }
+  for at, range in @over {
+    if range.overlap(other.over[at]) is none { return false }
+  }
+
+  true
 }
 
 pub spec fn are_within(inputs: [Range], limits: [Range]) -> Bool {
@@ -157,7 +179,7 @@ pub fn Definition.is_surely_outside(self, computed: F64, range: Range) -> Bool {
   bracket.up < range.low or bracket.down > range.high
 }
 
-// Returns none if the operands may leave the domain, or if the facts contradict each other.
+// Returns none if the operands may leave the domain, or if computed values refute the facts.
 pub fn Definition.behavior(self, inputs: [Range]) -> Behavior? {
   claim if result is some(behavior) {
     are_within(inputs, @domain)

@@ -43,7 +43,7 @@ pub fn shape_of(operation: Operation, inputs: [Operand]) -> Shape? {
   }
 }
 
-// Inside its domain, only a declared function whose facts contradict each other has no shape.
+// Inside its domain, only a declared function whose values refute its facts has no shape.
 pub spec fn may_be_undefined(operation: Operation, inputs: [Operand]) -> Bool {
   not is_in_domain(operation, inputs) or operation is :declared(_)
 }

@@ -79,36 +79,23 @@ test "outside its domain it has no label and no value" {
   expect f.value_at(at(-1.0)) fails NoValue.not_finite("harmonic_mean(x, 2)")
 }
 
-fn overflowing(_point: [F64]) -> F64 { F64.infinity() }
-
-test "narrowing into facts that contradict each other takes their labels back" {
-  wide = JointFact {
-    over: [anything, anything],
-    directions: [:unknown, :unknown],
-    curvature: :convex,
-    values: between(0.0, 1.0),
-  }
-
-  corner = JointFact { ..wide, over: [anything, nonnegative], values: between(2.0, 3.0) }
-  odd = declare_joint("odd", overflowing, [wide, corner], [anything, anything])
-  f = odd.of([x_in(-1.0, 1.0), y_in(-1.0, 1.0)])
-  expect f.is_convex() and f.narrowed("x", between(0.0, 1.0)).is_convex()
-  expect not f.narrowed("y", between(0.0, 1.0)).is_defined()
-}
-
 fn sinh_of(x: F64) -> F64 { x.sinh() }
 
 // Both facts are false at zero, but by too little for a sample to show it.
-test "facts that give one point opposite signs can't make narrowing lose a label" {
-  sinh = declare("sinh", sinh_of, [
+test "facts that give one point opposite signs are refused" {
+  expect declare("sinh", sinh_of, [
+    Fact { direction: :increasing },
     Fact { over: nonnegative, values: positive },
     Fact { over: nonpositive, values: convexity.negative },
-  ]) catch BadDeclaration(_) {
-    return
-  }
+  ]) fails BadDeclaration.contradictory(1, 2)
+}
 
-  f = sinh.of([x_in(0.0, 1.0)])
-  expect f.narrowed("x", between(0.0, 0.0)).sign() == f.sign()
+test "narrowing to values that refute a fact takes its labels back" {
+  // The fact only fails beyond the sample points.
+  fact = Fact { direction: :increasing, curvature: :convex, values: between(0.0, 1e200) }
+  f = declare("sinh", sinh_of, [fact], nonnegative).of([x_in(0.0, 700.0)])
+  expect f.is_convex() and f.narrowed("x", between(400.0, 700.0)).is_convex()
+  expect not f.narrowed("x", between(600.0, 700.0)).is_defined()
 }
 
 // Ranges with `modest_ends` that share any number share one of these.
@@ -125,6 +112,8 @@ fn are_in(point: [F64], ranges: [Range]) -> Bool {
 
   true
 }
+
+fn overflowing(_point: [F64]) -> F64 { F64.infinity() }
 
 // No sample can refute a fact about `overflowing`, so only the facts themselves decide.
 test "facts are accepted just when they leave every point a value, and narrowing keeps it defined" {

@@ -50,15 +50,13 @@ test "a domain's fault comes first, whatever the goal" {
     == "x_log_x(-x) needs -x to be in [0, Infinity), but its range is [-1, 0]"
 }
 
-fn overflowing(_x: F64) -> F64 { F64.infinity() }
+fn same(x: F64) -> F64 { x }
 
-test "facts that contradict each other give no label" {
-  odd = declare("odd", overflowing, [
-    Fact { values: between(0.0, 1.0) },
-    Fact { values: between(2.0, 3.0) },
-  ])
-  expect why_not(odd.of([x_in(0.0, 1.0)]), :defined)
-    == "odd(x) has declared facts that contradict each other on [[0, 1]]"
+test "facts that a function's values refute give no label" {
+  // The fact only fails beyond the sample points.
+  capped = declare("capped", same, [Fact { direction: :increasing, values: between(-1e3, 1e3) }])
+  expect why_not(capped.of([x_in(2000.0, 3000.0)]), :defined)
+    == "capped(x) has values that refute its declared facts on [2000, 3000]"
 }
 
 test "a missing direction is explained too" {

@@ -14,7 +14,7 @@ import ./own_ranges { an_arithmetic_range_narrows, is_in_domain, is_range_of }
 import ./truth { are_directions }
 
 // What's taken for granted of each operation that isn't arithmetic, such as exp: if its operands'
-// ranges have narrowed, then its own hasn't widened, and its facts haven't come to contradict.
+// ranges have narrowed, then its own hasn't widened, and its facts haven't been refuted.
 pub spec fn curves_narrow(narrow: Graph, wide: Graph) -> Bool {
   narrow.parts.size == wide.parts.size and every id, part in wide.parts {
     is_arithmetic(part.operation)
