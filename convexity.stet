@@ -9,7 +9,7 @@ import ./core/advice
 import ./core/blame
 import ./core/declared { Definition, default_tolerance }
 import ./core/entropy
-import ./core/graphs { Graph }
+import ./core/graphs { Graph, is_redeclared }
 import ./core/labels
 import ./core/operations { Operation }
 import ./core/ranges
@@ -282,6 +282,9 @@ fn by_name<T: Copy + Owned>(entries: Map<Text, T>) -> Map<Text, T> {
 pub fn Formula.narrowed(self, name: Str, range: Range) -> Formula
     fails UnknownVariable | NotNarrower {
   claim succeeds == (@graph.variables.get(name) is some(wide) and range.is_within(wide))
+
+  // The labels are about just the ranges that were asked for.
+  claim if succeeds { is_redeclared(result.graph, @graph, name, range) }
 
   declared = @graph.variables.get(name) else fail UnknownVariable { name }
   if not range.is_within(declared) { fail NotNarrower { name, declared, requested: range } }

@@ -14,7 +14,10 @@ import ./core/proofs/truth {
 pub proof fn a_formula_bends_as_it_says(f: Formula, traces: [Trace], place: Place) {
   require are_traces(traces, f.inside(), place), traces.size > 0
 
-  claim bends(f.curvature(), traces[traces.size - 1].heights())
+  spec whole = traces[traces.size - 1].heights()
+  claim bends(f.curvature(), whole)
+  claim if f.is_convex() returns true { bends(:convex, whole) }
+  claim if f.is_concave() returns true { bends(:concave, whole) }
 
   curvatures_are_true(f.inside(), traces, place, traces.size)
 }

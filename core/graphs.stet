@@ -259,11 +259,20 @@ pub spec fn is_same_part(narrow: Part, wide: Part) -> Bool {
   }
 }
 
+// Says that one variable has this range, and that every other has the range that it had.
+pub spec fn is_redeclared(after: Graph, before: Graph, variable: Str, range: Range) -> Bool {
+  after.variables.get(variable) == range and every name, declared in before.variables {
+    name == variable or after.variables.get(name) == declared
+  }
+}
+
 // Returns the same formula with another range for one variable, and every shape worked out again.
 pub fn Graph.with_range(self, variable: Str, range: Range) -> Graph {
   claim if @variables.get(variable) is some(declared) and range.is_within(declared) {
     is_narrowing(result, self)
   }
+
+  claim is_redeclared(result, self, variable, range)
 
   var graph = Graph { variables: @variables }
   graph.variables[variable] = range
