@@ -13,6 +13,13 @@
   its labels. That takes a function of one operand, with a direction, and a false fact that the
   samples missed. The spec says both that narrowing loses nothing and that no label is false. Here
   the second wins.
+- **May a user's declaration be trusted?** The spec says that no label is false, but a declaration can
+  only be sampled. These get through, and can give a false label or range: a fact that only fails far
+  out, `values: positive` for a function that touches zero, a domain that includes a pole, such as
+  zero for a logarithm, and a computed value that's finite but wrong. The other choice is to mark
+  each answer that rests on a declaration.
+- **Which part is responsible when a formula is known to move the wrong way?** Here `why_not` names
+  the whole formula, since no reasoning failed. It could name the smallest part that pushes that way.
 
 ## Rules that must always hold
 1. A formula is called convex, concave, increasing or decreasing only when that holds throughout its

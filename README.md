@@ -78,12 +78,18 @@ fn main() {
 `declare` also takes a `domain`, and a `tolerance` for how far off the computed values may be.
 `declare_joint` declares a function of several operands. **Your facts are trusted.** A declaration
 is refused if two of its facts' `values` contradict each other, or if sample points refute it. But a
-false fact that they miss can give a false label.
+false fact that they miss can give a false label. Toward an infinite end, the samples only go 256
+beyond zero or the other end.
+
+**So are your computed values,** wherever a fact gives a direction. If a step overflows and the result
+is finite but wrong, as `x / (x * x).ln()` is at 1e200, the range is wrong too. Give such a function a
+`domain` that stops short of that.
 
 ## Size
 A sum of 100,000 terms, or a nest that deep, is built and analyzed in a second or two, and takes some
 hundreds of megabytes. Equal parts are stored once, but a formula that you use again is copied, so
-each use of a large one takes time in proportion to its size.
+each use of a large one takes time in proportion to its size. If you declare thousands of functions
+and apply them to the same operand, give each its own name, or joining them takes quadratic time.
 
 ## What's proved
 The laws are in proved.stet, and what they rest on is in core/proofs/. Each is about the calls that
@@ -91,14 +97,17 @@ return. *Arithmetic* here means `+`, `-`, `*`, `/`, `negated`, `abs`, `square`, 
 `minimum`. The *other functions* are roots, other powers, `exp`, `log`, `x_log_x`, `norm`,
 `log_sum_exp`, `geometric_mean`, `square_over` and those that you declare.
 
-- **A formula's curvature and each variable's `direction` are true,** and one that's called constant
-  is constant. This takes for granted that each part's values are in its range, and that the other
-  functions rise, fall and bend as the package or your facts state. For arithmetic, that's proved.
-  The values in this proof are fractions, which stand in for real numbers.
+- **A formula's `curvature`, `is_convex`, `is_concave` and each variable's `direction` are true,** and
+  one that's called constant is constant. This takes for granted that each part's values are in its
+  range, and that the other functions rise, fall and bend as the package or your facts state. How
+  arithmetic rises, falls and bends is proved. The values in this proof are fractions, which stand in
+  for real numbers.
 - **Narrowing loses nothing.** The formula stays defined, its range gets no wider, and it keeps its
-  sign, its curvature and each `direction`. Any part of a variable's range is accepted. This takes
-  for granted that rounding keeps numbers in order, and that narrower operands never give one of the
-  other functions a wider range, or reach values that refute a declared fact.
+  sign, its curvature and each `direction`. This takes for granted that rounding keeps numbers in
+  order, and that narrower operands never give one of the other functions a wider range, or reach
+  values that refute a declared fact.
+- `narrowed` accepts any part of a variable's range, gives the variable just that range, and leaves
+  the other variables' ranges alone.
 - **Negating** any formula swaps convex with concave and rising with falling, and flips its sign.
   Negating twice restores its range, sign, curvature and each variable's `direction`.
 - **The range of one arithmetic step holds its answer,** for any floats in its operands' ranges. This

@@ -209,8 +209,9 @@ fn checked(take definition: Definition) -> Function fails FalseDeclaration {
 // Declares a function of one operand, which has a finite value throughout `domain`. A fact gives
 // its labels to an operand whose whole range it covers.
 //
-// Where a fact gives a direction, `evaluate` is used to work out ranges. So unless it overflows,
-// its result has to be within `tolerance * (1 + |result|)` of the truth.
+// Where a fact gives a direction, `evaluate` is used to work out ranges. So any finite result has
+// to be within `tolerance * (1 + |result|)` of the truth, even if a step on the way overflowed. An
+// infinite result is taken for an overflow, but a NaN at a sample point is refused.
 pub fn declare(
   name: Str,
   take evaluate: fn(F64) -> F64,
