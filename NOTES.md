@@ -1,25 +1,11 @@
 # Notes
 
 ## Open questions about the spec
-- **Is "increasing" strict?** Here it isn't. A formula is increasing if it never falls, so a constant
-  is both increasing and decreasing, as a straight line is both convex and concave. With the strict
-  meaning, narrowing `max(x, 0)` or narrowing a variable to one point couldn't keep every label.
-- **Must a "bounded" variable have two finite ends?** Here every variable declares a range, and
-  either end may be infinite, since "any positive number" is a common range in optimization.
-- **What of a formula that may have no value, such as `log(x)` for x from -1 to 1?** It can be built,
-  but it has no range and no label until it's narrowed. It isn't called concave "where it's defined".
-- **What if narrowing shows a user's declared facts to be false?** If a function's computed values on
-  the narrower range are all outside a fact's `values`, the formula becomes undefined, and so loses
-  its labels. That takes a function of one operand, with a direction, and a false fact that the
-  samples missed. The spec says both that narrowing loses nothing and that no label is false. Here
-  the second wins.
-- **May a user's declaration be trusted?** The spec says that no label is false, but a declaration can
-  only be sampled. These get through, and can give a false label or range: a fact that only fails far
-  out, `values: positive` for a function that touches zero, a domain that includes a pole, such as
-  zero for a logarithm, and a computed value that's finite but wrong. The other choice is to mark
-  each answer that rests on a declaration.
-- **Which part is responsible when a formula is known to move the wrong way?** Here `why_not` names
-  the whole formula, since no reasoning failed. It could name the smallest part that pushes that way.
+- **Is a quadratic refuted if its failure is lost when its values are rounded?** An example is
+  `1e20 - x^2` as convex on [0, 1]. Quadratics are to be decided exactly, but a failure too slight
+  for floats to show is to be undecided. Here a quadratic is refuted if some points that are floats
+  break the goal exactly, and the counterexample says by how much. Any other formula is only refuted
+  if its rounded values break the goal too.
 
 ## Rules that must always hold
 1. A formula is called convex, concave, increasing or decreasing only when that holds throughout its
@@ -27,18 +13,35 @@
 2. A formula's exact value never leaves its range or contradicts its sign, however the floats round.
 3. Negating swaps convex with concave and rising with falling, and negating twice restores every
    label.
-4. Narrowing a variable's range never loses a property already established.
+4. Narrowing a variable's range never loses a property already established. The one exception is a
+   declared function of one operand, with a direction, whose computed values on the narrower range
+   are all outside a fact's `values`. That fact is false, so the formula becomes undefined.
 5. Whenever a label is missing, the package points to a part that's responsible, and no smaller
-   piece that affects that part has lost its label.
+   piece that affects that part has lost its label. Nothing inside a shown part is blamed for a label
+   that the part now has.
 6. A suggested form has the same value as the original throughout the declared ranges.
+7. A counterexample is real: its points are within the declared ranges, and the whole formula's exact
+   values there break the goal, however the floats round.
+8. A shown label is true throughout the declared ranges, and so is every label that's built on it.
+9. Examining never changes a formula's value, widens its range or takes a label away.
 
 ## Other rules
+- "Increasing" isn't strict. A formula is increasing if it never falls, so a constant is both
+  increasing and decreasing, as a straight line is both convex and concave.
+- Every variable declares a range, and either end may be infinite.
+- A formula that may have no value, such as `log(x)` for x from -1 to 1, can be built. It has no range
+  and no label until narrowing or examining makes it defined, and is never called concave "where it's
+  defined".
+- A declaration is sampled and then trusted, and answers that rest on one aren't marked. So the rules
+  above hold if its facts are true and its computed values are within its tolerance.
+- If a formula is known to move the wrong way, `why_not` names the whole formula.
 - Variables with the same name are one variable. Combining two ranges for it fails.
 - A constant is exactly the float that was given, so `0.1` isn't quite one tenth.
 - A part whose range is one point is constant, even if it's a variable.
 - Anything to the power 0 is 1, and `x_log_x` of 0 is 0. A negative base needs a whole exponent.
 - `sum` of an empty list is 0, and the other functions of a list refuse one.
-- For a name that the formula doesn't have, `direction` is none, and `narrowed` and `why_not` fail.
+- For a name that the formula doesn't have, `direction` is none, and `narrowed`, `why_not` and
+  `examine` fail.
 - `narrowed` fails unless the new range is within the old one.
 - `value_at` fails outside the declared ranges, and where any part is undefined or overflows. It also
   fails where a divisor or a logarithm's operand rounds to zero, as in `log(exp(x))` at -800.
@@ -50,3 +53,8 @@
   had none. It never makes a defined formula undefined, but its `range()` may be looser.
 - A message quotes about 120 bytes of a formula. Printing the formula itself writes all of it.
 - A declared function of several operands gets its range only from its facts' `values`.
+- Nothing is examined unasked, and examining takes bounded effort. Running out of it gives undecided,
+  and the same question always gets the same answer.
+- A point where a formula has no value refutes every goal, but an overflow refutes nothing.
+- A counterexample knows a declared function only by its facts, and by its computed values within
+  their tolerance.
