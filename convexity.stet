@@ -268,7 +268,7 @@ pub fn Formula.direction(self, name: Str) -> Direction? {
 }
 
 // Returns the direction in each variable, in the order of their names. It takes about as long as
-// one call of `direction`.
+// one call of `direction`, and one more for each variable in which a direction has been shown.
 pub fn Formula.directions(self) -> Map<Text, Direction> { by_name(@graph.directions()) }
 
 // Returns each variable's range, in the order of their names.

@@ -2,7 +2,7 @@
 import ./curves
 import ./declared
 import ./graphs { Graph, Id, Part }
-import ./labels { Curvature, Direction }
+import ./labels { Curvature, Direction, curvature_of }
 import ./writing
 
 // A label that a caller would like a formula to have. A Text is a variable's name.
@@ -128,14 +128,15 @@ fn curvature_blame(graph: Graph, goal: Curvature) -> Blame? {
   needs[graph.root()] = goal
   path = path_to_culprit(graph, graph.root(), id => {
     part = graph.parts[id]
+    lacking = not_yet_shown(part, needs[id])
     var faulty = List<Id>()
     for use in uses_in(part) {
       curvature = graph.parts[use.operand].curvature()
-      needed = needed_through(use.slope, needs[id])
+      needed = needed_through(use.slope, lacking)
       if curvature.implies(needed) { continue }
 
       // An operand that has a label is only at fault if the opposite label would have done.
-      is_only_reversed = use.slope is not :unknown and own_curvature(part).implies(needs[id])
+      is_only_reversed = use.slope is not :unknown and own_curvature(part).implies(lacking)
       if curvature is :unknown or is_only_reversed {
         needs[use.operand] = needs[use.operand].and_also(needed)
         faulty.push(use.operand)
@@ -149,9 +150,19 @@ fn curvature_blame(graph: Graph, goal: Curvature) -> Blame? {
   Blame { path, cause, explanation }
 }
 
+// Nothing inside a part is blamed for a bend that the part has been shown to have.
+fn not_yet_shown(part: Part, needed: Curvature) -> Curvature {
+  shown = part.finding?.curvature else return needed
+  curvature_of(needed.is_convex and not shown.is_convex, needed.is_concave and not shown.is_concave)
+}
+
 fn own_curvature(part: Part) -> Curvature { part.shape?.own_curvature else :unknown }
 
 fn curvature_fault(graph: Graph, part: Part, needed: Curvature) -> (Cause, Text) {
+  if part.curvature() is not :unknown {
+    return (:wrong_curvature, "is {part.curvature()}, but needs to be {needed}")
+  }
+
   own = own_curvature(part)
   if own is :unknown {
     if part.operation is :multiply {
@@ -164,8 +175,7 @@ fn curvature_fault(graph: Graph, part: Part, needed: Curvature) -> (Cause, Text)
   }
 
   if not own.implies(needed) {
-    what = if part.curvature() == own { "is {own}" } else { "applies a {own} function" }
-    return (:wrong_curvature, "{what}, but needs to be {needed}")
+    return (:wrong_curvature, "applies a {own} function, but needs to be {needed}")
   }
 
   bent = uses_in(part).first_where(

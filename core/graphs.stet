@@ -5,24 +5,35 @@
 import ./labels { Curvature, Direction, direction_of }
 import ./operations { Operand, Operation }
 import ./ranges { Range }
-import ./shapes { Shape, is_negation, is_shape_of, may_be_undefined, shape_of }
+import ./shapes {
+  Finding, Shape, has_finding, is_negation, is_shape_of, may_be_undefined, shape_of, with_finding,
+}
 
 // A part's position in its graph.
 pub type Id = Size
 
 // `shape` is none if the part isn't known to have a value throughout the variables' ranges.
-// `inputs` is what was known of the operands when the shape was worked out.
+// `inputs` is what was known of the operands when the shape was worked out, and `ruled` is the
+// shape that the rules gave, before any finding was added.
 pub type Part {
   pub readonly operation: Operation,
   pub readonly operands: List<Id>,
   pub readonly shape: Shape?,
+  pub readonly finding: Frozen<Finding>?,
   pub readonly inputs: ProofOnly<List<Operand>>,
+  pub readonly ruled: ProofOnly<Shape?>,
 }
-  claim if @shape is some(shape) {
+  claim if @ruled is some(shape) {
     @inputs.size == @operands.size and is_shape_of(shape, @operation, @inputs)
   }
+  claim has_finding(@shape, @ruled, @finding)
 
 pub fn Part.curvature(self) -> Curvature { @shape?.curvature else :unknown }
+
+pub fn Part.shown_direction(self, variable: Str) -> Direction {
+  finding = @finding else return :unknown
+  finding.directions.get(variable) else :unknown
+}
 
 // An operation can't be a key, since it may hold floats, so a key only says where to look. Parts
 // that would have the same key are told apart by `serial`.
@@ -46,12 +57,12 @@ pub type Graph {
 
 // Says that a part's shape came from the shapes of its operands, which are among the first `count`.
 pub spec fn rests_on(part: Part, parts: [Part], count: Int) -> Bool {
-  part.shape is none or are_known_as(part.operands, part.inputs, parts, count)
+  part.ruled is none or are_known_as(part.operands, part.inputs, parts, count)
 }
 
 // Says that if a part has no shape, that's because of its operands.
 pub spec fn is_excused(part: Part, parts: [Part], count: Int) -> Bool {
-  part.shape is not none
+  part.ruled is not none
     or (count <= parts.size and any id in part.operands { id < count and parts[id].shape is none })
     or (are_known_as(part.operands, part.inputs, parts, count)
       and may_be_undefined(part.operation, part.inputs))
@@ -172,7 +183,10 @@ fn Graph.store(edit self, take part: Part) -> Id {
 
   var key = key_of(part)
   while @ids.get(key) is some(id) {
-    if @parts[id].operation == part.operation and @parts[id].shape == part.shape { return id }
+    is_equal = @parts[id].operation == part.operation
+      and @parts[id].shape == part.shape
+      and @parts[id].finding == part.finding
+    if is_equal { return id }
     key.serial += 1
   }
 
@@ -212,17 +226,32 @@ fn Graph.absorb(edit self, other: Graph) -> Id fails ConflictingRanges {
 }
 
 // Works out a new part, without adding it.
-fn Graph.part_for(self, take operation: Operation, take operands: List<Id>) -> Part {
+fn Graph.part_for(
+  self,
+  take operation: Operation,
+  take operands: List<Id>,
+  take finding: Frozen<Finding>? = none,
+) -> Part {
   claim identical(result.operation, old operation) and result.operands == old operands
+  claim identical(result.finding, old finding)
   claim rests_on(result, @parts, @parts.size) and is_excused(result, @parts, @parts.size)
   claim if old operation is :negate and old operands.size == 1 and (old operands)[0] < @parts.size {
-    is_negation(result.shape, @parts[(old operands)[0]].shape)
+    is_negation(result.ruled, @parts[(old operands)[0]].shape)
   }
 
-  inputs = @inputs_at(operands)
-    else return Part { operation, operands, shape: none, inputs: proof_only([]) }
-  shape = shape_of(operation, inputs)
-  Part { operation, operands, shape, inputs: proof_only(inputs) }
+  inputs = @inputs_at(operands) else return Part {
+    operation,
+    operands,
+    shape: none,
+    finding,
+    inputs: proof_only([]),
+    ruled: proof_only(none),
+  }
+
+  by_rules = shape_of(operation, inputs)
+  ruled: ProofOnly<Shape?> = proof_only(by_rules)
+  shape = with_finding(by_rules, finding)
+  Part { operation, operands, shape, finding, inputs: proof_only(inputs), ruled }
 }
 
 // Returns none if any of these parts may be undefined.
@@ -252,11 +281,13 @@ pub spec fn is_narrowing(narrow: Graph, wide: Graph) -> Bool {
 }
 
 pub spec fn is_same_part(narrow: Part, wide: Part) -> Bool {
-  narrow.operands == wide.operands and match (narrow.operation, wide.operation) {
-    (:variable(name, range), :variable(wide_name, wide_range)) =>
-      name == wide_name and range.is_within(wide_range)
-    else => identical(narrow.operation, wide.operation)
-  }
+  narrow.operands == wide.operands
+    and identical(narrow.finding, wide.finding)
+    and match (narrow.operation, wide.operation) {
+      (:variable(name, range), :variable(wide_name, wide_range)) =>
+        name == wide_name and range.is_within(wide_range)
+      else => identical(narrow.operation, wide.operation)
+    }
 }
 
 // Says that one variable has this range, and that every other has the range that it had.
@@ -286,12 +317,30 @@ pub fn Graph.with_range(self, variable: Str, range: Range) -> Graph {
 
     is_changed = part.operation is :variable(name, _) and name == variable
     operation: Operation = if is_changed { :variable(variable, range) } else { part.operation }
-    graph.parts.push(graph.part_for(operation, part.operands))
+    graph.parts.push(graph.part_for(operation, part.operands, part.finding))
   }
 
   // Every part keeps its place and its key.
   graph.ids = @ids
   graph
+}
+
+// Returns the same formula with every shape worked out again. `learn` is given each part as the
+// last of a graph, and may return a finding to replace the one that it has.
+pub fn Graph.revised(self, learn: fn(Graph) -> Finding?) -> Graph {
+  var graph = Graph { variables: @variables, ids: @ids }
+  for part in @parts {
+    graph.parts.push(graph.part_for(part.operation, part.operands, part.finding))
+    if learn(graph) is some(finding) { graph.record(finding) }
+  }
+
+  graph
+}
+
+// Replaces the root's finding.
+pub fn Graph.record(edit self, take finding: Finding) {
+  root = @parts.pop() else panic("a graph has a root")
+  @parts.push(@part_for(root.operation, root.operands, Frozen.of(finding)))
 }
 
 // Adds a version of `root` that has `replacement` wherever it had `original`, and returns its id.
@@ -300,7 +349,7 @@ pub fn Graph.substitute(edit self, root: Id, original: Id, replacement: Id) -> I
   for id in original + 1..=root {
     if not @parts[id].operands.any(operand => changed.has(operand)) { continue }
     operands = @parts[id].operands.map(operand => changed.get(operand) else operand)
-    changed[id] = @add(@parts[id].operation, operands)
+    changed[id] = @store(@part_for(@parts[id].operation, operands, @parts[id].finding))
   }
 
   changed[root]
@@ -326,12 +375,14 @@ pub spec fn directions_of(parts: [Part], variable: Str) -> [Direction] {
   earlier + [direction_from(last, variable, earlier)]
 }
 
-// A part's direction has just the promises that all of its operands pass on.
+// A part's direction has just the promises that all of its operands pass on, and any that were
+// shown.
 pub spec fn direction_from(part: Part, variable: Str, earlier: [Direction]) -> Direction {
   shape = part.shape else return :unknown
   if shape.curvature is :constant { return :constant }
   if part.operation is :variable(name, _) and name == variable { return :increasing }
   pushed_by(part.operands, shape.slopes, earlier, part.operands.size)
+    .and_also(part.shown_direction(variable))
 }
 
 pub spec fn pushed_by(
@@ -352,7 +403,7 @@ pub spec fn pushed_by(
   )
 }
 
-fn Part.direction_in(self, variable: Str, earlier: [Direction]) -> Direction {
+pub fn Part.direction_in(self, variable: Str, earlier: [Direction]) -> Direction {
   claim result == direction_from(self, variable, earlier)
 
   shape = @shape else return :unknown
@@ -366,7 +417,7 @@ fn Part.direction_in(self, variable: Str, earlier: [Direction]) -> Direction {
     direction = direction.shared_with(earlier[id].through(shape.slopes[at]))
   }
 
-  direction
+  direction.and_also(@shown_direction(variable))
 }
 
 // Returns the whole formula's direction in every variable, in one pass from the root down.
@@ -380,13 +431,20 @@ pub fn Graph.directions(self) -> Map<Text, Direction> {
   influences[@root()] = :increasing
 
   var directions = Map.of(@variables.keys(), name => (name, Direction.constant))
+  var shown = Set<Text>()
   for id, part in reverse @parts {
     shape = part.shape else panic("every part of a defined formula is defined")
+    if part.finding is some(finding) { shown.extend(finding.directions.keys()) }
     influence: Direction = if shape.curvature is :constant { :constant } else { influences[id] }
     if part.operation is :variable(name, _) { directions[name] = influence }
     for at, operand in part.operands {
       influences[operand] = influences[operand].shared_with(shape.slopes[at].through(influence))
     }
+  }
+
+  // An influence is the same for every variable, so one with a shown direction needs its own pass.
+  for name in shown {
+    if directions.has(name) { directions[name] = @directions_in(name)[@root()] }
   }
 
   directions

@@ -2,7 +2,7 @@
 import ./labels { Curvature, Direction, composed, curvature_of }
 import ./operations { Behavior, Operand, Operation }
 import ./proofs/own_ranges { is_in_domain }
-import ./ranges { Range }
+import ./ranges { Range, anything }
 
 // What's known of a part. `own_curvature` and `slopes` describe its operation alone.
 pub type Shape {
@@ -41,6 +41,38 @@ pub fn shape_of(operation: Operation, inputs: [Operand]) -> Shape? {
     own_curvature,
     slopes: behavior.slopes,
   }
+}
+
+// What examining has shown of a part. It's about the part's values throughout the variables'
+// ranges, so it stays true when they're narrowed, or when a piece of the part is written another
+// way.
+pub data Finding {
+  range: Range = anything,
+  curvature: Curvature = :unknown,
+  directions: Map<Text, Direction> = Map(),
+}
+
+// Adds a finding to a shape that the rules gave. Both ranges hold the part's values, so they can
+// only miss each other if a declared fact is false.
+pub fn with_finding(take ruled: Shape?, finding: Frozen<Finding>?) -> Shape? {
+  claim has_finding(result, old ruled, finding)
+
+  found = finding else return ruled
+  shape = try ruled
+  range = try shape.range.overlap(found.range)
+  curvature = shape.curvature.and_also(found.curvature)
+  Shape { ..shape, range, curvature: if range.is_point() { :constant } else { curvature } }
+}
+
+pub spec fn has_finding(shape: Shape?, ruled: Shape?, finding: Frozen<Finding>?) -> Bool {
+  found = finding else return identical(shape, ruled)
+  before = ruled else return shape is none
+  range = before.range.overlap(found.range) else return shape is none
+  shape is some(after)
+    and after.range == range
+    and after.slopes == before.slopes
+    and after.curvature
+      == if range.is_point() { :constant } else { before.curvature.and_also(found.curvature) }
 }
 
 // Inside its domain, only a declared function whose values refute its facts has no shape.
