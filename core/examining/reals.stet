@@ -1,0 +1,78 @@
+// Real numbers that stay exact for as long as they can, and are otherwise kept within a range.
+import ../ranges { Range }
+import ./ratios { Ratio, ratio_of }
+
+pub type Real = exact(Ratio) | within(Range)
+
+// Repeated squaring doubles a fraction's length each time, so a longer one becomes a range. This is
+// enough for a sum of products of any seven floats.
+const most_bits = 16_384
+
+pub fn real_of(x: F64) -> Real { :exact(ratio_of(x)) }
+
+pub fn real_within(range: Range) -> Real {
+  if range.is_point() { real_of(range.low) } else { :within(range) }
+}
+
+fn kept(take ratio: Ratio) -> Real {
+  if ratio.bits() <= most_bits { :exact(ratio) } else { real_within(ratio.range()) }
+}
+
+pub fn Real.range(self) -> Range {
+  match self {
+    :exact(ratio) => ratio.range()
+    :within(range) => range
+  }
+}
+
+// These say what's certain, so a number may be neither positive, negative nor zero.
+pub fn Real.is_positive(self) -> Bool {
+  match self {
+    :exact(ratio) => ratio.sign() > 0
+    :within(range) => range.sign() is :positive
+  }
+}
+
+pub fn Real.is_negative(self) -> Bool { @negated().is_positive() }
+
+pub fn Real.is_zero(self) -> Bool { self is :exact(ratio) and ratio.sign() == 0 }
+
+pub fn Real.is_nonnegative(self) -> Bool {
+  match self {
+    :exact(ratio) => ratio.sign() >= 0
+    :within(range) => range.low >= 0.0
+  }
+}
+
+pub fn Real.negated(self) -> Real {
+  match self {
+    :exact(ratio) => :exact(ratio.negated())
+    :within(range) => :within(range.negated())
+  }
+}
+
+pub fn Real.plus(self, other: Real) -> Real {
+  if self is :exact(a) and other is :exact(b) { return kept(a.plus(b)) }
+  real_within(@range().plus(other.range()))
+}
+
+pub fn Real.minus(self, other: Real) -> Real { @plus(other.negated()) }
+
+pub fn Real.times(self, other: Real) -> Real {
+  if self is :exact(a) and other is :exact(b) { return kept(a.times(b)) }
+  real_within(@range().times(other.range()))
+}
+
+// Returns none if the divisor may be zero.
+pub fn Real.over(self, divisor: Real) -> Real? {
+  if divisor is :exact(ratio) { return @times(:exact(try ratio.reciprocal())) }
+  if divisor.range().excludes_zero { real_within(@range().over(divisor.range())) } else { none }
+}
+
+// Estimates the steps of effort that one operation on this number takes. Most of them go on finding
+// a common divisor, if there has to be one.
+pub fn Real.cost(self) -> Int {
+  :exact(ratio) = self else return 5
+  words = 1 + ratio.bits() / 64
+  5 + words + words * words / 50 + (ratio.divisor.bit_length() - 1) * (1 + words / 8)
+}
