@@ -6,9 +6,11 @@
 pub module
 
 import ./core/advice
-import ./core/blame
+import ./core/blame { Blame }
 import ./core/declared { Definition, default_tolerance }
 import ./core/entropy
+import ./core/examining/counterexamples
+import ./core/examining/verdicts
 import ./core/graphs { Graph, is_redeclared }
 import ./core/labels
 import ./core/operations { Operation }
@@ -18,14 +20,19 @@ import ./core/values
 import ./core/writing
 
 pub type Cause = blame.Cause
+pub type Chord = counterexamples.Chord
+pub type Counterexample = counterexamples.Counterexample
 pub type Curvature = labels.Curvature
 pub type Direction = labels.Direction
 pub type Fact = declared.Fact
 pub type Goal = blame.Goal
+pub type Hole = counterexamples.Hole
 pub type JointFact = declared.JointFact
 pub type Property = spot_check.Property
 pub type Range = ranges.Range
+pub type Sample = counterexamples.Sample
 pub type Sign = ranges.Sign
+pub type Step = counterexamples.Step
 
 pub type BadDeclaration = declared.BadDeclaration
 pub type ConflictingRanges = graphs.ConflictingRanges
@@ -319,20 +326,51 @@ fn Formula.quoted(self) -> Text { writing.quoted(@graph, @graph.root()) }
 // Points to the smallest part that keeps the formula from a goal, or returns none if it meets the
 // goal. If the formula may be undefined, that's what is reported, whatever the goal.
 pub fn Formula.why_not(self, goal: Goal) -> Obstacle? fails UnknownVariable {
+  @check_variable(goal)
+  obstacle(@graph, goal, try blame.find(@graph, goal))
+}
+
+fn Formula.check_variable(self, goal: Goal) fails UnknownVariable {
   if goal is :increasing(name) | :decreasing(name) and not @graph.variables.has(name) {
     fail UnknownVariable { name }
   }
+}
 
-  found = try blame.find(@graph, goal)
+fn obstacle(graph: Graph, goal: Goal, found: Blame) -> Obstacle {
   Obstacle {
-    part: Formula { graph: @graph.extracted(found.path[0]) },
+    part: Formula { graph: graph.extracted(found.path[0]) },
     cause: found.cause,
     explanation: found.explanation,
-    suggestions: advice.advice_for(@graph, goal, found).map(item => Suggestion {
+    suggestions: advice.advice_for(graph, goal, found).map(item => Suggestion {
       original: Formula { graph: item.original },
       replacement: Formula { graph: item.replacement },
       formula: Formula { graph: item.whole },
       identity: item.identity,
     }),
+  }
+}
+
+// `shown` has the same formula, which now meets the goal. `undecided` points to the smallest part
+// that's still responsible.
+pub type Verdict = shown(Formula) | refuted(Counterexample) | undecided(Obstacle)
+
+pub Verdict is Shown {
+  fn text(self) -> Text {
+    match self {
+      :shown(formula) => "shown for {formula.quoted()}"
+      :refuted(counterexample) => "refuted: {counterexample}"
+      :undecided(obstacle) => "undecided: {obstacle}"
+    }
+  }
+}
+
+// Works to show that the formula meets a goal, or else to find a counterexample. It gives up after
+// a number of steps that's in proportion to `effort`, and a question always gets the same answer.
+pub fn Formula.examine(self, goal: Goal, effort: F64 = 1.0) -> Verdict fails UnknownVariable {
+  @check_variable(goal)
+  match verdicts.examined(@graph, goal, effort) {
+    :shown(graph) => :shown(Formula { graph })
+    :refuted(counterexample) => :refuted(counterexample)
+    :undecided(graph, found) => :undecided(obstacle(graph, goal, found))
   }
 }

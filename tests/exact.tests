@@ -80,10 +80,14 @@ fn is_surely_outside(value: Bounds, range: Range) -> Bool {
     or (range.excludes_zero and value.is_zero())
 }
 
+pub fn exact_value(tree: Tree, x: F64, y: F64) -> Bounds fails NoBounds {
+  value_of(tree, Point { x: exactly(x), y: exactly(y) })
+}
+
 // Says whether a formula's range is surely wrong about a tree's value at one point.
 pub fn misses_value(f: Formula, tree: Tree, x: F64, y: F64) -> Bool {
   range = f.range() else return false
-  value = value_of(tree, Point { x: exactly(x), y: exactly(y) }) catch e { return e is :undefined }
+  value = exact_value(tree, x, y) catch e { return e is :undefined }
   is_surely_outside(value, range)
 }
 

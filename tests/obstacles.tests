@@ -1,7 +1,7 @@
 import convexity { Fact, Formula, Goal, UnknownVariable, between, constant, declare, maximum, sum }
 import random
 import ./declarations { declare_all }
-import ./helpers { x_in, y_in }
+import ./helpers { meets, x_in, y_in }
 import ./model { built, extreme_ends, modest_ends, random_domain, random_tree }
 
 fn why_not(f: Formula, goal: Goal) -> Text { f.why_not(goal)?.text() else "no obstacle" }
@@ -68,17 +68,6 @@ test "a missing direction is explained too" {
     == "exp(x) - x is pushed up by exp(x) and down by x as x rises"
   expect why_not(x.exp().negated(), rising) == "-exp(x) is decreasing in x"
   expect x.why_not(:decreasing("y")) fails UnknownVariable { name: "y" }
-}
-
-fn meets(f: Formula, goal: Goal) -> Bool {
-  match goal {
-    :defined => f.is_defined()
-    :convex => f.is_convex()
-    :concave => f.is_concave()
-    :affine => f.is_convex() and f.is_concave()
-    :increasing(name) => f.direction(name)?.is_increasing == true
-    :decreasing(name) => f.direction(name)?.is_decreasing == true
-  }
 }
 
 test "there's an obstacle exactly when a goal isn't met, and its part has the fault that it names" {
