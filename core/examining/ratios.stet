@@ -43,14 +43,24 @@ pub fn Ratio.bits(self) -> Int {
   @digits.magnitude.bit_length() + @exponent.abs() + @divisor.bit_length()
 }
 
+// The number is within a factor of two of 2 to this power, unless it's zero.
+pub fn Ratio.magnitude(self) -> Int {
+  @digits.magnitude.bit_length() + @exponent - @divisor.bit_length()
+}
+
+// Multiplies by 2^bits.
+pub fn Ratio.scaled(self, bits: Int) -> Ratio {
+  if @sign() == 0 { self } else { Ratio { ..self, exponent: @exponent + bits } }
+}
+
 pub fn Ratio.negated(self) -> Ratio { Ratio { ..self, digits: @digits.neg() } }
 
 pub fn Ratio.plus(self, other: Ratio) -> Ratio {
   exponent = min(@exponent, other.exponent)
   a = @digits.shl(@exponent - exponent)
   b = other.digits.shl(other.exponent - exponent)
-  if @divisor == other.divisor { return reduced(a.add(b), exponent, @divisor) }
-  top = a.mul(other.divisor.to_integer()).add(b.mul(@divisor.to_integer()))
+  if @divisor == other.divisor { return reduced(a.add(b), exponent, copy @divisor) }
+  top = a.mul((copy other.divisor).to_integer()).add(b.mul((copy @divisor).to_integer()))
   reduced(top, exponent, @divisor.mul(other.divisor))
 }
 

@@ -1,5 +1,6 @@
 // Real numbers that stay exact for as long as they can, and are otherwise kept within a range.
 import ../ranges { Range }
+import ./effort { Effort, OutOfEffort }
 import ./ratios { Ratio, ratio_of }
 
 pub type Real = exact(Ratio) | within(Range)
@@ -56,6 +57,12 @@ pub fn Real.plus(self, other: Real) -> Real {
   real_within(@range().plus(other.range()))
 }
 
+// Adds a term to a running total, which can grow long.
+pub fn Real.add(edit self, term: Real, edit effort: Effort) fails OutOfEffort {
+  effort.spend(@cost() + term.cost())
+  self = @plus(term)
+}
+
 pub fn Real.minus(self, other: Real) -> Real { @plus(other.negated()) }
 
 pub fn Real.times(self, other: Real) -> Real {
@@ -69,10 +76,9 @@ pub fn Real.over(self, divisor: Real) -> Real? {
   if divisor.range().excludes_zero { real_within(@range().over(divisor.range())) } else { none }
 }
 
-// Estimates the steps of effort that one operation on this number takes. Most of them go on finding
-// a common divisor, if there has to be one.
+// Estimates the steps of effort that one operation on this number takes.
 pub fn Real.cost(self) -> Int {
   :exact(ratio) = self else return 5
   words = 1 + ratio.bits() / 64
-  5 + words + words * words / 50 + (ratio.divisor.bit_length() - 1) * (1 + words / 8)
+  5 + words + (ratio.divisor.bit_length() - 1).ceil_div(64) * (3 + words / 20)
 }
