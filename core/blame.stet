@@ -33,6 +33,14 @@ pub type Cause =
 // `path` begins at the part responsible, and goes out through those around it to the whole formula.
 pub data Blame { path: List<Id>, cause: Cause, explanation: Text }
 
+pub fn is_met(graph: Graph, goal: Goal) -> Bool {
+  root = graph.parts[graph.root()]
+  root.shape is not none and match goal.target() {
+    :curvature(needed) => root.curvature().implies(needed)
+    :direction(variable, needed) => graph.directions_in(variable)[graph.root()].implies(needed)
+  }
+}
+
 // Returns none if the formula meets the goal.
 pub fn find(graph: Graph, goal: Goal) -> Blame? {
   if graph.parts[graph.root()].shape is none { return domain_blame(graph) }

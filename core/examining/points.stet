@@ -62,6 +62,20 @@ pub fn near_zero(range: Range) -> F64 {
   if range.has(nearest) { nearest } else { inside(range) }
 }
 
+pub const furthest_reach = 1074
+
+// Returns one end of a range. If the range leaves that end out, it returns a number that gets
+// nearer to it as `reach` grows from 0.
+pub fn toward_end(range: Range, is_high: Bool, reach: Int) -> F64 {
+  end = if is_high { range.high } else { range.low }
+  if range.has(end) { return end }
+  if end == 0.0 {
+    return max(inside(range).abs().ldexp(-reach), smallest).copysign(inside(range))
+  }
+
+  min(max(inside(range).abs(), 1.0).ldexp(reach), F64.max_value()).copysign(end)
+}
+
 pub fn drawn(edit rng: Rng, range: Range) -> F64 {
   var piece = range
   for _ in 0..rng.below(10) { piece = halves(piece, split(piece) else break)[rng.below(2)] }

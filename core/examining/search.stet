@@ -2,36 +2,121 @@
 import random { Rng }
 import ../blame { Target }
 import ../graphs { Graph }
+import ../ranges { Range }
 import ../values
 import ./counterexamples { Counterexample, broken_between, hole_at, is_visible }
 import ./effort { Effort, OutOfEffort }
 import ./evaluation { Point }
-import ./points
+import ./points { magnitude }
+
+// A place where a part may break the goal, and the way to move from there. A variable that's left
+// out of `center` may be anywhere.
+pub data Lead { center: Point = Map(), step: Point = Map() }
 
 const random_trials = 3000
+
+// A lead's segment is first put on a coarse grid, where it's easier to check by hand.
+const grid_bits = [2, 52]
 
 // `start` and `end` are in the order that a Step needs.
 data Segment { start: Point, end: Point }
 
-// Tries points at random. A question always gets the same ones.
-pub fn at_random(graph: Graph, target: Target, edit effort: Effort) -> Counterexample?
-    fails OutOfEffort {
+// How a segment is judged. `rounded` only looks closer at one that floats say is broken. `exact`
+// looks at every one, and `faint` even accepts a failure that's lost when the values are rounded.
+pub type Scrutiny = rounded | exact | faint
+
+// Tries segments of many lengths along each lead.
+pub fn along(
+  leads: [Lead],
+  graph: Graph,
+  target: Target,
+  scrutiny: Scrutiny,
+  edit effort: Effort,
+) -> Counterexample? fails OutOfEffort {
+  names = graph.variables.keys().sorted()
+  for lead in leads {
+    effort.spend(names.size)
+    center = Map.of(
+      names,
+      name => (name, lead.center.get(name) else points.near_zero(graph.variables[name])),
+    )
+    for scale in scales_for(graph, center, lead.step) {
+      for bits in grid_bits {
+        effort.spend(names.size)
+        segment = segment_around(graph, center, lead.step, scale, bits) else continue
+        if tried(graph, target, segment, scrutiny, edit effort) is some(found) { return found }
+      }
+    }
+  }
+
+  none
+}
+
+// Returns the powers of two to stretch a step by, from an everyday length out to both extremes.
+fn scales_for(graph: Graph, center: Point, step: Point) -> List<Int> {
+  var longest = 1023, usual = 0, largest = 0.0
+  for name, size in step {
+    room = room_in(graph.variables[name]) / size.abs()
+    if room.is_finite() { longest = min(longest, magnitude(room)) }
+    usual = max(usual, magnitude(center[name]))
+    largest = max(largest, size.abs())
+  }
+
+  first = min(usual - magnitude(largest), longest)
+  var scales: List<Int> = [first], offset = 1
+  while not step.is_empty() and offset <= points.furthest_reach {
+    if first + offset <= longest { scales.push(first + offset) }
+    scales.push(first - offset)
+    offset += 1 + offset / 32
+  }
+
+  scales
+}
+
+// Half of a range's width.
+fn room_in(range: Range) -> F64 { range.high / 2.0 - range.low / 2.0 }
+
+fn tried(
+  graph: Graph,
+  target: Target,
+  segment: Segment,
+  scrutiny: Scrutiny,
+  edit effort: Effort,
+) -> Counterexample? fails OutOfEffort {
+  if scrutiny is :rounded and not looks_broken(graph, target, segment, edit effort) { return none }
+  found = try broken_between(graph, target, segment.start, segment.end, edit effort)
+  if scrutiny is :faint or is_visible(found) { found } else { none }
+}
+
+// Tries points at random, and some along the leads. A question always gets the same ones.
+pub fn at_random(
+  leads: [Lead],
+  graph: Graph,
+  target: Target,
+  edit effort: Effort,
+) -> Counterexample? fails OutOfEffort {
   var rng = random.new(0)
   names = graph.variables.keys().sorted()
   is_defined = graph.parts[graph.root()].shape is not none
   for _ in 0..random_trials {
     effort.spend(10 * names.size)
-    center = Map.of(names, name => (name, points.drawn(edit rng, graph.variables[name])))
+    var center = Map.of(names, name => (name, points.drawn(edit rng, graph.variables[name])))
     if not is_defined and hole_at(graph, center, edit effort) is some(hole) { return hole }
     if names.is_empty() { break }
     if target is :curvature(:unknown) { continue }
 
-    step = random_step(edit rng, graph, target, center, names)
+    var step = random_step(edit rng, graph, target, center, names)
+    if not leads.is_empty() and rng.chance(0.2) {
+      lead = leads[rng.below(leads.size)]
+      for name, number in lead.center { center[name] = number }
+      scales = scales_for(graph, center, lead.step)
+      scale = scales[rng.below(min(scales.size, 16))]
+      step = Map.of(lead.step.keys(), name => (name, lead.step[name].ldexp(scale)))
+    }
+
     segment =
       segment_around(graph, center, step, 0, if rng.chance(0.5) { 2 } else { 8 }) else continue
-    if not looks_broken(graph, target, segment, edit effort) { continue }
-    found = broken_between(graph, target, segment.start, segment.end, edit effort) else continue
-    if is_visible(found) { return found }
+    if tried(graph, target, segment, :rounded, edit effort) is some(found) { return found }
   }
 
   none
@@ -51,8 +136,7 @@ fn random_step(edit rng: Rng, graph: Graph, target: Target, center: Point, names
   is_local = rng.chance(0.3)
   shrinking = rng.below(1 + rng.below(16))
   Map.of(moved, name => {
-    range = graph.variables[name]
-    room = range.high / 2.0 - range.low / 2.0
+    room = room_in(graph.variables[name])
     size = if is_local or not room.is_finite() {
       min(room, max(1.0, center[name].abs()))
     } else {

@@ -12,7 +12,9 @@ data Kind { degree: Int, value: Real? = none }
 const beyond_quadratic = 3
 
 // The kinds of a graph's first parts. They stay true as findings are added to it.
-pub type Survey { kinds: List<Kind> = [] }
+pub type Survey { kinds: List<Kind> }
+
+pub fn Survey.new() -> Survey { Survey { kinds: [] } }
 
 pub fn Survey.catch_up(edit self, graph: Graph, edit effort: Effort) {
   while @kinds.size < graph.parts.size {

@@ -7,7 +7,7 @@ fn number(value: F64) -> Graph { leaf(:constant(value)) }
 
 // Returns each product's coefficient, each variable's and the constant, as words.
 fn multiplied_out(graph: Graph) -> List<Text>? {
-  var survey = Survey {}, effort = Effort { left: 1_000_000 }
+  var survey = Survey(), effort = Effort { left: 1_000_000 }
   survey.catch_up(graph, edit effort)
   if not survey.is_quadratic(graph.root()) { return none }
 

@@ -1,9 +1,11 @@
 // Examines a formula for a goal: it tries to show the goal, and then to refute it.
-import ../blame { Blame, Goal }
+import ../blame { Blame, Goal, Target }
 import ../graphs { Graph }
 import ./counterexamples { Counterexample }
 import ./effort { Effort }
-import ./search
+import ./search { Lead, Scrutiny }
+import ./showing { Attempt, attempt, with_target }
+import ./terms { Survey }
 
 // `undecided` has the formula with all that was shown of its parts, and the part that's left.
 pub type Verdict = shown(Graph) | refuted(Counterexample) | undecided(Graph, Blame)
@@ -18,8 +20,51 @@ fn allowance(graph: Graph, effort: F64) -> Effort {
 }
 
 pub fn examined(graph: Graph, goal: Goal, effort: F64) -> Verdict {
-  fault = blame.find(graph, goal) else return :shown(graph)
+  if blame.is_met(graph, goal) { return :shown(graph) }
+
+  var survey = Survey(), steps = allowance(graph, effort)
+  survey.catch_up(graph, edit steps)
+  var best = Attempt { graph, leads: [] }
+  if blame.is_met(graph, :defined) {
+    best = attempt(graph, survey, goal.target(), edit steps)
+    if blame.is_met(best.graph, goal) { return :shown(with_target(graph, goal.target())) }
+  }
+
+  is_quadratic = survey.is_quadratic(graph.root())
+  if counterexample(graph, goal.target(), best.leads, is_quadratic, effort) is some(found) {
+    return :refuted(found)
+  }
+
+  fault = blame.find(best.graph, goal) else panic("the goal isn't met")
+  :undecided(best.graph, fault)
+}
+
+// A quadratic is decided exactly, so it's the one kind of formula that a faint failure refutes.
+fn counterexample(
+  graph: Graph,
+  target: Target,
+  leads: [Lead],
+  is_quadratic: Bool,
+  effort: F64,
+) -> Counterexample? {
+  along(leads, graph, target, :rounded, effort)
+    else at_random(leads, graph, target, effort)
+    else along(leads, graph, target, :exact, effort)
+    else if is_quadratic { along(leads, graph, target, :faint, effort) } else { none }
+}
+
+fn along(
+  leads: [Lead],
+  graph: Graph,
+  target: Target,
+  scrutiny: Scrutiny,
+  effort: F64,
+) -> Counterexample? {
   var steps = allowance(graph, effort)
-  found = search.at_random(graph, goal.target(), edit steps) catch _ { none }
-  if found is some(counterexample) { :refuted(counterexample) } else { :undecided(graph, fault) }
+  search.along(leads, graph, target, scrutiny, edit steps) catch _ { none }
+}
+
+fn at_random(leads: [Lead], graph: Graph, target: Target, effort: F64) -> Counterexample? {
+  var steps = allowance(graph, effort)
+  search.at_random(leads, graph, target, edit steps) catch _ { none }
 }
