@@ -1,6 +1,6 @@
 // Taylor series with ranges for coefficients. Coefficient k holds the kth derivative over k!, at
 // every point of some interval.
-import ../curves { is_whole }
+import ../curves
 import ../operations { Operation }
 import ../ranges { positive }
 import ./scaled { Scaled, number }

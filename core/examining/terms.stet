@@ -1,20 +1,24 @@
 // Tells what kind of formula each part is, and takes a part apart into weighted terms.
+import ../entropy
 import ../graphs { Graph, Id, Part }
+import ../operations { Operation }
 import ../ranges { Range }
 import ./effort { Effort, OutOfEffort }
 import ./evaluation { applied, cost_of }
 import ./reals { Real, real_of, real_within }
+import ./series { has_series }
 
 // `degree` is `beyond_quadratic` for anything but a polynomial of degree two or less. Only a
-// constant has a `value`.
-data Kind { degree: Int, value: Real? = none }
+// constant has a `value`. A part has a `variable` if that's its only one, and all of its operations
+// have series.
+data Kind { degree: Int, value: Real? = none, variable: Id? = none }
 
 const beyond_quadratic = 3
 
 // The kinds of a graph's first parts. They stay true as findings are added to it.
-pub type Survey { kinds: List<Kind> }
+pub type Survey { kinds: List<Kind>, x_log_x: Operation }
 
-pub fn Survey.new() -> Survey { Survey { kinds: [] } }
+pub fn Survey.new() -> Survey { Survey { kinds: [], x_log_x: entropy.x_log_x() } }
 
 pub fn Survey.catch_up(edit self, graph: Graph, edit effort: Effort) {
   while @kinds.size < graph.parts.size {
@@ -26,6 +30,8 @@ pub fn Survey.is_quadratic(self, id: Id) -> Bool { @kinds[id].degree < beyond_qu
 
 pub fn Survey.value(self, id: Id) -> Real? { @kinds[id].value }
 
+pub fn Survey.variable(self, id: Id) -> Id? { @kinds[id].variable }
+
 fn Survey.kind_of(self, part: Part, edit effort: Effort) -> Kind {
   shape = part.shape else return Kind { degree: beyond_quadratic }
   if shape.curvature is :constant {
@@ -35,8 +41,9 @@ fn Survey.kind_of(self, part: Part, edit effort: Effort) -> Kind {
     }
   }
 
+  if part.operation is :variable(_, _) { return Kind { degree: 1, variable: @kinds.size } }
+
   degree = match (part.operation, part.operands.map(id => @kinds[id].degree)[..]) {
-    (:variable(_, _), _) => 1
     (:negate, [a]) | (:divide, [a, 0]) => a
     (:add | :subtract, [a, b]) => max(a, b)
     (:multiply, [a, b]) => a + b
@@ -46,7 +53,14 @@ fn Survey.kind_of(self, part: Part, edit effort: Effort) -> Kind {
     else => beyond_quadratic
   }
 
-  Kind { degree: min(degree, beyond_quadratic) }
+  Kind { degree: min(degree, beyond_quadratic), variable: @only_variable(part) }
+}
+
+fn Survey.only_variable(self, part: Part) -> Id? {
+  varying = part.operands.filter(id => @kinds[id].value is none)
+  variable = try @variable(try varying.first())
+  is_alone = varying.all(id => @variable(id) == variable)
+  if is_alone and has_series(part.operation, @x_log_x) { variable } else { none }
 }
 
 // A constant such as 1 / 3 has an exact value, although its range is wider than a point.

@@ -1,0 +1,215 @@
+// Bounds the value, the slope or the bend of a sum of terms in one variable, by splitting the
+// variable's range until the bound on each piece is good enough.
+import ../graphs { Graph, Id }
+import ../operations { Operation }
+import ../ranges { Range, anything, spanning }
+import ../rounding { infinity }
+import ./effort { Effort, OutOfEffort }
+import ./points
+import ./scaled { Scaled, first_order, number }
+import ./series { Series, coefficient }
+import ./terms { Survey, Term }
+
+// `apply` has the positions of earlier steps.
+type Step = variable | constant(Range) | apply(Operation, List<Int>)
+
+// The last step is the whole sum.
+pub type Profile { domain: Range, steps: List<Step> }
+
+// Returns the sum of some terms whose only variable is `variable`, and `square` times its square.
+pub fn profile_of(
+  graph: Graph,
+  survey: Survey,
+  variable: Id,
+  terms: [Term],
+  square: Range,
+  edit effort: Effort,
+) -> Profile fails OutOfEffort {
+  var pending = terms.map(term => term.id), used = Set.of([variable])
+  while pending.pop() is some(id) {
+    effort.spend(2)
+    if used.has(id) { continue }
+    used.add(id)
+    if survey.value(id) is none { pending.extend(graph.parts[id].operands) }
+  }
+
+  var profile = Profile { domain: graph.range_of(variable), steps: [] }, positions = Map<Id, Int>()
+  for id in used.keys().sorted() {
+    part = graph.parts[id]
+    positions[id] = profile.push(
+      if id == variable {
+        :variable
+      } else if survey.value(id) is some(value) {
+        :constant(value.range())
+      } else {
+        :apply(part.operation, part.operands.map(operand => positions[operand]))
+      }
+    )
+  }
+
+  var total = profile.scale(profile.push(:apply(:power(2.0), [positions[variable]])), square)
+  for term in terms {
+    total =
+      profile.push(:apply(:add, [total, profile.scale(positions[term.id], term.weight.range())]))
+  }
+
+  profile
+}
+
+fn Profile.push(edit self, take step: Step) -> Int {
+  @steps.push(step)
+  @steps.size - 1
+}
+
+fn Profile.scale(edit self, position: Int, weight: Range) -> Int {
+  @push(:apply(:multiply, [@push(:constant(weight)), position]))
+}
+
+// One end of a piece, with each step's series there. `span` holds the other end minus this one. If
+// the end `is_origin`, it's an end of the domain too, and it's where the s of a `Scaled` goes to 0.
+data End { at: F64, series: List<Series?>, span: Range, is_origin: Bool }
+
+// Returns each step's series over a piece, or none for one that may not be smooth there. The piece
+// is taken to leave out its origin, where a step needn't be smooth.
+fn Profile.series_over(self, piece: Range, ends: [End], edit effort: Effort) -> List<Series?>
+    fails OutOfEffort {
+  var all = List<Series?>()
+  for position, step in @steps {
+    var found: Series? = match step {
+      :variable => [Scaled { range: piece }, number(1.0)]
+      :constant(range) => [Scaled { range }]
+      :apply(operation, positions) => {
+        operands = positions.filter_map(at => all[at])
+        effort.spend(cost_of(operation, operands))
+        if operands.size == positions.size { series.applied(operation, operands) } else { none }
+      }
+    }
+
+    for end in ends {
+      if edit found is some(over_piece) and end.series[position] is some(at_end) {
+        effort.spend(2 * over_piece.size)
+        tighten(edit over_piece, at_end, end)
+      }
+    }
+
+    all.push(found)
+  }
+
+  all
+}
+
+fn cost_of(operation: Operation, operands: [Series]) -> Int {
+  each_coefficient = match operation {
+    :negate | :add | :subtract => 1
+    :multiply => 2
+    :power(exponent) if exponent == 2.0 => 6
+    else => 25
+  }
+
+  3 + each_coefficient * operands.sum(operand => operand.size)
+}
+
+// By the mean value theorem, each coefficient is its value at an end, plus the offset times its
+// slope.
+fn tighten(edit over_piece: Series, at_end: Series, end: End) {
+  for k in reverse 0..over_piece.size - 1 {
+    if over_piece[k].order != 0 { continue }
+    slope = over_piece[k + 1].times(number(F64(k + 1))).plain()
+    start = coefficient(at_end, k)
+    if k == 0 and end.is_origin and start.is_zero() and slope.excludes_zero {
+      over_piece[k] = Scaled { range: slope.times(end.span), order: first_order }
+    } else {
+      bound = start.plain().plus(slope.times(end.span.joined_with(number(0.0).range)))
+      over_piece[k].range = over_piece[k].range.overlap(bound) else panic("both hold its values")
+    }
+  }
+}
+
+fn Profile.ends_of(self, piece: Range, edit effort: Effort) -> List<End> fails OutOfEffort {
+  var ends = List<End>()
+  for (at, other) in [(piece.low, piece.high), (piece.high, piece.low)] {
+    if not at.is_finite() { continue }
+    span = rounding.sum(other, -at)
+    is_outer = at == @domain.low or at == @domain.high
+    ends.push(End {
+      at,
+      series: @series_over(number(at).range, [], edit effort),
+      span: if other.is_finite() {
+        spanning(span.down, span.up)
+      } else {
+        spanning(min(other, 0.0), max(other, 0.0))
+      },
+      is_origin: is_outer and other.is_finite() and not ends.any(end => end.is_origin),
+    })
+  }
+
+  ends
+}
+
+// Returns coefficient k of the whole sum.
+fn last_coefficient(all: [Series?], k: Int) -> Range? {
+  coefficient(try all[all.size - 1], k).plain()
+}
+
+// `within` asks only that a coefficient stay in a range, which has no upper end. `tight` asks for
+// the best lower bound.
+pub type Aim = within(Range) | tight
+
+// `bound` holds the coefficient throughout the domain. `lowest` is its least value that was seen,
+// at the point `at`.
+pub data Floor { bound: Range, at: F64, lowest: Range }
+
+// One hard sum mustn't use up the effort that's meant for the rest of a formula.
+const most_pieces = 4096
+
+// Bounds coefficient k from below. That's the value, the slope or half of the bend. A slope or a
+// bend is only bounded if the sum is smooth all the way between the domain's ends, so it has no
+// corner.
+pub fn Profile.floor(self, k: Int, aim: Aim, edit effort: Effort) -> Floor fails OutOfEffort {
+  var floor = Floor { bound: anything, at: points.inside(@domain), lowest: anything }
+  var pieces: List<Range> = [@domain], bound: Range? = none, next = 0
+  while pieces.get(next) is some(queued) {
+    piece = copy queued
+    next += 1
+    ends = @ends_of(piece, edit effort)
+    at_ends = ends.map(end => last_coefficient(end.series, k) else anything)
+    for position, end in ends {
+      if @domain.has(end.at) and at_ends[position].high < floor.lowest.high {
+        floor = Floor { ..floor, at: end.at, lowest: at_ends[position] }
+      }
+    }
+
+    wanted = match aim {
+      :within(range) => range
+      :tight => just_below(floor.lowest)
+    }
+
+    if floor.lowest.overlap(wanted) is none { return floor }
+
+    var found = last_coefficient(@series_over(piece, ends, edit effort), k) else anything
+
+    // The series leave out the origin, where the value may be the zero that it tends to.
+    if ends.any(end => end.is_origin and @domain.has(end.at)) {
+      found = spanning(found.low, found.high)
+    }
+
+    // After the first few splits, a piece is given up if even its ends can't be told to be wanted.
+    is_hopeless = next > 16 and not at_ends.any(range => range.is_within(wanted))
+    if not found.is_within(wanted)
+        and not is_hopeless
+        and pieces.size < most_pieces
+        and points.split(piece) is some(at) {
+      pieces.extend(points.halves(piece, at))
+    } else {
+      bound = bound?.joined_with(found) else found
+    }
+  }
+
+  Floor { ..floor, bound: bound else panic("the last piece isn't split") }
+}
+
+// The numbers that are no lower than these, give or take a little more than their rounding.
+fn just_below(lowest: Range) -> Range {
+  if lowest.high == infinity { return spanning(F64.max_value(), infinity) }
+  spanning(lowest.low - 1e-12 * lowest.low.abs() - 4.0 * (lowest.high - lowest.low), infinity)
+}
