@@ -159,16 +159,17 @@ pub type Aim = within(Range) | tight
 // at the point `at`.
 pub data Floor { bound: Range, at: F64, lowest: Range }
 
-// One hard sum mustn't use up the effort that's meant for the rest of a formula.
-const most_pieces = 4096
-
 // Bounds coefficient k from below. That's the value, the slope or half of the bend. A slope or a
 // bend is only bounded if the sum is smooth all the way between the domain's ends, so it has no
 // corner.
 pub fn Profile.floor(self, k: Int, aim: Aim, edit effort: Effort) -> Floor fails OutOfEffort {
   var floor = Floor { bound: anything, at: points.inside(@domain), lowest: anything }
   var pieces: List<Range> = [@domain], bound: Range? = none, next = 0
+
+  // One hard sum mustn't use up the effort that's meant for the rest of a formula.
+  reserved = effort.left / 3
   while pieces.get(next) is some(queued) {
+    if effort.left < reserved { return floor }
     piece = copy queued
     next += 1
     ends = @ends_of(piece, edit effort)
@@ -195,10 +196,7 @@ pub fn Profile.floor(self, k: Int, aim: Aim, edit effort: Effort) -> Floor fails
 
     // After the first few splits, a piece is given up if even its ends can't be told to be wanted.
     is_hopeless = next > 16 and not at_ends.any(range => range.is_within(wanted))
-    if not found.is_within(wanted)
-        and not is_hopeless
-        and pieces.size < most_pieces
-        and points.split(piece) is some(at) {
+    if not found.is_within(wanted) and not is_hopeless and points.split(piece) is some(at) {
       pieces.extend(points.halves(piece, at))
     } else {
       bound = bound?.joined_with(found) else found

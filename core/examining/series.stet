@@ -9,7 +9,7 @@ import ./scaled { Scaled, number }
 pub type Series = List<Scaled>
 
 // Only the first three are asked for. The others make their ranges tighter.
-pub const most_coefficients = 7
+pub const most_coefficients = 9
 
 pub fn coefficient(series: Series, k: Int) -> Scaled { series.get(k) else number(0.0) }
 

@@ -57,16 +57,19 @@ fn needed_through(slope: Direction, needed: Label) -> Label {
 
 fn needed_of(term: Term) -> Label { needed_through(term.weight.range().as_slope(), :increasing) }
 
+fn has_label(term: Term, labels: [Label]) -> Bool { labels[term.id].implies(needed_of(term)) }
+
 // A part has `label` if each of `others` has the label that it needs.
 data Plan { label: Label, others: List<Term> }
 
 // `graph` has all that was shown, and `leads` say where the rest went wrong.
 pub data Attempt { graph: Graph, leads: List<Lead> }
 
+// `variable` is none if the target is a curvature.
 type Descent {
   graph: read Graph,
   survey: read Survey,
-  target: read Target,
+  variable: Id?,
   labels: List<Label>,
   needs: List<Label>,
   plans: Map<Id, List<Plan>> = Map(),
@@ -77,10 +80,17 @@ pub fn attempt(graph: Graph, survey: Survey, target: Target, edit effort: Effort
   var labels = List<Label>()
   for part in graph.parts { labels.push(label_of(part, target, labels)) }
 
+  variable: Id? = match target {
+    :curvature(_) => none
+    :direction(name, _) => graph.parts.find_where(
+      part => part.operation is :variable(found, _) and found == name
+    ) else panic("a formula is constant in a variable that no part uses")
+  }
+
   var descent = Descent {
     graph,
     survey,
-    target,
+    variable,
     labels,
     needs: List.filled(graph.parts.size, Label.unknown),
   }
@@ -118,14 +128,11 @@ fn Descent.need(edit self, id: Id, label: Label) { @needs[id] = @needs[id].and_a
 fn Descent.examine_terms(edit self, whole: Term, side: Label, edit effort: Effort) -> List<Term>
     fails OutOfEffort {
   flat = @survey.flattened(@graph, whole, term => @labels[term.id] is :constant, edit effort)
-  sum = sum_of(@graph, @survey, flat, edit effort)
-  leads: List<Lead> = match @target {
-    :curvature(_) => sum.bend_faults(edit effort)
-    :direction(variable, _) => if sum.slope_fault(variable, edit effort) is some(lead) {
-      [lead]
-    } else {
-      []
-    }
+  sum = sum_of(@graph, @survey, flat, term => has_label(term, @labels), edit effort)
+  leads: List<Lead> = if @variable is some(variable) {
+    if sum.slope_fault(variable, edit effort) is some(lead) { [lead] } else { [] }
+  } else {
+    sum.bend_faults(edit effort)
   }
 
   if not leads.is_empty() {
@@ -144,7 +151,7 @@ fn carried_out(graph: Graph, target: Target, plans: Map<Id, List<Plan>>) -> Grap
     by_rules = label_of(so_far.parts[id], target, labels)
     labels.push(by_rules)
     for plan in try plans.get(id) {
-      if plan.others.all(term => labels[term.id].implies(needed_of(term))) {
+      if plan.others.all(term => has_label(term, labels)) {
         labels[id] = labels[id].and_also(plan.label)
       }
     }

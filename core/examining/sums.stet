@@ -3,25 +3,46 @@
 // Each question is about one side only, such as whether the sum is convex. To ask about the other
 // side, a caller negates the weights.
 import ../graphs { Graph, Id }
-import ../ranges { Range }
+import ../ranges { Range, nonnegative }
+import ../rounding { infinity }
 import ./effort { Effort, OutOfEffort }
 import ./evaluation { Point }
 import ./points
+import ./profiles { Aim, Floor, profile_of }
 import ./quadratics { Quadratic, independent_forms }
 import ./reals { Real, real_of, real_within }
 import ./search { Lead }
-import ./semidefinite { downhill }
+import ./semidefinite { Form, downhill }
 import ./terms { Survey, Term, Terms }
 
-// `others` are the terms that can't be examined here, and are left to the rules.
-pub type Sum { graph: read Graph, quadratic: Quadratic, pub readonly others: List<Term> = [] }
+// The terms in one variable that aren't quadratic. Those in `lacking` don't have the label by
+// themselves.
+data Curve { all: List<Term> = [], lacking: List<Term> = [] }
 
-pub fn sum_of(graph: Graph, survey: Survey, flat: Terms, edit effort: Effort) -> Sum
-    fails OutOfEffort {
-  var sum = Sum { graph, quadratic: Quadratic { constant: flat.constant } }
+// `others` are the terms that can't be examined here, and are left to the rules.
+pub type Sum {
+  graph: read Graph,
+  survey: read Survey,
+  quadratic: Quadratic,
+  curves: Map<Id, Curve> = Map(),
+  pub readonly others: List<Term> = [],
+}
+
+pub fn sum_of(
+  graph: Graph,
+  survey: Survey,
+  flat: Terms,
+  has_label: fn(Term) -> Bool,
+  edit effort: Effort,
+) -> Sum fails OutOfEffort {
+  var sum = Sum { graph, survey, quadratic: Quadratic { constant: flat.constant } }
   for term in flat.terms {
     if survey.is_quadratic(term.id) {
       _ = sum.quadratic.add(graph, survey, term, edit effort)
+    } else if survey.variable(term.id) is some(variable) {
+      edit curve = sum.curves.get_or_insert(variable, Curve {})
+      curve.all.push(term)
+      if not has_label(term) { curve.lacking.push(term) }
     } else {
       sum.others.push(term)
     }
@@ -32,43 +53,100 @@ pub fn sum_of(graph: Graph, survey: Survey, flat: Terms, edit effort: Effort) ->
 
 fn Sum.name(self, variable: Id) -> Text { @graph.parts[variable].operation.symbol() }
 
+// The coefficient of a variable's square.
+fn Sum.square(self, variable: Id) -> Real {
+  @quadratic.form.get((variable, variable)) else real_of(0.0)
+}
+
+// Bounds the slope or the bend of a curve plus a multiple of its variable's square. The terms that
+// have the label can only help, and may be hard to bound, so it's first tried without them.
+fn Sum.floor(self, variable: Id, square: Real, k: Int, aim: Aim, edit effort: Effort) -> Floor
+    fails OutOfEffort {
+  curve = @curves[variable]
+  without = profile_of(@graph, @survey, variable, curve.lacking, square.range(), edit effort)
+    .floor(k, aim, edit effort)
+  is_enough = aim is :within(wanted) and without.bound.is_within(wanted)
+  if is_enough or curve.lacking.size == curve.all.size { return without }
+
+  whole = profile_of(@graph, @survey, variable, curve.all, square.range(), edit effort)
+    .floor(k, aim, edit effort)
+  Floor { ..whole, bound: ranges.spanning(max(whole.bound.low, without.bound.low), infinity) }
+}
+
 // Returns a lead for each set of variables in which the terms that were examined may not be convex.
+//
+// A curve only adds to the bend in its own variable. So the sum is convex just when the quadratic
+// is, once each curve's least bend has been added to its variable's square.
 pub fn Sum.bend_faults(self, edit effort: Effort) -> List<Lead> fails OutOfEffort {
-  var leads = List<Lead>()
-  for form in independent_forms(@quadratic.form) {
-    direction = downhill(form, edit effort) else continue
-    leads.push(Lead { step: Map.of(direction.keys(), id => (@name(id), direction[id])) })
+  var form = copy @quadratic.form, leads = List<Lead>()
+  for variable, _ in @curves { form[(variable, variable)] = @square(variable) }
+  for block in take independent_forms(form) {
+    if @bend_fault(block, edit effort) is some(lead) { leads.push(lead) }
   }
 
   leads
 }
 
-// Returns a lead if the terms that were examined may fall as this variable rises.
-pub fn Sum.slope_fault(self, name: Str, edit effort: Effort) -> Lead? fails OutOfEffort {
-  // A quadratic's slope is a line, so it's least at a corner.
-  var base = real_of(0.0), line = Map<Id, Real>()
-  for id, coefficient in @quadratic.linear {
-    if @name(id) == name { base = coefficient }
-  }
+fn Sum.bend_fault(self, take block: Form, edit effort: Effort) -> Lead? fails OutOfEffort {
+  var form = block, center = Point()
+  for (variable, other) in form.keys() {
+    if variable != other or not @curves.has(variable) { continue }
 
-  for (a, b), coefficient in @quadratic.form {
-    if @name(a) == name {
-      line[b] = if a == b { coefficient.times(real_of(2.0)) } else { coefficient }
-    } else if @name(b) == name {
-      line[a] = coefficient
+    // A variable that's in no product only has to bend the right way, and it doesn't matter how
+    // much.
+    is_alone = form.size == 1
+    floor = if is_alone {
+      @floor(variable, @square(variable), 2, :within(nonnegative), edit effort)
+    } else {
+      @floor(variable, real_of(0.0), 2, :tight, edit effort)
     }
+
+    center[@name(variable)] = floor.at
+    if is_alone and floor.bound.low >= 0.0 { return none }
+    if is_alone or not floor.bound.low.is_finite() {
+      return Lead { center, step: @along(variable) }
+    }
+
+    form[(variable, variable)].add(real_of(floor.bound.low), edit effort)
   }
 
-  var least = copy base
+  direction = try downhill(form, edit effort)
+  Lead { center, step: Map.of(direction.keys(), id => (@name(id), direction[id])) }
+}
+
+fn Sum.along(self, variable: Id) -> Point { Map.of_pairs([(@name(variable), 1.0)]) }
+
+// Returns a lead if the terms that were examined may fall as this variable rises.
+pub fn Sum.slope_fault(self, variable: Id, edit effort: Effort) -> Lead? fails OutOfEffort {
+  // A quadratic's slope is a line, so it's least at a corner.
+  base = @quadratic.linear.get(variable) else real_of(0.0)
+  var line = Map<Id, Real>()
+  for (a, b), coefficient in @quadratic.form {
+    if a == variable and b != variable { line[b] = coefficient }
+    if b == variable and a != variable { line[a] = coefficient }
+  }
+
+  var from_others = copy base
   for id, coefficient in line {
-    least.add(least_multiple(coefficient, @graph.range_of(id)), edit effort)
+    from_others.add(least_multiple(coefficient, @graph.range_of(id)), edit effort)
   }
 
-  if least.is_nonnegative() { return none }
-  Lead {
-    center: @corner_below_zero(base, line, edit effort),
-    step: Map.of_pairs([(Text(name), 1.0)]),
+  own = @square(variable).times(real_of(2.0))
+  least = from_others.plus(least_multiple(own, @graph.range_of(variable)))
+  if least.is_nonnegative() and (@curves.get(variable)?.lacking.is_empty() else true) {
+    return none
   }
+
+  line[variable] = own
+  var lead = Lead { center: @corner_below_zero(base, line, edit effort), step: @along(variable) }
+  if @curves.has(variable) and from_others.range().low.is_finite() {
+    wanted = ranges.spanning(-from_others.range().low, infinity)
+    floor = @floor(variable, @square(variable), 1, :within(wanted), edit effort)
+    if floor.bound.is_within(wanted) { return none }
+    lead.center[@name(variable)] = floor.at
+  }
+
+  lead
 }
 
 // Returns a number that's at most `coefficient` times any number in the range.
