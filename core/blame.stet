@@ -41,12 +41,16 @@ pub fn is_met(graph: Graph, goal: Goal) -> Bool {
   }
 }
 
+// For each sum that's been examined, the terms that may still be at fault. The rest were shown to be
+// sound together, though they may have no label by themselves.
+pub type Suspects = Map<Id, List<Use>>
+
 // Returns none if the formula meets the goal.
-pub fn find(graph: Graph, goal: Goal) -> Blame? {
+pub fn find(graph: Graph, goal: Goal, suspects: Suspects = Map()) -> Blame? {
   if graph.parts[graph.root()].shape is none { return domain_blame(graph) }
   match goal.target() {
-    :curvature(needed) => curvature_blame(graph, needed)
-    :direction(variable, needed) => direction_blame(graph, variable, needed)
+    :curvature(needed) => curvature_blame(graph, needed, suspects)
+    :direction(variable, needed) => direction_blame(graph, variable, needed, suspects)
   }
 }
 
@@ -86,7 +90,7 @@ fn path_to_culprit(graph: Graph, start: Id, faulty_operands: fn(Id) -> List<Id>)
 }
 
 // A place where a part uses an operand that can affect it.
-data Use { operand: Id, slope: Direction }
+pub data Use { operand: Id, slope: Direction }
 
 fn uses_in(part: Part) -> List<Use> {
   slopes = part.shape?.slopes else panic("every part of a defined formula is defined")
@@ -129,7 +133,7 @@ fn needed_through(slope: Direction, needed: Curvature) -> Curvature {
   if slope is :unknown { :affine } else { needed.through(slope) }
 }
 
-fn curvature_blame(graph: Graph, goal: Curvature) -> Blame? {
+fn curvature_blame(graph: Graph, goal: Curvature, suspects: Suspects) -> Blame? {
   if graph.parts[graph.root()].curvature().implies(goal) { return none }
 
   var needs = List.filled(graph.parts.size, Curvature.unknown)
@@ -137,8 +141,14 @@ fn curvature_blame(graph: Graph, goal: Curvature) -> Blame? {
   path = path_to_culprit(graph, graph.root(), id => {
     part = graph.parts[id]
     lacking = not_yet_shown(part, needs[id])
+
+    // A sum that's needed to bend both ways may have been examined for just one.
+    left = suspects.get(id)?.filter(use => {
+      not graph.parts[use.operand].curvature().implies(needed_through(use.slope, lacking))
+    })
+
     var faulty = List<Id>()
-    for use in uses_in(part) {
+    for use in if left is some(uses) and not uses.is_empty() { uses } else { uses_in(part) } {
       curvature = graph.parts[use.operand].curvature()
       needed = needed_through(use.slope, lacking)
       if curvature.implies(needed) { continue }
@@ -197,7 +207,7 @@ fn turning(graph: Graph, operand: Id) -> Text {
   "may both rise and fall as {writing.quoted(graph, operand)} crosses {graph.range_of(operand)}"
 }
 
-fn direction_blame(graph: Graph, variable: Str, goal: Direction) -> Blame? {
+fn direction_blame(graph: Graph, variable: Str, goal: Direction, suspects: Suspects) -> Blame? {
   directions = graph.directions_in(variable)
   found = directions[graph.root()]
   if found.implies(goal) { return none }
@@ -210,12 +220,12 @@ fn direction_blame(graph: Graph, variable: Str, goal: Direction) -> Blame? {
   }
 
   path = path_to_culprit(graph, graph.root(), id => {
-    uses_in(graph.parts[id])
+    (suspects.get(id) else uses_in(graph.parts[id]))
       .map(use => use.operand)
       .filter(operand => directions[operand] is :unknown)
   })
 
-  moving = uses_in(graph.parts[path[0]]).filter(use => directions[use.operand] is not :constant)
+  moving = (suspects.get(path[0]) else uses_in(graph.parts[path[0]])).filter(use => directions[use.operand] is not :constant)
   if moving.first_where(use => use.slope is :unknown) is some(use) {
     return Blame { path, cause: :no_direction, explanation: turning(graph, use.operand) }
   }
@@ -229,9 +239,10 @@ fn direction_blame(graph: Graph, variable: Str, goal: Direction) -> Blame? {
   }
 }
 
-// Quotes an operand that pushes its part in this direction.
+// Quotes an operand that pushes its part in this direction. Operands that all pushed one way would
+// give a direction, so if there's none, the push comes from terms that were examined together.
 fn pusher(graph: Graph, moving: [Use], directions: [Direction], push: Direction) -> Text {
   use = moving.first_where(use => directions[use.operand].through(use.slope) == push)
-    else panic("operands that all pushed one way would give a direction")
+    else return "its other terms"
   writing.quoted(graph, use.operand)
 }

@@ -1,4 +1,5 @@
 // Real numbers that stay exact for as long as they can, and are otherwise kept within a range.
+import ../labels { Direction, direction_of }
 import ../ranges { Range }
 import ./effort { Effort, OutOfEffort }
 import ./ratios { Ratio, ratio_of }
@@ -43,6 +44,11 @@ pub fn Real.is_nonnegative(self) -> Bool {
     :exact(ratio) => ratio.sign() >= 0
     :within(range) => range.low >= 0.0
   }
+}
+
+// How a multiple of something moves as that rises, if this is its weight.
+pub fn Real.as_slope(self) -> Direction {
+  direction_of(@is_nonnegative(), @negated().is_nonnegative())
 }
 
 pub fn Real.negated(self) -> Real {

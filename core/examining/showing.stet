@@ -2,7 +2,7 @@
 //
 // A first pass goes from the whole formula down, and examines each part that lacks a label that's
 // needed of it. A second goes back up, and lets the rules build on what was shown.
-import ../blame { Target }
+import ../blame { Suspects, Target, Use }
 import ../graphs { Graph, Id, Part }
 import ../labels { Direction, curvature_of, direction_of }
 import ../shapes { Finding }
@@ -55,15 +55,15 @@ fn needed_through(slope: Direction, needed: Label) -> Label {
   }
 }
 
-fn needed_of(term: Term) -> Label { needed_through(term.weight.range().as_slope(), :increasing) }
+fn needed_of(term: Term) -> Label { needed_through(term.weight.as_slope(), :increasing) }
 
 fn has_label(term: Term, labels: [Label]) -> Bool { labels[term.id].implies(needed_of(term)) }
 
 // A part has `label` if each of `others` has the label that it needs.
 data Plan { label: Label, others: List<Term> }
 
-// `graph` has all that was shown, and `leads` say where the rest went wrong.
-pub data Attempt { graph: Graph, leads: List<Lead> }
+// `graph` has all that was shown. `leads` say where the rest went wrong, from the outside in.
+pub data Attempt { graph: Graph, leads: List<Lead> = [], suspects: Suspects = Map() }
 
 // `variable` is none if the target is a curvature.
 type Descent {
@@ -74,6 +74,7 @@ type Descent {
   needs: List<Label>,
   plans: Map<Id, List<Plan>> = Map(),
   leads: List<Lead> = [],
+  suspects: Suspects = Map(),
 }
 
 pub fn attempt(graph: Graph, survey: Survey, target: Target, edit effort: Effort) -> Attempt {
@@ -104,44 +105,83 @@ pub fn attempt(graph: Graph, survey: Survey, target: Target, edit effort: Effort
     }
   }
 
-  Attempt { graph: carried_out(graph, target, descent.plans), leads: descent.leads }
+  Attempt {
+    graph: carried_out(graph, target, descent.plans),
+    leads: descent.leads,
+    suspects: descent.suspects,
+  }
 }
+
+// What came of examining a part's terms. If they're settled, the part has its label once each of
+// `suspects` does. `is_partial` says that pieces with the label were left out.
+data Report { is_settled: Bool, is_partial: Bool, suspects: List<Term>, leads: List<Lead> = [] }
 
 // Makes plans for a part if it can, and says what's needed of the parts inside it.
 fn Descent.examine(edit self, id: Id, side: Label, edit effort: Effort) {
   whole = Term { id, weight: real_of(if side is :increasing { 1.0 } else { -1.0 }) }
-  terms = @examine_terms(whole, side, edit effort) catch _ { [whole] }
-  for term in terms {
-    if term.id != id {
-      @need(term.id, needed_of(term))
-    } else if @graph.parts[id].shape is some(shape) {
-      for at, operand in @graph.parts[id].operands {
-        @need(operand, needed_through(shape.slopes[at], side))
-      }
+
+  // Pieces that have the label may be hard to take apart, so it's first tried without them. They're
+  // put back if that leaves any work, since they may be what makes up for the rest.
+  var report = @report(whole, true, edit effort)
+  @plan(id, side, report)
+  if report.is_partial and not (report.is_settled and report.suspects.is_empty()) {
+    full = @report(whole, false, edit effort)
+    @plan(id, side, full)
+    if full.is_settled or not report.is_settled { report = full }
+  }
+
+  @leads.extend(report.leads)
+  if report.suspects.any(term => term.id == id) {
+    slopes = @graph.parts[id].shape?.slopes else panic("the formula is defined")
+    for at, operand in @graph.parts[id].operands {
+      @need(operand, needed_through(slopes[at], side))
     }
+  } else if report.is_settled or @variable is none {
+    for term in report.suspects {
+      use = Use { operand: term.id, slope: term.weight.as_slope().through(side) }
+      @suspects.get_or_insert(id, []).push(use)
+    }
+  }
+}
+
+fn Descent.plan(edit self, id: Id, side: Label, report: Report) {
+  if report.is_settled {
+    @plans.get_or_insert(id, []).push(Plan { label: side, others: report.suspects })
+  }
+
+  for term in report.suspects {
+    if term.id != id { @need(term.id, needed_of(term)) }
   }
 }
 
 fn Descent.need(edit self, id: Id, label: Label) { @needs[id] = @needs[id].and_also(label) }
 
-// Returns the terms that have to be examined by themselves.
-fn Descent.examine_terms(edit self, whole: Term, side: Label, edit effort: Effort) -> List<Term>
-    fails OutOfEffort {
-  flat = @survey.flattened(@graph, whole, term => @labels[term.id] is :constant, edit effort)
-  sum = sum_of(@graph, @survey, flat, term => has_label(term, @labels), edit effort)
-  leads: List<Lead> = if @variable is some(variable) {
-    if sum.slope_fault(variable, edit effort) is some(lead) { [lead] } else { [] }
-  } else {
-    sum.bend_faults(edit effort)
-  }
+fn Descent.report(self, whole: Term, skips_labeled: Bool, edit effort: Effort) -> Report {
+  {
+    var is_partial = false
+    flat = @survey.flattened(@graph, whole, term => {
+      if @labels[term.id] is :constant { return true }
+      is_skipped = skips_labeled and has_label(term, @labels)
+      is_partial = is_partial or is_skipped
+      is_skipped
+    }, edit effort)
 
-  if not leads.is_empty() {
-    @leads.extend(leads)
-    return flat.terms
-  }
+    sum = sum_of(@graph, @survey, flat, term => has_label(term, @labels), edit effort)
+    faults = if @variable is some(id) {
+      sum.slope_faults(id, edit effort)
+    } else {
+      sum.bend_faults(edit effort)
+    }
 
-  @plans.get_or_insert(whole.id, []).push(Plan { label: side, others: sum.others })
-  sum.others
+    Report {
+      is_settled: faults.leads.is_empty(),
+      is_partial,
+      suspects: sum.suspects(faults),
+      leads: faults.leads,
+    }
+  } catch _ {
+    Report { is_settled: false, is_partial: false, suspects: [whole] }
+  }
 }
 
 fn carried_out(graph: Graph, target: Target, plans: Map<Id, List<Plan>>) -> Graph {

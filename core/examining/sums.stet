@@ -19,11 +19,13 @@ import ./terms { Survey, Term, Terms }
 // themselves.
 data Curve { all: List<Term> = [], lacking: List<Term> = [] }
 
-// `others` are the terms that can't be examined here, and are left to the rules.
+// Each of `quadratic_terms` has its variables. `others` are the terms that can't be examined here,
+// and are left to the rules.
 pub type Sum {
   graph: read Graph,
   survey: read Survey,
   quadratic: Quadratic,
+  quadratic_terms: List<(Term, List<Id>)> = [],
   curves: Map<Id, Curve> = Map(),
   pub readonly others: List<Term> = [],
 }
@@ -38,7 +40,7 @@ pub fn sum_of(
   var sum = Sum { graph, survey, quadratic: Quadratic { constant: flat.constant } }
   for term in flat.terms {
     if survey.is_quadratic(term.id) {
-      _ = sum.quadratic.add(graph, survey, term, edit effort)
+      sum.quadratic_terms.push((term, sum.quadratic.add(graph, survey, term, edit effort)))
     } else if survey.variable(term.id) is some(variable) {
       edit curve = sum.curves.get_or_insert(variable, Curve {})
       curve.all.push(term)
@@ -73,18 +75,37 @@ fn Sum.floor(self, variable: Id, square: Real, k: Int, aim: Aim, edit effort: Ef
   Floor { ..whole, bound: ranges.spanning(max(whole.bound.low, without.bound.low), infinity) }
 }
 
-// Returns a lead for each set of variables in which the terms that were examined may not be convex.
+// The variables in which the terms that were examined may lack the label, and where to look.
+pub data Faults { variables: Set<Id> = Set(), leads: List<Lead> = [] }
+
+// Returns the terms that weren't shown to be sound.
+pub fn Sum.suspects(self, faults: Faults) -> List<Term> {
+  var terms = copy @others
+  for (term, variables) in @quadratic_terms {
+    if variables.any(id => faults.variables.has(id)) { terms.push(term) }
+  }
+
+  for variable, curve in @curves {
+    if faults.variables.has(variable) { terms.extend(curve.all) }
+  }
+
+  terms
+}
+
+// Finds where the terms that were examined may not be convex.
 //
 // A curve only adds to the bend in its own variable. So the sum is convex just when the quadratic
 // is, once each curve's least bend has been added to its variable's square.
-pub fn Sum.bend_faults(self, edit effort: Effort) -> List<Lead> fails OutOfEffort {
-  var form = copy @quadratic.form, leads = List<Lead>()
+pub fn Sum.bend_faults(self, edit effort: Effort) -> Faults fails OutOfEffort {
+  var form = copy @quadratic.form, faults = Faults {}
   for variable, _ in @curves { form[(variable, variable)] = @square(variable) }
   for block in take independent_forms(form) {
-    if @bend_fault(block, edit effort) is some(lead) { leads.push(lead) }
+    products = block.keys()
+    faults.leads.push(@bend_fault(block, edit effort) else continue)
+    for (a, b) in products { faults.variables.extend([a, b]) }
   }
 
-  leads
+  faults
 }
 
 fn Sum.bend_fault(self, take block: Form, edit effort: Effort) -> Lead? fails OutOfEffort {
@@ -116,8 +137,13 @@ fn Sum.bend_fault(self, take block: Form, edit effort: Effort) -> Lead? fails Ou
 
 fn Sum.along(self, variable: Id) -> Point { Map.of_pairs([(@name(variable), 1.0)]) }
 
-// Returns a lead if the terms that were examined may fall as this variable rises.
-pub fn Sum.slope_fault(self, variable: Id, edit effort: Effort) -> Lead? fails OutOfEffort {
+// Finds where the terms that were examined may fall as this variable rises.
+pub fn Sum.slope_faults(self, variable: Id, edit effort: Effort) -> Faults fails OutOfEffort {
+  lead = @slope_fault(variable, edit effort) else return Faults {}
+  Faults { variables: Set.of([variable]), leads: [lead] }
+}
+
+fn Sum.slope_fault(self, variable: Id, edit effort: Effort) -> Lead? fails OutOfEffort {
   // A quadratic's slope is a line, so it's least at a corner.
   base = @quadratic.linear.get(variable) else real_of(0.0)
   var line = Map<Id, Real>()

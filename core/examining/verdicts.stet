@@ -24,7 +24,7 @@ pub fn examined(graph: Graph, goal: Goal, effort: F64) -> Verdict {
 
   var survey = Survey(), steps = allowance(graph, effort)
   survey.catch_up(graph, edit steps)
-  var best = Attempt { graph, leads: [] }
+  var best = Attempt { graph }
   if blame.is_met(graph, :defined) {
     best = attempt(graph, survey, goal.target(), edit steps)
     if blame.is_met(best.graph, goal) { return :shown(with_target(graph, goal.target())) }
@@ -35,7 +35,7 @@ pub fn examined(graph: Graph, goal: Goal, effort: F64) -> Verdict {
     return :refuted(found)
   }
 
-  fault = blame.find(best.graph, goal) else panic("the goal isn't met")
+  fault = blame.find(best.graph, goal, best.suspects) else panic("the goal isn't met")
   :undecided(best.graph, fault)
 }
 
