@@ -159,33 +159,32 @@ pub type Aim = within(Range) | tight
 // at the point `at`.
 pub data Floor { bound: Range, at: F64, lowest: Range }
 
-// Bounds coefficient k from below. That's the value, the slope or half of the bend. A slope or a
-// bend is only bounded if the sum is smooth all the way between the domain's ends, so it has no
-// corner.
+// Once there can be no bound, this many more pieces are searched for a point that's surely too low.
+const pieces_after_doubt = 200
+
+// Bounds coefficient k from below. That's the value, the slope or half of the bend. There's only a
+// bound if the sum is smooth all the way between the domain's ends, so no corner is missed.
 pub fn Profile.floor(self, k: Int, aim: Aim, edit effort: Effort) -> Floor fails OutOfEffort {
   var floor = Floor { bound: anything, at: points.inside(@domain), lowest: anything }
-  var pieces: List<Range> = [@domain], bound: Range? = none, next = 0
+  var pieces: List<Range> = [@domain], bound: Range? = none, done = 0, limit = Int.max_value()
 
   // One hard sum mustn't use up the effort that's meant for the rest of a formula.
   reserved = effort.left / 3
-  while pieces.get(next) is some(queued) {
-    if effort.left < reserved { return floor }
-    piece = copy queued
-    next += 1
+  while done < pieces.size {
+    if done > limit or effort.left < reserved { return floor }
+    piece = copy pieces[done]
+    done += 1
+
     ends = @ends_of(piece, edit effort)
-    at_ends = ends.map(end => last_coefficient(end.series, k) else anything)
-    for position, end in ends {
-      if @domain.has(end.at) and at_ends[position].high < floor.lowest.high {
-        floor = Floor { ..floor, at: end.at, lowest: at_ends[position] }
-      }
+    for end in ends {
+      if not @domain.has(end.at) { continue }
+      smooth = last_coefficient(end.series, k)
+      if smooth is none and (end.at == @domain.low or end.at == @domain.high) { continue }
+      here = smooth else anything
+      if here.high < floor.lowest.high { floor = Floor { ..floor, at: end.at, lowest: here } }
+      if here.overlap(wanted(aim, floor)) is none { return floor }
+      if not here.is_within(wanted(aim, floor)) { limit = min(limit, done + pieces_after_doubt) }
     }
-
-    wanted = match aim {
-      :within(range) => range
-      :tight => just_below(floor.lowest)
-    }
-
-    if floor.lowest.overlap(wanted) is none { return floor }
 
     var found = last_coefficient(@series_over(piece, ends, edit effort), k) else anything
 
@@ -194,9 +193,7 @@ pub fn Profile.floor(self, k: Int, aim: Aim, edit effort: Effort) -> Floor fails
       found = spanning(found.low, found.high)
     }
 
-    // After the first few splits, a piece is given up if even its ends can't be told to be wanted.
-    is_hopeless = next > 16 and not at_ends.any(range => range.is_within(wanted))
-    if not found.is_within(wanted) and not is_hopeless and points.split(piece) is some(at) {
+    if not found.is_within(wanted(aim, floor)) and points.split(piece) is some(at) {
       pieces.extend(points.halves(piece, at))
     } else {
       bound = bound?.joined_with(found) else found
@@ -206,8 +203,10 @@ pub fn Profile.floor(self, k: Int, aim: Aim, edit effort: Effort) -> Floor fails
   Floor { ..floor, bound: bound else panic("the last piece isn't split") }
 }
 
-// The numbers that are no lower than these, give or take a little more than their rounding.
-fn just_below(lowest: Range) -> Range {
-  if lowest.high == infinity { return spanning(F64.max_value(), infinity) }
-  spanning(lowest.low - 1e-12 * lowest.low.abs() - 4.0 * (lowest.high - lowest.low), infinity)
+// A tight bound may be under the lowest value that's been seen by a little more than its rounding.
+fn wanted(aim: Aim, floor: Floor) -> Range {
+  if aim is :within(range) { return range }
+  (low, high) = (floor.lowest.low, floor.lowest.high)
+  if high == infinity { return spanning(F64.max_value(), infinity) }
+  spanning(low - 1e-12 * low.abs() - 4.0 * (high - low), infinity)
 }
