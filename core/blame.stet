@@ -41,8 +41,8 @@ pub fn is_met(graph: Graph, goal: Goal) -> Bool {
   }
 }
 
-// For each sum that's been examined, the terms that may still be at fault. The rest were shown to be
-// sound together, though they may have no label by themselves.
+// For each sum that's been examined, the terms that may still be at fault. The rest were shown to
+// be sound together, though they may have no label by themselves.
 pub type Suspects = Map<Id, List<Use>>
 
 // Returns none if the formula meets the goal.
@@ -225,7 +225,9 @@ fn direction_blame(graph: Graph, variable: Str, goal: Direction, suspects: Suspe
       .filter(operand => directions[operand] is :unknown)
   })
 
-  moving = (suspects.get(path[0]) else uses_in(graph.parts[path[0]])).filter(use => directions[use.operand] is not :constant)
+  moving = (suspects.get(path[0]) else uses_in(graph.parts[path[0]])).filter(
+    use => directions[use.operand] is not :constant
+  )
   if moving.first_where(use => use.slope is :unknown) is some(use) {
     return Blame { path, cause: :no_direction, explanation: turning(graph, use.operand) }
   }

@@ -27,8 +27,7 @@ test "any formula can be refuted, on any range" {
 
 test "a point with no value refutes every goal" {
   goal = each(Goal.defined, :convex, :concave, :affine, :increasing("x"), :decreasing("x"))
-  expect on("log(x - x^2)", 0.0, 0.9).refutes(goal)
-  expect on("log(x - x^2)", 0.0, 0.9).examined(:defined).text()
+  expect on("log(x - x^2)", 0.0, 0.9).examined(goal).text()
     == "refuted: log(x - x^2) has no value at x = 0"
   expect constant(0.0).log().examine(:defined).text() == "refuted: log(0) has no value"
 }

@@ -56,6 +56,11 @@ pub fn profile_of(
   profile
 }
 
+pub fn Profile.add(edit self, offset: Range) {
+  total = @steps.size - 1
+  _ = @push(:apply(:add, [total, @push(:constant(offset))]))
+}
+
 fn Profile.push(edit self, take step: Step) -> Int {
   @steps.push(step)
   @steps.size - 1

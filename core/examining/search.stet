@@ -25,6 +25,25 @@ data Segment { start: Point, end: Point }
 // looks at every one, and `faint` even accepts a failure that's lost when the values are rounded.
 pub type Scrutiny = rounded | exact | faint
 
+// Fills in the variables that a point leaves out.
+fn completed(point: Point, graph: Graph) -> Point {
+  Map.of(
+    graph.variables.keys().sorted(),
+    name => (name, point.get(name) else points.near_zero(graph.variables[name])),
+  )
+}
+
+// Tries points where a part may have no value.
+pub fn among(doubts: [Point], graph: Graph, edit effort: Effort) -> Counterexample?
+    fails OutOfEffort {
+  for doubt in doubts {
+    effort.spend(10 * graph.variables.size)
+    if hole_at(graph, completed(doubt, graph), edit effort) is some(hole) { return hole }
+  }
+
+  none
+}
+
 // Tries segments of many lengths along each lead.
 pub fn along(
   leads: [Lead],
@@ -33,16 +52,12 @@ pub fn along(
   scrutiny: Scrutiny,
   edit effort: Effort,
 ) -> Counterexample? fails OutOfEffort {
-  names = graph.variables.keys().sorted()
   for lead in leads {
-    effort.spend(names.size)
-    center = Map.of(
-      names,
-      name => (name, lead.center.get(name) else points.near_zero(graph.variables[name])),
-    )
+    effort.spend(10 * graph.variables.size)
+    center = completed(lead.center, graph)
     for scale in scales_for(graph, center, lead.step) {
       for bits in grid_bits {
-        effort.spend(names.size)
+        effort.spend(center.size + 5 * lead.step.size)
         segment = segment_around(graph, center, lead.step, scale, bits) else continue
         if tried(graph, target, segment, scrutiny, edit effort) is some(found) { return found }
       }

@@ -2,6 +2,7 @@
 import ../blame { Blame, Goal, Target }
 import ../graphs { Graph }
 import ./counterexamples { Counterexample }
+import ./domains { examine_domains }
 import ./effort { Effort }
 import ./search { Lead, Scrutiny }
 import ./showing { Attempt, attempt, with_target }
@@ -22,12 +23,23 @@ fn allowance(graph: Graph, effort: F64) -> Effort {
 pub fn examined(graph: Graph, goal: Goal, effort: F64) -> Verdict {
   if blame.is_met(graph, goal) { return :shown(graph) }
 
-  var survey = Survey(), steps = allowance(graph, effort)
-  survey.catch_up(graph, edit steps)
-  var best = Attempt { graph }
-  if blame.is_met(graph, :defined) {
-    best = attempt(graph, survey, goal.target(), edit steps)
-    if blame.is_met(best.graph, goal) { return :shown(with_target(graph, goal.target())) }
+  var survey = Survey(), defined = graph
+  if not blame.is_met(graph, :defined) {
+    var steps = allowance(graph, effort), more_steps = allowance(graph, effort)
+    domains = examine_domains(graph, edit survey, edit steps)
+    if blame.is_met(domains.graph, goal) { return :shown(domains.graph) }
+    if (search.among(domains.doubts, graph, edit more_steps) catch _ { none }) is some(hole) {
+      return :refuted(hole)
+    }
+
+    defined = take domains.graph
+  }
+
+  var steps = allowance(graph, effort), best = Attempt { graph: defined }
+  survey.catch_up(defined, edit steps)
+  if blame.is_met(defined, :defined) {
+    best = attempt(defined, survey, goal.target(), edit steps)
+    if blame.is_met(best.graph, goal) { return :shown(with_target(defined, goal.target())) }
   }
 
   is_quadratic = survey.is_quadratic(graph.root())

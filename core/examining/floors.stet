@@ -1,0 +1,130 @@
+// Shows that a part's values are within a range that's narrower than the rules give it.
+import ../graphs { Graph, Id }
+import ../ranges { Range, spanning }
+import ../rounding { infinity }
+import ./effort { Effort, OutOfEffort }
+import ./evaluation { Point }
+import ./profiles { Aim, profile_of }
+import ./quadratics { Quadratic, independent_forms }
+import ./reals { real_of }
+import ./semidefinite { Form, downhill }
+import ./terms { Survey, Term, Terms }
+
+// Returns a part of `allowed` that holds all the values of the graph's root. If it can't, `worst`
+// may be left with the coordinates of a point where the root comes nearest to leaving.
+pub fn confined(
+  graph: Graph,
+  survey: Survey,
+  allowed: Range,
+  edit worst: Point,
+  edit effort: Effort,
+) -> Range? fails OutOfEffort {
+  above = try floor(graph, survey, 1.0, allowed, edit worst, edit effort)
+  below = try floor(graph, survey, -1.0, allowed.negated(), edit worst, edit effort)
+  above.overlap(below.negated())
+}
+
+// Shows that `sign` times the root isn't below `allowed`.
+fn floor(
+  graph: Graph,
+  survey: Survey,
+  sign: F64,
+  allowed: Range,
+  edit worst: Point,
+  edit effort: Effort,
+) -> Range? fails OutOfEffort {
+  wanted = spanning(allowed.low, infinity, allowed.excludes_zero and allowed.low == 0.0)
+  if graph.range_of(graph.root()).times(spanning(sign, sign)).is_within(wanted) { return wanted }
+
+  flat = survey.flattened(
+    graph,
+    Term { id: graph.root(), weight: real_of(sign) },
+    _ => false,
+    edit effort,
+  )
+  var found = by_variable(graph, survey, flat, :within(wanted), edit worst, edit effort)
+  if not found.is_within(wanted) {
+    found = try as_quadratic(graph, survey, flat, wanted, edit effort)
+  }
+
+  // `value_at` pulls a value back into its range, so this keeps clear of one that's only been
+  // rounded.
+  spanning(min(wanted.low / 2.0 + found.low / 2.0, found.low), infinity).overlap(wanted)
+}
+
+// Bounds the terms in each variable together, and takes the range of any other term as it is.
+fn by_variable(
+  graph: Graph,
+  survey: Survey,
+  flat: Terms,
+  aim: Aim,
+  edit worst: Point,
+  edit effort: Effort,
+) -> Range fails OutOfEffort {
+  var total = flat.constant.range(), groups = Map<Id, List<Term>>()
+  for term in flat.terms {
+    if survey.variable(term.id) is some(variable) {
+      groups.get_or_insert(variable, []).push(term)
+    } else {
+      total = total.plus(term.weight.range().times(graph.range_of(term.id)))
+    }
+  }
+
+  // The last variable only has to make up what the others leave, so it needs no tight bound.
+  for position, variable in groups.keys() {
+    var profile =
+      profile_of(graph, survey, variable, groups[variable], spanning(0.0, 0.0), edit effort)
+    is_last = position == groups.size - 1 and aim is :within(_)
+    if is_last { profile.add(total) }
+    found = profile.floor(0, if is_last { aim } else { :tight }, edit effort)
+    worst[graph.parts[variable].operation.symbol()] = found.at
+    total = if is_last { found.bound } else { total.plus(found.bound) }
+  }
+
+  total
+}
+
+// A quadratic is never negative just when a form is: the one that has one more variable in place
+// of 1.
+fn as_quadratic(
+  graph: Graph,
+  survey: Survey,
+  flat: Terms,
+  wanted: Range,
+  edit effort: Effort,
+) -> Range? fails OutOfEffort {
+  var quadratic = Quadratic { constant: flat.constant.minus(real_of(wanted.low)) }
+  var others = Terms { constant: real_of(0.0), terms: [] }, unused = Point()
+  for term in flat.terms {
+    if survey.is_quadratic(term.id) {
+      _ = quadratic.add(graph, survey, term, edit effort)
+    } else {
+      others.terms.push(term)
+    }
+  }
+
+  if quadratic.form.is_empty() and not others.terms.is_empty() { return none }
+  rest = by_variable(graph, survey, others, :tight, edit unused, edit effort)
+  if not rest.low.is_finite() { return none }
+
+  one: Id = graph.parts.size
+  var form = take quadratic.form
+  for variable, coefficient in quadratic.linear { form[(variable, one)] = coefficient }
+  constant = quadratic.constant.plus(real_of(rest.low))
+  form[(one, one)] = constant
+  if not is_semidefinite(form, edit effort) { return none }
+  if wanted.has(wanted.low) { return wanted }
+
+  // To be above zero, it has to stay that way when a little is taken off.
+  for bits in [1, 10, 50] {
+    margin = constant.range().low.ldexp(-bits)
+    form[(one, one)] = constant.minus(real_of(margin))
+    if margin > 0.0 and is_semidefinite(form, edit effort) { return spanning(margin, infinity) }
+  }
+
+  none
+}
+
+fn is_semidefinite(form: Form, edit effort: Effort) -> Bool fails OutOfEffort {
+  independent_forms(form).all(block => downhill(block, edit effort) is none)
+}
