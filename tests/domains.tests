@@ -45,6 +45,29 @@ test "a narrow gap in the domain is found" {
   expect on("log((x - 0.3)*(x - 0.3))", -1.0, 1.0).refutes(:defined)
 }
 
+test "a pole is found if it's at floats" {
+  expect on(
+    each(
+      "1/(x - 0.3)",
+      "1/(2*x - x - 0.3)",
+      "(x*x*x - 0.421875)^-1",
+      "log(abs(x - 0.7))",
+      "1/(x + y - 1.3)",
+      "log((x - 0.3)^2 + abs(y - 0.7))",
+    ),
+    -1.0,
+    1.0,
+  ).refutes(:defined)
+}
+
+test "any other operand may be shown box by box" {
+  expect on(
+    each("log(abs(x) - x/2 + 0.1)", "1/(exp(x*y) - x*y)", "log(3.1 - x*x - y*y + x*y)"),
+    -1.0,
+    1.0,
+  ).shows(:defined)
+}
+
 test "a pole that's between two floats is undecided, and parts that were shown aren't blamed" {
   expect on("sqrt(x*x - x + 1) + 1/(x^2 - 2)", 0.0, 2.0).examined(:defined).text()
     == "undecided: 1 / (x^2 - 2) needs x^2 - 2 to be nonzero, but its range is [-2, 2]"

@@ -2,43 +2,47 @@
 import ../graphs { Graph, Id, Part }
 import ../ranges { Range }
 import ../shapes { Finding }
+import ./boxes { Outcome }
 import ./effort { Effort, OutOfEffort }
 import ./evaluation { Point, accepted }
 import ./floors { confined }
 import ./terms { Survey }
 
-// `graph` has the ranges that were shown. Each of `doubts` has some coordinates of a point where an
-// operand may be outside a domain.
-pub data Domains { graph: Graph, doubts: List<Point> }
+// `graph` has the ranges that were shown. `hole` has some coordinates of a point where an operand is
+// outside a domain.
+pub data Domains { graph: Graph, hole: Point? }
 
 pub fn examine_domains(graph: Graph, edit survey: Survey, edit effort: Effort) -> Domains {
-  var doubts = List<Point>()
+  var hole: Point? = none
   revised = with_ranges(graph, domain_of, (so_far, allowed) => {
+    if hole is not none { return none }
     survey.catch_up(so_far, edit effort)
-    in_any(so_far, survey, allowed, edit doubts, edit effort) catch _ { none }
+    match outcome_for(so_far, survey, allowed, edit effort) catch _ { :unsure } {
+      :inside(range) => return range
+      :outside(point) => hole = point
+      :unsure => {}
+    }
+
+    none
   })
 
-  Domains { graph: revised, doubts }
+  Domains { graph: revised, hole }
 }
 
 fn domain_of(part: Part, at: Int) -> List<Range> {
   if part.shape is none { accepted(part.operation, at) } else { [] }
 }
 
-fn in_any(
-  graph: Graph,
-  survey: Survey,
-  allowed: [Range],
-  edit doubts: List<Point>,
-  edit effort: Effort,
-) -> Range? fails OutOfEffort {
+fn outcome_for(graph: Graph, survey: Survey, allowed: [Range], edit effort: Effort) -> Outcome fails OutOfEffort {
+  var hints = List<Point>()
   for range in allowed {
     var worst = Point()
-    if confined(graph, survey, range, edit worst, edit effort) is some(found) { return found }
-    doubts.push(worst)
+    if confined(graph, survey, range, edit worst, edit effort) is some(found) { return :inside(found) }
+    hints.push(worst)
   }
 
-  none
+  effort.spend(graph.parts.size)
+  boxes.searched(graph.extracted(graph.root()), allowed, hints, edit effort)
 }
 
 // Narrows the ranges of operands, from the inside out. `wanted` gives the ranges that a part would

@@ -26,22 +26,11 @@ data Segment { start: Point, end: Point }
 pub type Scrutiny = rounded | exact | faint
 
 // Fills in the variables that a point leaves out.
-fn completed(point: Point, graph: Graph) -> Point {
+pub fn completed(point: Point, graph: Graph) -> Point {
   Map.of(
     graph.variables.keys().sorted(),
     name => (name, point.get(name) else points.near_zero(graph.variables[name])),
   )
-}
-
-// Tries points where a part may have no value.
-pub fn among(doubts: [Point], graph: Graph, edit effort: Effort) -> Counterexample?
-    fails OutOfEffort {
-  for doubt in doubts {
-    effort.spend(10 * graph.variables.size)
-    if hole_at(graph, completed(doubt, graph), edit effort) is some(hole) { return hole }
-  }
-
-  none
 }
 
 // Tries segments of many lengths along each lead.

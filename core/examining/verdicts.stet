@@ -1,9 +1,10 @@
 // Examines a formula for a goal: it tries to show the goal, and then to refute it.
 import ../blame { Blame, Goal, Target }
 import ../graphs { Graph }
-import ./counterexamples { Counterexample }
+import ./counterexamples { Counterexample, hole_at }
 import ./domains { examine_domains }
 import ./effort { Effort }
+import ./evaluation { Point }
 import ./search { Lead, Scrutiny }
 import ./showing { Attempt, attempt, with_target }
 import ./terms { Survey }
@@ -25,11 +26,11 @@ pub fn examined(graph: Graph, goal: Goal, effort: F64) -> Verdict {
 
   var survey = Survey(), defined = graph
   if not blame.is_met(graph, :defined) {
-    var steps = allowance(graph, effort), more_steps = allowance(graph, effort)
+    var steps = allowance(graph, effort)
     domains = examine_domains(graph, edit survey, edit steps)
     if blame.is_met(domains.graph, goal) { return :shown(domains.graph) }
-    if (search.among(domains.doubts, graph, edit more_steps) catch _ { none }) is some(hole) {
-      return :refuted(hole)
+    if domains.hole is some(point) and confirmed_hole(graph, point, effort) is some(found) {
+      return :refuted(found)
     }
 
     defined = take domains.graph
@@ -49,6 +50,11 @@ pub fn examined(graph: Graph, goal: Goal, effort: F64) -> Verdict {
 
   fault = blame.find(best.graph, goal, best.suspects) else panic("the goal isn't met")
   :undecided(best.graph, fault)
+}
+
+fn confirmed_hole(graph: Graph, point: Point, effort: F64) -> Counterexample? {
+  var steps = allowance(graph, effort)
+  hole_at(graph, search.completed(point, graph), edit steps) catch _ { none }
 }
 
 // A quadratic is decided exactly, so it's the one kind of formula that a faint failure refutes.
