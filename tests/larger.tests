@@ -2,7 +2,7 @@
 import convexity { Formula, Goal, anything, between, constant, maximum, sum, variable }
 import random
 import ./examiner { on, over }
-import ./helpers { x_in, y_in }
+import ./helpers { at, x_in, y_in }
 
 const rising = Goal.increasing("x")
 
@@ -46,6 +46,21 @@ test "the rules build on parts that are shown" {
     is :shown(_)
 }
 
+test "the rules are given the signs that they need" {
+  expect on("(x*x - x*y + y*y)^2", -1.0, 1.0).shows(:convex)
+  expect on("abs(x^2 - 2*x + 2) - y", -3.0, 3.0).shows(:convex)
+  expect on("x*(y^2 - 2*y - exp(y) + 30)^3", -3.0, 3.0).shows(rising)
+}
+
+test "a formula that was defined keeps every digit of its values" {
+  f = on("(x*x - 2*x*y + y*y)^3", 0.0, 1.0)
+  shown = f.shown(:convex)
+  for step in 0..100 {
+    point = at(0.7, 0.7 + F64(step) * 1e-11)
+    expect shown.value_at(point) == f.formula.value_at(point)
+  }
+}
+
 test "a function that overflows is shown by its operand" {
   expect on("exp(x^3 - 6*x^2 + 15*x)", 2.0, 100.0).shows(:convex)
 }
@@ -82,8 +97,8 @@ test "an undecided formula's suggestions build on what was shown" {
 }
 
 test "one bad variable among many is found" {
-  terms = List.filled_by(300, at => {
-    x = variable("x{at}", between(if at == 170 { 1.9 } else { 2.0 }, 10.0))
+  terms = List.filled_by(300, index => {
+    x = variable("x{index}", between(if index == 170 { 1.9 } else { 2.0 }, 10.0))
     x.power(3.0).minus(constant(6.0).times(x.square()))
   })
 

@@ -17,10 +17,12 @@ fn is_nearer(a: Box, b: Box) -> Bool { a.distance < b.distance }
 const most_boxes = 4096
 
 // `hints` have some coordinates of points to try first.
-pub fn searched(operand: Graph, allowed: [Range], hints: [Point], edit effort: Effort) -> Outcome fails OutOfEffort {
+pub fn searched(operand: Graph, allowed: [Range], hints: [Point], edit effort: Effort) -> Outcome
+    fails OutOfEffort {
   for hint in hints {
     point = center_of(operand, hint)
-    if outcome_at(operand, point, edit effort) is :value(value) and is_surely_outside(value, allowed) {
+    if outcome_at(operand, point, edit effort) is :value(value)
+        and is_surely_outside(value, allowed) {
       return :outside(point)
     }
   }
@@ -64,5 +66,8 @@ pub fn searched(operand: Graph, allowed: [Range], hints: [Point], edit effort: E
 }
 
 fn center_of(operand: Graph, hint: Point) -> Point {
-  Map.of(operand.variables.keys(), name => (name, hint.get(name) else points.inside(operand.variables[name])))
+  Map.of(
+    operand.variables.keys(),
+    name => (name, hint.get(name) else points.inside(operand.variables[name])),
+  )
 }

@@ -1,6 +1,6 @@
-// Shows that operands are in their operations' domains, or looks for a point where one isn't.
+// Shows where operands' values lie: in their operations' domains, or on one side of zero.
 import ../graphs { Graph, Id, Part }
-import ../ranges { Range }
+import ../ranges { Range, nonnegative }
 import ../shapes { Finding }
 import ./boxes { Outcome }
 import ./effort { Effort, OutOfEffort }
@@ -8,8 +8,8 @@ import ./evaluation { Point, accepted }
 import ./floors { confined }
 import ./terms { Survey }
 
-// `graph` has the ranges that were shown. `hole` has some coordinates of a point where an operand is
-// outside a domain.
+// `graph` has the ranges that were shown. `hole` has some coordinates of a point where an operand
+// is outside a domain.
 pub data Domains { graph: Graph, hole: Point? }
 
 pub fn examine_domains(graph: Graph, edit survey: Survey, edit effort: Effort) -> Domains {
@@ -33,16 +33,49 @@ fn domain_of(part: Part, at: Int) -> List<Range> {
   if part.shape is none { accepted(part.operation, at) } else { [] }
 }
 
-fn outcome_for(graph: Graph, survey: Survey, allowed: [Range], edit effort: Effort) -> Outcome fails OutOfEffort {
+fn outcome_for(graph: Graph, survey: Survey, allowed: [Range], edit effort: Effort) -> Outcome
+    fails OutOfEffort {
   var hints = List<Point>()
   for range in allowed {
     var worst = Point()
-    if confined(graph, survey, range, edit worst, edit effort) is some(found) { return :inside(found) }
+    if confined(graph, survey, range, edit worst, edit effort) is some(found) {
+      return :inside(found)
+    }
+
     hints.push(worst)
   }
 
   effort.spend(graph.parts.size)
   boxes.searched(graph.extracted(graph.root()), allowed, hints, edit effort)
+}
+
+// Shows the signs that the rules need, as they do to tell which way a square or a product moves.
+// Returns none if it shows no more than was known.
+pub fn with_signs(graph: Graph, survey: Survey, edit effort: Effort) -> Graph? {
+  var is_better = false, unused = Point()
+  revised = with_ranges(graph, signs_for, (so_far, signs) => {
+    for sign in signs {
+      found =
+        (confined(so_far, survey, sign, edit unused, edit effort) catch _ { none }) else continue
+      is_better = true
+      return found
+    }
+
+    none
+  })
+
+  // A narrower range may show that a declared fact is false.
+  if is_better and revised.parts[revised.root()].shape is not none { revised } else { none }
+}
+
+fn signs_for(part: Part, _at: Int) -> List<Range> {
+  is_sensitive =
+    part.operation is :multiply | :divide | :power(_) | :abs | :norm | :square_over | :declared(_)
+  if is_sensitive and part.shape?.own_curvature is not some(:affine | :constant) {
+    [nonnegative, nonnegative.negated()]
+  } else {
+    []
+  }
 }
 
 // Narrows the ranges of operands, from the inside out. `wanted` gives the ranges that a part would

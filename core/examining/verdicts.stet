@@ -2,7 +2,7 @@
 import ../blame { Blame, Goal, Target }
 import ../graphs { Graph }
 import ./counterexamples { Counterexample, hole_at }
-import ./domains { examine_domains }
+import ./domains { examine_domains, with_signs }
 import ./effort { Effort }
 import ./evaluation { Point }
 import ./search { Lead, Scrutiny }
@@ -40,6 +40,15 @@ pub fn examined(graph: Graph, goal: Goal, effort: F64) -> Verdict {
   survey.catch_up(defined, edit steps)
   if blame.is_met(defined, :defined) {
     best = attempt(defined, survey, goal.target(), edit steps)
+    if not blame.is_met(best.graph, goal) {
+      steps = allowance(graph, effort)
+      if with_signs(best.graph, survey, edit steps) is some(signed) {
+        best = attempt(signed, survey, goal.target(), edit steps)
+      }
+    }
+
+    // Only the goal is kept, so that a formula that was defined keeps every range, and so every
+    // digit of what `value_at` gives.
     if blame.is_met(best.graph, goal) { return :shown(with_target(defined, goal.target())) }
   }
 
