@@ -32,12 +32,13 @@ pub fn searched(operand: Graph, allowed: [Range], hints: [Point], edit effort: E
   open.push(Box { operand, depth: 0, distance: 0.0 }, is_nearer)
   for _ in 0..most_boxes {
     box = open.pop(is_nearer) else break
-    turn = names[box.depth % max(names.size, 1)..] + names
-    name = turn.first_where(other => points.split(box.operand.variables[other]) is not none) else {
+    splittable = names.filter(other => points.split(box.operand.variables[other]) is not none)
+    if splittable.is_empty() {
       is_covered = false
       continue
     }
 
+    name = splittable[box.depth % splittable.size]
     whole = box.operand.variables[name]
     for half in points.halves(whole, points.inside(whole)) {
       effort.spend(20 * operand.parts.size)

@@ -108,7 +108,7 @@ fn cost_of(operation: Operation, operands: [Series]) -> Int {
     :negate | :add | :subtract => 1
     :multiply => 2
     :power(exponent) if exponent == 2.0 => 6
-    else => 25
+    else => 35
   }
 
   3 + each_coefficient * operands.sum(operand => operand.size)

@@ -156,21 +156,23 @@ fn Descent.plan(edit self, id: Id, side: Label, report: Report) {
 
 fn Descent.need(edit self, id: Id, label: Label) { @needs[id] = @needs[id].and_also(label) }
 
+// This takes at most half of the effort that's left, so that there's some for what's tried next.
 fn Descent.report(self, whole: Term, skips_labeled: Bool, edit effort: Effort) -> Report {
-  {
-    var is_partial = false
+  var share = Effort { left: effort.left / 2 }, is_partial = false
+  effort.left -= share.left
+  report = {
     flat = @survey.flattened(@graph, whole, term => {
       if @labels[term.id] is :constant { return true }
       is_skipped = skips_labeled and has_label(term, @labels)
       is_partial = is_partial or is_skipped
       is_skipped
-    }, edit effort)
+    }, edit share)
 
-    sum = sum_of(@graph, @survey, flat, term => has_label(term, @labels), edit effort)
+    sum = sum_of(@graph, @survey, flat, term => has_label(term, @labels), edit share)
     faults = if @variable is some(id) {
-      sum.slope_faults(id, edit effort)
+      sum.slope_faults(id, edit share)
     } else {
-      sum.bend_faults(edit effort)
+      sum.bend_faults(edit share)
     }
 
     Report {
@@ -180,8 +182,11 @@ fn Descent.report(self, whole: Term, skips_labeled: Bool, edit effort: Effort) -
       leads: faults.leads,
     }
   } catch _ {
-    Report { is_settled: false, is_partial: false, suspects: [whole] }
+    Report { is_settled: false, is_partial, suspects: [whole] }
   }
+
+  effort.left += share.left
+  report
 }
 
 fn carried_out(graph: Graph, target: Target, plans: Map<Id, List<Plan>>) -> Graph {

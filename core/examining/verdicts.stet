@@ -12,12 +12,15 @@ import ./terms { Survey }
 // `undecided` has the formula with all that was shown of its parts, and the part that's left.
 pub type Verdict = shown(Graph) | refuted(Counterexample) | undecided(Graph, Blame)
 
-// Each stage gets this many steps, so one that runs out doesn't keep the next from its work.
-const steps_for_any_formula = 20_000_000
-const steps_for_each_part = 200
+// Each stage gets its own steps, so one that runs out doesn't keep the next from its work. Showing
+// may have to work on every part, where one counterexample is enough.
+table Stage | steps: Int | steps_for_each_part: Int {
+  showing   | 60_000_000 | 1000
+  refuting  | 20_000_000 | 100
+}
 
-fn allowance(graph: Graph, effort: F64) -> Effort {
-  steps = steps_for_any_formula + steps_for_each_part * graph.parts.size
+fn allowance(stage: Stage, graph: Graph, effort: F64) -> Effort {
+  steps = stage.steps + stage.steps_for_each_part * graph.parts.size
   Effort { left: (effort * F64(steps)).to_int_clamped(0) }
 }
 
@@ -26,7 +29,7 @@ pub fn examined(graph: Graph, goal: Goal, effort: F64) -> Verdict {
 
   var survey = Survey(), defined = graph
   if not blame.is_met(graph, :defined) {
-    var steps = allowance(graph, effort)
+    var steps = allowance(:showing, graph, effort)
     domains = examine_domains(graph, edit survey, edit steps)
     if blame.is_met(domains.graph, goal) { return :shown(domains.graph) }
     if domains.hole is some(point) and confirmed_hole(graph, point, effort) is some(found) {
@@ -36,12 +39,12 @@ pub fn examined(graph: Graph, goal: Goal, effort: F64) -> Verdict {
     defined = take domains.graph
   }
 
-  var steps = allowance(graph, effort), best = Attempt { graph: defined }
+  var steps = allowance(:showing, graph, effort), best = Attempt { graph: defined }
   survey.catch_up(defined, edit steps)
   if blame.is_met(defined, :defined) {
     best = attempt(defined, survey, goal.target(), edit steps)
     if not blame.is_met(best.graph, goal) {
-      steps = allowance(graph, effort)
+      steps = allowance(:showing, graph, effort)
       if with_signs(best.graph, survey, edit steps) is some(signed) {
         best = attempt(signed, survey, goal.target(), edit steps)
       }
@@ -62,7 +65,7 @@ pub fn examined(graph: Graph, goal: Goal, effort: F64) -> Verdict {
 }
 
 fn confirmed_hole(graph: Graph, point: Point, effort: F64) -> Counterexample? {
-  var steps = allowance(graph, effort)
+  var steps = allowance(:refuting, graph, effort)
   hole_at(graph, search.completed(point, graph), edit steps) catch _ { none }
 }
 
@@ -87,11 +90,11 @@ fn along(
   scrutiny: Scrutiny,
   effort: F64,
 ) -> Counterexample? {
-  var steps = allowance(graph, effort)
+  var steps = allowance(:refuting, graph, effort)
   search.along(leads, graph, target, scrutiny, edit steps) catch _ { none }
 }
 
 fn at_random(leads: [Lead], graph: Graph, target: Target, effort: F64) -> Counterexample? {
-  var steps = allowance(graph, effort)
+  var steps = allowance(:refuting, graph, effort)
   search.at_random(leads, graph, target, edit steps) catch _ { none }
 }

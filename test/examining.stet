@@ -1,0 +1,71 @@
+// Examines large formulas. Each that's timed has to get its answer within ten seconds.
+import convexity { Formula, Goal, Verdict, anything, between, constant, sum, variable }
+
+fn timed(what: Str, formula: Formula, goal: Goal, is_right: fn(Verdict) -> Bool) {
+  start = Clock.monotonic()
+  verdict = formula.examine(goal)
+  taken = Clock.monotonic() - start
+  Console.print("{what}: {taken.ms()} ms")
+  if not is_right(verdict) or taken > 10s { panic("wrong or slow: {what}") }
+}
+
+fn is_shown(verdict: Verdict) -> Bool { verdict is :shown(_) }
+fn is_refuted(verdict: Verdict) -> Bool { verdict is :refuted(_) }
+
+fn variables(count: Int, low: F64, high: F64) -> List<Formula> {
+  List.filled_by(count, index => variable("x{index}", between(low, high)))
+}
+
+fn correlated(count: Int, correlation: F64) -> Formula {
+  xs = variables(count, 0.0, 1.0)
+  var terms = List<Formula>()
+  for i, a in xs {
+    for j, b in xs {
+      terms.push(constant(correlation.powi((i - j).abs())).times(a).times(b))
+    }
+  }
+
+  sum(terms)
+}
+
+fn cubic_costs(count: Int, low: F64) -> Formula {
+  sum(variables(count, low, 10.0).map(x => {
+    x.power(3.0).minus(constant(6.0).times(x.square())).plus(constant(15.0).times(x))
+  }))
+}
+
+// It's zero wherever the variables are all equal, so it's only just convex.
+fn spread(count: Int) -> Formula {
+  xs = variables(count, 0.0, 1.0)
+  total = sum(xs)
+  sum(xs.map(x => x.times(x))).minus(total.times(total).over(constant(F64(count))))
+}
+
+fn chain(count: Int) -> Formula {
+  xs = variables(count, 0.0, 1.0)
+  sum(List.filled_by(count - 2, at => {
+    bend = xs[at].minus(constant(1.9).times(xs[at + 1])).plus(xs[at + 2])
+    bend.times(bend).plus(constant(0.01).times(xs[at].exp()))
+  }))
+}
+
+fn deep_nest(depth: Int) -> Formula {
+  x = variable("x", between(0.1, 0.9))
+  var nest = x.times(x)
+  for _ in 0..depth { nest = nest.negated().exp() }
+  nest
+}
+
+fn main() {
+  timed("100 correlated variables", correlated(100, 0.5), :convex, is_shown)
+  timed("100 that are too correlated", correlated(100, 1.001), :convex, is_refuted)
+  timed("1,000 cubic costs", cubic_costs(1000, 2.0), :convex, is_shown)
+  timed("1,000 that start too low", cubic_costs(1000, 1.9), :convex, is_refuted)
+  timed("the spread of 100", spread(100), :convex, is_shown)
+  timed("a chain of 10,000", chain(10_000), :convex, is_shown)
+
+  // This uses up all of its effort, and a pass that recursed would overflow the stack.
+  if deep_nest(100_000).examine(:convex, effort: 0.1) is not :undecided(_) {
+    panic("it's all but flat")
+  }
+}
