@@ -147,6 +147,21 @@ fn refuted(f: Formula, tree: Tree, p: Point, q: Point, weight: F64) -> Str? fail
   none
 }
 
+// Tries a defined formula's labels and range on random points, and says if one of them is wrong.
+pub fn fault_in(f: Formula, tree: Tree, domain: Domain, edit rng: Rng) -> Text? {
+  for _ in 0..6 {
+    p = random_point(edit rng, domain)
+    q = random_point(edit rng, domain)
+    label = refuted(f, tree, p, q, rng.float()) catch e {
+      if e is :undefined { "defined" } else { none }
+    }
+
+    if label is some(wrong) { return "{f} over {domain} fails \"{wrong}\" at {p} and {q}" }
+  }
+
+  none
+}
+
 test "every label and range is exactly true, on infinite, huge and tiny ranges too" {
   set_time_limit(120s)
   functions = declare_all()

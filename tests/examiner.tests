@@ -95,7 +95,8 @@ pub fn case_of(tree: Tree, domain: Domain, functions: Functions) -> Case {
   Case { tree, domain, formula: built(tree, domain, functions) }
 }
 
-// Panics if the verdict breaks a rule that can be checked without a search.
+// Panics if the verdict breaks a rule that can be checked without a search. It fails if the exact
+// values can't tell.
 pub fn Case.examined(self, goal: Goal, effort: F64 = 1.0) -> Verdict {
   verdict = @formula.examine(goal, effort)
   is_right = match verdict {
@@ -140,7 +141,7 @@ fn is_same(shown: Formula, original: Formula) -> Bool {
 fn Case.is_refuted_by(self, counterexample: Counterexample, goal: Goal) -> Bool {
   match counterexample {
     :hole(hole) => {
-      _ = @value(hole.point) catch e { return e is :undefined and @has(hole.point) }
+      _ = @value(hole.point) catch :undefined { return @has(hole.point) }
       false
     }
     :step(step) => {
