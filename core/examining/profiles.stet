@@ -72,7 +72,7 @@ fn Profile.scale(edit self, position: Int, weight: Range) -> Int {
 
 // One end of a piece, with each step's series there. `span` holds the other end minus this one. If
 // the end `is_origin`, it's an end of the domain too, and it's where the s of a `Scaled` goes to 0.
-data End { at: F64, series: List<Series?>, span: Range, is_origin: Bool }
+data End { at: F64, series: Frozen<List<Series?>>, span: Range, is_origin: Bool }
 
 // Returns each step's series over a piece, or none for one that may not be smooth there. The piece
 // is taken to leave out its origin, where a step needn't be smooth.
@@ -91,7 +91,7 @@ fn Profile.series_over(self, piece: Range, ends: [End], edit effort: Effort) -> 
     }
 
     for end in ends {
-      if edit found is some(over_piece) and end.series[position] is some(at_end) {
+      if edit found is some(over_piece) and end.series.value[position] is some(at_end) {
         effort.spend(2 * over_piece.size)
         tighten(edit over_piece, at_end, end)
       }
@@ -130,26 +130,36 @@ fn tighten(edit over_piece: Series, at_end: Series, end: End) {
   }
 }
 
-fn Profile.ends_of(self, piece: Range, edit effort: Effort) -> List<End> fails OutOfEffort {
+// A part of the domain, with the series at its low end and its high end, unless that's infinite.
+// Its neighbors share those.
+data Piece { range: Range, at_ends: [Frozen<List<Series?>>?; 2] }
+
+fn Profile.series_at(self, x: F64, edit effort: Effort) -> Frozen<List<Series?>>?
+    fails OutOfEffort {
+  if x.is_finite() { Frozen.of(@series_over(number(x).range, [], edit effort)) } else { none }
+}
+
+fn Profile.ends_of(self, piece: Piece) -> List<End> {
+  (low, high) = (piece.range.low, piece.range.high)
   var ends = List<End>()
-  for (at, other) in [(piece.low, piece.high), (piece.high, piece.low)] {
-    if not at.is_finite() { continue }
+  for side, (at, other) in [(low, high), (high, low)] {
     span = rounding.sum(other, -at)
-    is_outer = at == @domain.low or at == @domain.high
     ends.push(End {
       at,
-      series: @series_over(number(at).range, [], edit effort),
+      series: piece.at_ends[side] else continue,
       span: if other.is_finite() {
         spanning(span.down, span.up)
       } else {
         spanning(min(other, 0.0), max(other, 0.0))
       },
-      is_origin: is_outer and other.is_finite() and not ends.any(end => end.is_origin),
+      is_origin: @is_outer(at) and other.is_finite() and not ends.any(end => end.is_origin),
     })
   }
 
   ends
 }
+
+fn Profile.is_outer(self, x: F64) -> Bool { x == @domain.low or x == @domain.high }
 
 // Returns coefficient k of the whole sum.
 fn last_coefficient(all: [Series?], k: Int) -> Range? {
@@ -171,35 +181,41 @@ const pieces_after_doubt = 200
 // bound if the sum is smooth all the way between the domain's ends, so no corner is missed.
 pub fn Profile.floor(self, k: Int, aim: Aim, edit effort: Effort) -> Floor fails OutOfEffort {
   var floor = Floor { bound: anything, at: points.inside(@domain), lowest: anything }
-  var pieces: List<Range> = [@domain], bound: Range? = none, done = 0, limit = Int.max_value()
+  var pieces = Deque<Piece>(), bound: Range? = none, done = 0, limit = Int.max_value()
+  pieces.push_back(Piece {
+    range: @domain,
+    at_ends: [@series_at(@domain.low, edit effort), @series_at(@domain.high, edit effort)],
+  })
 
   // One hard sum mustn't use up the effort that's meant for the rest of a formula.
   reserved = effort.left / 3
-  while done < pieces.size {
+  while pieces.pop_front() is some(piece) {
     if done > limit or effort.left < reserved { return floor }
-    piece = copy pieces[done]
     done += 1
 
-    ends = @ends_of(piece, edit effort)
+    ends = @ends_of(piece)
     for end in ends {
       if not @domain.has(end.at) { continue }
-      smooth = last_coefficient(end.series, k)
-      if smooth is none and (end.at == @domain.low or end.at == @domain.high) { continue }
+      smooth = last_coefficient(end.series.value, k)
+      if smooth is none and @is_outer(end.at) { continue }
       here = smooth else anything
       if here.high < floor.lowest.high { floor = Floor { ..floor, at: end.at, lowest: here } }
       if here.overlap(wanted(aim, floor)) is none { return floor }
       if not here.is_within(wanted(aim, floor)) { limit = min(limit, done + pieces_after_doubt) }
     }
 
-    var found = last_coefficient(@series_over(piece, ends, edit effort), k) else anything
+    var found = last_coefficient(@series_over(piece.range, ends, edit effort), k) else anything
 
     // The series leave out the origin, where the value may be the zero that it tends to.
     if ends.any(end => end.is_origin and @domain.has(end.at)) {
       found = spanning(found.low, found.high)
     }
 
-    if not found.is_within(wanted(aim, floor)) and points.split(piece) is some(at) {
-      pieces.extend(points.halves(piece, at))
+    if not found.is_within(wanted(aim, floor)) and points.split(piece.range) is some(at) {
+      halves = points.halves(piece.range, at)
+      between = @series_at(at, edit effort)
+      pieces.push_back(Piece { range: halves[0], at_ends: [piece.at_ends[0], between] })
+      pieces.push_back(Piece { range: halves[1], at_ends: [between, piece.at_ends[1]] })
     } else {
       bound = bound?.joined_with(found) else found
     }
