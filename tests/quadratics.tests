@@ -115,3 +115,17 @@ test "a variance of many variables is borderline, and is decided" {
   expect squares.minus(total.square().over(constant(29.999999999999996))).examine(:convex)
     is :refuted(_)
 }
+
+test "a covariance of fewer samples than variables is refuted, once its entries have been rounded" {
+  var rng = random.new(0)
+  samples = List.filled_by(10, _ => List.filled_by(30, _ => rng.normal()))
+  xs = List.filled_by(30, at => variable("x{at}", between(-1.0, 1.0)))
+  var terms = List<Formula>()
+  for i, a in xs {
+    for j, b in xs {
+      terms.push(constant(samples.sum(row => row[i] * row[j])).times(a).times(b))
+    }
+  }
+
+  expect sum(terms).examine(:convex) is :refuted(_)
+}

@@ -34,7 +34,7 @@ pub fn Quadratic.add(
   first = survey.flattened(graph, Term { id: left, weight }, _ => false, edit effort)
   second =
     survey.flattened(graph, Term { id: right, weight: real_of(1.0) }, _ => false, edit effort)
-  effort.spend(10 * first.terms.size * second.terms.size)
+  effort.spend(3 * first.terms.size * second.terms.size)
   @constant.add(first.constant.times(second.constant), edit effort)
   for (line, other) in [(first, second), (second, first)] {
     for piece in line.terms {

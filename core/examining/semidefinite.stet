@@ -17,7 +17,7 @@ type Rows<T> = List<Map<Int, T>>
 // Returns none if the form is surely never negative. Otherwise it returns a direction, with no
 // coordinate larger than 1, along which the form is negative as nearly as can be told.
 pub fn downhill(form: Form, edit effort: Effort) -> Map<Id, F64>? fails OutOfEffort {
-  for _, coefficient in form { effort.spend(10 * coefficient.cost()) }
+  for _, coefficient in form { effort.spend(coefficient.cost()) }
   variables = elimination_order(form)
   rows = matrix_below(form, variables) else return Map()
   direction = try direction_for(rows, edit effort)
@@ -71,8 +71,11 @@ fn direction_for(rows: Rows<Ratio>, edit effort: Effort) -> Map<Int, F64>? fails
   }
 
   if is_diagonally_dominant(rows, edit effort) { return none }
-  guess = try in_floats(rows, edit effort)
-  if is_negative_along(rows, guess, edit effort) { guess } else { in_integers(rows, edit effort) }
+  for guess in try in_floats(rows, edit effort) {
+    if is_negative_along(rows, guess, edit effort) { return guess }
+  }
+
+  in_integers(rows, edit effort)
 }
 
 fn is_diagonally_dominant(rows: Rows<Ratio>, edit effort: Effort) -> Bool fails OutOfEffort {
@@ -104,26 +107,35 @@ fn is_negative_along(rows: Rows<Ratio>, direction: Map<Int, F64>, edit effort: E
   total.is_negative()
 }
 
-// Returns none if the matrix is surely semidefinite, and otherwise a guess at a direction.
+// In a matrix of low rank whose entries have been rounded, each guess is about as likely as not to
+// lead down.
+const most_guesses = 8
+
+// Returns none if the matrix is surely semidefinite, and otherwise some guesses at a direction.
 //
 // Each rounding error is added to the slack of its row and its column, and a pivot gives up its
 // slack before it's used. So what's left to eliminate is never above what exact arithmetic would
 // leave.
-fn in_floats(exact: Rows<Ratio>, edit effort: Effort) -> Map<Int, F64>? fails OutOfEffort {
+fn in_floats(exact: Rows<Ratio>, edit effort: Effort) -> List<Map<Int, F64>>? fails OutOfEffort {
   // This brings the diagonal near 1, so that each row can afford the same errors.
   shifts = List.filled_by(exact.size, at => -exact[at][at].magnitude() / 2)
   var rows = Rows<F64>(), slack = List.filled(exact.size, 0.0)
   for i, row in exact {
     rows.push(Map())
     for j, entry in row {
-      rows[i][j] = entry.scaled(shifts[i] + shifts[j]).nearest() else return Map()
+      rows[i][j] = entry.scaled(shifts[i] + shifts[j]).nearest() else return []
       for at in [i, j] { slack[at] += error_bound(rows[i][j].abs()) }
     }
   }
 
   for k in 0..rows.size {
     pivot = rounding.sum(rows[k][k], -slack[k]).down
-    if not (pivot > 0.0) { return float_direction(rows, k, shifts) }
+    if not (pivot > 0.0) {
+      return List.filled_by(
+        min(rows.size - k, most_guesses),
+        at => float_direction(rows[..k], k + at, shifts),
+      )
+    }
 
     others = rows[k]
       .map((at, entry) => (at, entry))
@@ -149,16 +161,16 @@ fn in_floats(exact: Rows<Ratio>, edit effort: Effort) -> Map<Int, F64>? fails Ou
 // numbers no larger than `size`. The rest covers underflow, and the rounding of the slack itself.
 fn error_bound(size: F64) -> F64 { 2.0 * F64.epsilon() * size + 1e-300 }
 
-// Moves variable `last` by one, and each earlier one to where it makes the form least.
-fn float_direction(rows: Rows<F64>, last: Int, shifts: [Int]) -> Map<Int, F64> {
-  var direction = Map.of_pairs([(last, 1.0)])
-  for k in reverse 0..last {
-    pull = rows[k].map((at, entry) => entry * (direction.get(at) else 0.0)).sum()
-    if not (pull / rows[k][k]).is_finite() { return Map() }
-    if pull != 0.0 { direction[k] = -pull / rows[k][k] }
+// Moves one variable by one, and each eliminated one to where it makes the form least.
+fn float_direction(eliminated: [Map<Int, F64>], moved: Int, shifts: [Int]) -> Map<Int, F64> {
+  var direction = Map.of_pairs([(moved, 1.0)])
+  for k, row in reverse eliminated {
+    pull = row.map((at, entry) => entry * (direction.get(at) else 0.0)).sum()
+    if not (pull / row[k]).is_finite() { return Map() }
+    if pull != 0.0 { direction[k] = -pull / row[k] }
   }
 
-  top = direction.map((at, size) => size.frexp().1 + shifts[at]).max() else panic("it has `last`")
+  top = direction.map((at, size) => size.frexp().1 + shifts[at]).max() else panic("it has `moved`")
   Map.of(direction.keys(), at => (at, direction[at].ldexp(shifts[at] - top)))
 }
 
