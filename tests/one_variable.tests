@@ -45,6 +45,7 @@ test "a term that has its label doesn't hold up the others, on any range" {
 
 test "an end where a root or a logarithm is steep is no obstacle" {
   expect on(each("x*sqrt(x)", "x^0.3*x^1.1 - x", "x_log_x(x) - x^2/10"), 0.0, 4.0).shows(:convex)
+  expect on("(x^1.5/(3 + x))^0.3", 0.0, 100.0).shows(:concave)
   expect on("(4 - x)*sqrt(4 - x)", 0.0, 4.0).shows(:convex)
   expect over(each("x*log(x)", "1/x + log(x)"), positive_up_to(1.9)).shows(:convex)
   expect on("sqrt(x)/(1 + x)", 0.0, 1.0).shows(:concave)
@@ -58,7 +59,16 @@ test "wide ranges and heavy cancellation are settled" {
   expect on("log(1 + exp(x)) - x/2", -20.0, 20.0).shows(:convex)
 }
 
+test "values that overflow or underflow are still compared" {
+  expect on(each("exp(x)/x", "exp(2*x) - exp(x)", "x*exp(-x)"), 700.0, 800.0).shows(:convex)
+  expect on("x*exp(-x)", 1.1, 1000.0).shows(falling)
+    and on("exp(-(x^2))", 25.0, 30.0).shows(:convex)
+  expect on(each("x*x*x/(x*sqrt(x))", "x*log(x*x*x)"), 1e200, 1e201).shows(:convex)
+  expect on("exp(x)/x", 800.0, 900.0).examined(:concave) is :undecided(_)
+}
+
 test "a narrow dent is found" {
+  expect on("exp(-((x - 0.3)*1000)^2)", -3.0, 3.0).refutes(:convex)
   expect on("x^2 + 1e-7*exp(-((x - 0.3)*10000)^2)", -10.0, 10.0).refutes(:convex)
   expect on("x^2 + 1e-9*exp(-((x - 0.3)*10000)^2)", -10.0, 10.0).shows(:convex)
 }

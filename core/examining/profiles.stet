@@ -119,20 +119,25 @@ fn cost_of(operation: Operation, operands: [Series]) -> Int {
 fn tighten(edit over_piece: Series, at_end: Series, end: End) {
   for k in reverse 0..over_piece.size - 1 {
     if over_piece[k].order != 0 { continue }
-    slope = over_piece[k + 1].times(number(F64(k + 1))).plain()
+    steep = over_piece[k + 1].times(number(F64(k + 1)))
+    slope = Scaled { range: steep.range_at(0, steep.shift), shift: steep.shift }
     start = coefficient(at_end, k)
-    if k == 0 and end.is_origin and start.is_zero() and slope.excludes_zero {
-      over_piece[k] = Scaled { range: slope.times(end.span), order: first_order }
+    if k == 0 and end.is_origin and start.is_zero() and slope.range.excludes_zero {
+      over_piece[k] = slope.times(Scaled { range: end.span, order: first_order })
     } else {
-      bound = start.plain().plus(slope.times(end.span.joined_with(number(0.0).range)))
+      offsets = Scaled { range: end.span.joined_with(number(0.0).range) }
+      bound = start.plus(slope.times(offsets)).range_at(0, over_piece[k].shift)
       over_piece[k].range = over_piece[k].range.overlap(bound) else panic("both hold its values")
     }
   }
 }
 
 // A part of the domain, with the series at its low end and its high end, unless that's infinite.
-// Its neighbors share those.
-data Piece { range: Range, at_ends: [Frozen<List<Series?>>?; 2] }
+// Its neighbors share those. `rank` has the bound on the piece that it was split from, and that
+// one's turn.
+data Piece { range: Range, at_ends: [Frozen<List<Series?>>?; 2], rank: (F64, Int) }
+
+fn is_more_doubtful(a: Piece, b: Piece) -> Bool { a.rank < b.rank }
 
 fn Profile.series_at(self, x: F64, edit effort: Effort) -> Frozen<List<Series?>>?
     fails OutOfEffort {
@@ -181,15 +186,13 @@ const pieces_after_doubt = 200
 // bound if the sum is smooth all the way between the domain's ends, so no corner is missed.
 pub fn Profile.floor(self, k: Int, aim: Aim, edit effort: Effort) -> Floor fails OutOfEffort {
   var floor = Floor { bound: anything, at: points.inside(@domain), lowest: anything }
-  var pieces = Deque<Piece>(), bound: Range? = none, done = 0, limit = Int.max_value()
-  pieces.push_back(Piece {
-    range: @domain,
-    at_ends: [@series_at(@domain.low, edit effort), @series_at(@domain.high, edit effort)],
-  })
+  var pieces = Heap<Piece>(), bound: Range? = none, done = 0, limit = Int.max_value()
+  at_ends = [@series_at(@domain.low, edit effort), @series_at(@domain.high, edit effort)]
+  pieces.push(Piece { range: @domain, at_ends, rank: (-infinity, 0) }, is_more_doubtful)
 
   // One hard sum mustn't use up the effort that's meant for the rest of a formula.
   reserved = effort.left / 3
-  while pieces.pop_front() is some(piece) {
+  while pieces.pop(is_more_doubtful) is some(piece) {
     if done > limit or effort.left < reserved { return floor }
     done += 1
 
@@ -212,10 +215,12 @@ pub fn Profile.floor(self, k: Int, aim: Aim, edit effort: Effort) -> Floor fails
     }
 
     if not found.is_within(wanted(aim, floor)) and points.split(piece.range) is some(at) {
-      halves = points.halves(piece.range, at)
       between = @series_at(at, edit effort)
-      pieces.push_back(Piece { range: halves[0], at_ends: [piece.at_ends[0], between] })
-      pieces.push_back(Piece { range: halves[1], at_ends: [between, piece.at_ends[1]] })
+      for side, range in points.halves(piece.range, at) {
+        var half = Piece { range, at_ends: piece.at_ends, rank: (found.low, done) }
+        half.at_ends[1 - side] = between
+        pieces.push(half, is_more_doubtful)
+      }
     } else {
       bound = bound?.joined_with(found) else found
     }

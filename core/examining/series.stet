@@ -1,8 +1,6 @@
 // Taylor series with ranges for coefficients. Coefficient k holds the kth derivative over k!, at
 // every point of some interval.
-import ../curves
 import ../operations { Operation }
-import ../ranges { positive }
 import ./scaled { Scaled, number }
 
 // The coefficients that are left off the end are zero, unless there are `most_coefficients`.
@@ -56,14 +54,13 @@ fn power(base: Series, exponent: F64) -> Series? {
 }
 
 fn exp(operand: Series) -> Series {
-  var own: Series = [Scaled { range: curves.exp(operand[0].plain()) }]
+  var own: Series = [operand[0].exp()]
   for k in 1..most_coefficients { own.push(own[k - 1].over(k)) }
   composed(own, operand)
 }
 
 fn log(operand: Series) -> Series? {
-  if not operand[0].range.is_within(positive) { return none }
-  var own: Series = [Scaled { range: curves.log(operand[0].plain()) }]
+  var own: Series = [try operand[0].log()]
   for k in 1..most_coefficients {
     size = (try operand[0].power(0.0, k)).over(k)
     own.push(if k % 2 == 1 { size } else { size.negated() })
@@ -85,7 +82,11 @@ pub fn applied(operation: Operation, operands: [Series]) -> Series? {
     :add => plus(a, operands[1])
     :subtract => plus(a, negated(operands[1]))
     :multiply => times(a, operands[1])
-    :divide if operands[1] is [divisor] and divisor.order == 0 and divisor.range.excludes_zero => {
+    :divide
+        if operands[1] is [divisor]
+          and divisor.order == 0
+          and divisor.shift == 0
+          and divisor.range.excludes_zero => {
       a.map(item => Scaled { ..item, range: item.range.over(divisor.range) })
     }
     :divide => times(a, try power(operands[1], -1.0))
