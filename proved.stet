@@ -3,10 +3,11 @@ import ./convexity { Formula, Range, Sign }
 import ./core/graphs { directions_of }
 import ./core/labels { Curvature, Direction, composed }
 import ./core/proofs/meaning { Heights, Place, Trace, bends, moves, responds }
-import ./core/proofs/narrowing { curves_narrow, directions_are_kept, parts_are_kept }
+import ./core/proofs/narrowing { curves_narrow, directions_are_kept, findings_fit, parts_are_kept }
 import ./core/proofs/order { rounding_keeps_order }
 import ./core/proofs/truth {
-  are_traces, curvatures_are_true, directions_are_true, directions_follow, only_rises,
+  are_traces, curvatures_are_true, directions_are_true, directions_follow, moves_as_shown,
+  only_rises,
 }
 
 // A formula's curvature is true along every line segment in its ranges. `traces` has the values of
@@ -26,7 +27,8 @@ pub proof fn a_formula_bends_as_it_says(f: Formula, traces: [Trace], place: Plac
 pub proof fn a_formula_moves_as_it_says(f: Formula, name: Str, traces: [Trace], place: Place) {
   require are_traces(traces, f.inside(), place),
     traces.size > 0,
-    only_rises(name, traces, f.inside())
+    only_rises(name, traces, f.inside()),
+    moves_as_shown(name, traces, f.inside())
 
   spec whole = traces[traces.size - 1]
   claim if f.direction(name) returns some(direction) {
@@ -45,7 +47,8 @@ pub proof fn a_formula_moves_as_it_says(f: Formula, name: Str, traces: [Trace], 
 }
 
 // Narrowing keeps a formula defined, and keeps its range, its sign, its curvature and its direction
-// in each variable. The second `require` is what's taken for granted of floats.
+// in each variable. The second `require` is what's taken for granted of floats, and the third of
+// a range that examining has shown.
 pub proof fn narrowing_loses_nothing(
   f: Formula,
   name: Str,
@@ -55,6 +58,7 @@ pub proof fn narrowing_loses_nothing(
 ) {
   require f.narrowed(name, range) returns found and identical(found, narrow)
   require rounding_keeps_order(), curves_narrow(narrow.inside(), f.inside())
+  require findings_fit(narrow.inside())
 
   claim if f.range() returns some(before) {
     narrow.range() is some(after) and after.is_within(before)

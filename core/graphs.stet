@@ -330,7 +330,9 @@ pub fn Graph.with_range(self, variable: Str, range: Range) -> Graph {
 pub fn Graph.revised(self, learn: fn(Graph) -> Finding?) -> Graph {
   var graph = Graph { variables: @variables, ids: @ids }
   for part in @parts {
-    graph.parts.push(graph.part_for(part.operation, part.operands, part.finding))
+    invariant identical(graph.variables, @variables)
+
+    graph.restate(part, part.finding)
     if learn(graph) is some(finding) { graph.record(finding) }
   }
 
@@ -339,8 +341,19 @@ pub fn Graph.revised(self, learn: fn(Graph) -> Finding?) -> Graph {
 
 // Replaces the root's finding.
 pub fn Graph.record(edit self, take finding: Finding) {
+  claim identical(@variables, old @variables)
+
   root = @parts.pop() else panic("a graph has a root")
-  @parts.push(@part_for(root.operation, root.operands, Frozen.of(finding)))
+  @restate(root, Frozen.of(finding))
+}
+
+// Adds a part in the place that it had before, so it keeps its key.
+fn Graph.restate(edit self, part: Part, take finding: Frozen<Finding>?) {
+  proved require is_declared_in(part.operation, @variables)
+
+  claim identical(@variables, old @variables)
+
+  @parts.push(@part_for(part.operation, part.operands, finding))
 }
 
 // Adds a version of `root` that has `replacement` wherever it had `original`, and returns its id.

@@ -20,16 +20,23 @@ pub spec fn curves_narrow(narrow: Graph, wide: Graph) -> Bool {
     is_arithmetic(part.operation)
       or part.operation is :constant(_) | :variable(_, _)
       or (any operand in part.operands {
-        operand < wide.parts.size and not keeps_range(narrow.parts[operand], wide.parts[operand])
+        operand < wide.parts.size
+          and not keeps_range(narrow.parts[operand].shape, wide.parts[operand].shape)
       })
-      or keeps_range(narrow.parts[id], part)
-      or (narrow.parts[id].shape is none and part.operation is not :declared(_))
+      or keeps_range(narrow.parts[id].ruled, part.ruled)
+      or (narrow.parts[id].ruled is none and part.operation is not :declared(_))
   }
 }
 
-spec fn keeps_range(narrow: Part, wide: Part) -> Bool {
-  before = wide.shape else return true
-  narrow.shape is some(after) and after.range.is_within(before.range)
+// A range that's been shown of a part holds its values, and so does the one that the rules give. So
+// it's taken for granted that the two overlap.
+pub spec fn findings_fit(graph: Graph) -> Bool {
+  every part in graph.parts { part.ruled is none or part.shape is not none }
+}
+
+spec fn keeps_range(narrow: Shape?, wide: Shape?) -> Bool {
+  before = wide else return true
+  narrow is some(after) and after.range.is_within(before.range)
 }
 
 spec fn are_narrower(inputs: [Operand], wide: [Operand]) -> Bool {
@@ -210,6 +217,7 @@ pub proof fn parts_are_kept(narrow: Graph, wide: Graph, count: Int) {
   require is_narrowing(narrow, wide),
     rounding_keeps_order(),
     curves_narrow(narrow, wide),
+    findings_fit(narrow),
     0 <= count <= wide.parts.size
   decreases count
 
@@ -224,6 +232,7 @@ proof fn a_part_is_kept(narrow: Graph, wide: Graph, id: Int) {
   require is_narrowing(narrow, wide),
     rounding_keeps_order(),
     curves_narrow(narrow, wide),
+    findings_fit(narrow),
     0 <= id < wide.parts.size
   require every earlier in 0..id { keeps_part(narrow.parts[earlier], wide.parts[earlier]) }
 
@@ -232,7 +241,7 @@ proof fn a_part_is_kept(narrow: Graph, wide: Graph, id: Int) {
 
   prove is_same_part(part, wide_part) and is_excused(part, narrow.parts, id)
   prove rests_on(part, narrow.parts, id) and rests_on(wide_part, wide.parts, id)
-  if wide_part.shape is some(before) {
+  if wide_part.shape is not none and wide_part.ruled is some(before) {
     prove every operand in part.operands {
       operand < id
         and wide.parts[operand].shape is not none
@@ -243,7 +252,7 @@ proof fn a_part_is_kept(narrow: Graph, wide: Graph, id: Int) {
     prove are_narrower(part.inputs, wide_part.inputs)
     a_shape_is_as_stated(before, wide_part.operation, wide_part.inputs)
     a_domain_is_kept(wide_part.operation, part.inputs, wide_part.inputs)
-    if part.shape is some(after) {
+    if part.ruled is some(after) {
       a_shape_is_as_stated(after, part.operation, part.inputs)
       if is_arithmetic(part.operation) {
         an_arithmetic_range_narrows(
@@ -254,8 +263,18 @@ proof fn a_part_is_kept(narrow: Graph, wide: Graph, id: Int) {
       if part.operation is not :variable(_, _) {
         a_shape_is_kept(part.operation, after, part.inputs, before, wide_part.inputs)
       }
+
+      a_finding_is_kept(part, after, wide_part, before)
     }
   }
+}
+
+proof fn a_finding_is_kept(part: Part, ruled: Shape, wide: Part, wide_ruled: Shape) {
+  require part.ruled is some(after) and identical(after, ruled), part.shape is not none
+  require wide.ruled is some(before) and identical(before, wide_ruled)
+  require identical(part.finding, wide.finding), keeps_shape(ruled, wide_ruled, part.inputs)
+
+  claim keeps_part(part, wide)
 }
 
 pub proof fn directions_are_kept(

@@ -1,5 +1,5 @@
-// Every label of every part is true, if the ranges are, and what's stated of exp, log and their
-// kin.
+// Every label of every part is true, if the ranges are, and the findings, and what's stated of exp,
+// log and their kin.
 import ../graphs { Graph, Part, direction_from, directions_of, rests_on }
 import ../labels { Direction }
 import ../shapes { Shape }
@@ -9,8 +9,8 @@ import ./own_facts {
 }
 
 // Says that `traces` has the values of each defined part along one line segment. It takes for
-// granted that those are in the parts' ranges, and that an operation that isn't arithmetic has its
-// own facts.
+// granted that those are in the parts' ranges, that they bend as any finding says, and that an
+// operation that isn't arithmetic has its own facts.
 pub spec fn are_traces(traces: [Trace], graph: Graph, place: Place) -> Bool {
   traces.size == graph.parts.size
     and every id, part in graph.parts { is_trace(traces, id, part, place) }
@@ -19,14 +19,16 @@ pub spec fn are_traces(traces: [Trace], graph: Graph, place: Place) -> Bool {
 spec fn is_trace(traces: [Trace], id: Int, part: Part, place: Place) -> Bool {
   require 0 <= id < traces.size
 
-  shape = part.shape else return true
+  known = part.shape else return true
+  shape = part.ruled else return true
   trace = traces[id]
   trace.has_operands(part.operands.size)
     and (every at, operand in part.operands {
       operand < traces.size and trace.operand(at) == traces[operand].heights()
     })
     and is_chord(trace.chord, place, trace.start.output, trace.end.output)
-    and (not shape.range.is_point() or is_level(trace))
+    and (not known.range.is_point() or is_level(trace))
+    and bends(part.finding?.curvature else :unknown, trace.heights())
     and if part.operation is :variable(_, _) {
       trace.graph.output == trace.chord
     } else if is_arithmetic(part.operation) {
@@ -43,11 +45,13 @@ proof fn a_part_has_its_facts(graph: Graph, traces: [Trace], place: Place, id: I
   }
 
   spec part = graph.parts[id]
-  claim if part.shape is some(shape) and part.operation is not :variable(_, _) {
+  claim if part.shape is not none
+      and part.ruled is some(shape)
+      and part.operation is not :variable(_, _) {
     has_own_facts(shape, traces[id])
   }
 
-  if part.shape is some(shape) and is_arithmetic(part.operation) {
+  if part.shape is not none and part.ruled is some(shape) and is_arithmetic(part.operation) {
     arithmetic_has_its_facts(part.operation, part.inputs, shape, traces[id], place)
   }
 }
@@ -65,8 +69,15 @@ pub spec fn only_rises(variable: Str, traces: [Trace], graph: Graph) -> Bool {
   }
 }
 
+// Takes for granted that on such a segment, each part moves as any finding says.
+pub spec fn moves_as_shown(variable: Str, traces: [Trace], graph: Graph) -> Bool {
+  traces.size == graph.parts.size and every id, part in graph.parts {
+    moves(part.shown_direction(variable), traces[id].start.output, traces[id].end.output)
+  }
+}
+
 proof fn one_curvature_is_true(part: Part, shape: Shape, trace: Trace) {
-  require part.shape is some(found) and identical(found, shape),
+  require part.ruled is some(found) and identical(found, shape),
     trace.has_operands(part.operands.size)
   require every at, input in part.inputs { bends(input.curvature, trace.operand(at)) }
   require trace.start.output != trace.end.output or trace.chord == trace.start.output
@@ -86,7 +97,7 @@ pub proof fn curvatures_are_true(graph: Graph, traces: [Trace], place: Place, co
   a_part_has_its_facts(graph, traces, place, count - 1)
   part = graph.parts[count - 1]
   trace = traces[count - 1]
-  if part.shape is some(shape) {
+  if part.shape is not none and part.ruled is some(shape) {
     if part.operation is not :variable(_, _) { one_curvature_is_true(part, shape, trace) }
   }
 }
@@ -119,6 +130,7 @@ pub proof fn directions_are_true(
   count: Int,
 ) {
   require are_traces(traces, graph, place), only_rises(variable, traces, graph)
+  require moves_as_shown(variable, traces, graph)
   require are_directions(directions, graph.parts, variable), 0 <= count <= graph.parts.size
   decreases count
 
