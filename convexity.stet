@@ -11,7 +11,7 @@ import ./core/declared { Definition, default_tolerance }
 import ./core/entropy
 import ./core/examining/counterexamples
 import ./core/examining/verdicts
-import ./core/graphs { Graph, is_redeclared }
+import ./core/graphs { Graph, is_redeclared, knows_more }
 import ./core/labels
 import ./core/operations { Operation }
 import ./core/ranges
@@ -367,6 +367,10 @@ pub Verdict is Shown {
 // Works to show that the formula meets a goal, or else to find a counterexample. It gives up after
 // a number of steps that's in proportion to `effort`, and a question always gets the same answer.
 pub fn Formula.examine(self, goal: Goal, effort: F64 = 1.0) -> Verdict fails UnknownVariable {
+  claim if succeeds and @graph.parts.last()?.shape is not none and result is :shown(shown) {
+    knows_more(shown.graph, @graph)
+  }
+
   @check_variable(goal)
   match verdicts.examined(@graph, goal, effort) {
     :shown(graph) => :shown(Formula { graph })

@@ -1,5 +1,5 @@
 // This file is only here for its proofs, and the package's users can't import it.
-import ./convexity { Formula, Range, Sign }
+import ./convexity { Formula, Goal, Range, Sign }
 import ./core/graphs { directions_of }
 import ./core/labels { Curvature, Direction, composed }
 import ./core/proofs/meaning { Heights, Place, Trace, bends, moves, responds }
@@ -82,6 +82,35 @@ pub proof fn narrowing_loses_nothing(
     directions_of(wide_parts, asked),
     parts.size,
   )
+}
+
+// Examining a defined formula leaves its parts and its variables as they were, and keeps its range,
+// its sign, its curvature and its direction in each variable.
+pub proof fn examining_loses_nothing(
+  f: Formula,
+  goal: Goal,
+  effort: F64,
+  shown: Formula,
+  asked: Text,
+) {
+  require f.inside().parts.last()?.shape is not none
+  require f.examine(goal, effort) returns :shown(found) and identical(found, shown)
+
+  spec (parts, old_parts) = (shown.inside().parts, f.inside().parts)
+  claim identical(shown.inside().variables, f.inside().variables) and parts.size == old_parts.size
+  claim every id, part in parts {
+    identical(part.operation, old_parts[id].operation) and part.operands == old_parts[id].operands
+  }
+
+  claim if f.range() returns some(before) {
+    shown.range() is some(after) and after.is_within(before)
+  }
+
+  claim if f.sign() returns before and shown.sign() returns after { keeps_sign(after, before) }
+  claim if f.curvature() returns before { shown.curvature().implies(before) }
+  claim if f.direction(asked) returns some(before) and shown.direction(asked) returns answer {
+    answer is some(after) and after.implies(before)
+  }
 }
 
 spec fn keeps_sign(after: Sign, before: Sign) -> Bool {

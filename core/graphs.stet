@@ -31,8 +31,7 @@ pub type Part {
 pub fn Part.curvature(self) -> Curvature { @shape?.curvature else :unknown }
 
 pub fn Part.shown_direction(self, variable: Str) -> Direction {
-  finding = @finding else return :unknown
-  finding.directions.get(variable) else :unknown
+  @finding?.direction(variable) else :unknown
 }
 
 // An operation can't be a key, since it may hold floats, so a key only says where to look. Parts
@@ -326,34 +325,62 @@ pub fn Graph.with_range(self, variable: Str, range: Range) -> Graph {
 }
 
 // Returns the same formula with every shape worked out again. `learn` is given each part as the
-// last of a graph, and may return a finding to replace the one that it has.
+// last of a graph, and may return a finding to add to it.
 pub fn Graph.revised(self, learn: fn(Graph) -> Finding?) -> Graph {
   var graph = Graph { variables: @variables, ids: @ids }
   for part in @parts {
     invariant identical(graph.variables, @variables)
 
-    graph.restate(part, part.finding)
+    graph.parts.push(graph.part_for(part.operation, part.operands, part.finding))
     if learn(graph) is some(finding) { graph.record(finding) }
   }
 
   graph
 }
 
-// Replaces the root's finding.
-pub fn Graph.record(edit self, take finding: Finding) {
-  claim identical(@variables, old @variables)
-
-  root = @parts.pop() else panic("a graph has a root")
-  @restate(root, Frozen.of(finding))
+// Says that two graphs differ only in what's known of the root, and that the first knows no less.
+pub spec fn knows_more(after: Graph, before: Graph) -> Bool {
+  size = before.parts.size
+  size > 0
+    and after.parts.size == size
+    and identical(after.variables, before.variables)
+    and identical(after.parts[..size - 1], before.parts[..size - 1])
+    and adds_to(after.parts[size - 1], before.parts[size - 1])
 }
 
-// Adds a part in the place that it had before, so it keeps its key.
-fn Graph.restate(edit self, part: Part, take finding: Frozen<Finding>?) {
-  proved require is_declared_in(part.operation, @variables)
+spec fn adds_to(after: Part, before: Part) -> Bool {
+  identical(after.operation, before.operation)
+    and after.operands == before.operands
+    and (every name: Text {
+      after.shown_direction(name).implies(before.shown_direction(name))
+    })
+    and if before.shape is some(old_shape) {
+      after.shape is some(shape)
+        and shape.range.is_within(old_shape.range)
+        and shape.curvature.implies(old_shape.curvature)
+        and shape.slopes == old_shape.slopes
+    } else {
+      after.shape is none
+    }
+}
 
-  claim identical(@variables, old @variables)
+// Adds to what's known of the root.
+pub fn Graph.record(edit self, finding: Finding) {
+  claim knows_more(self, old self)
 
-  @parts.push(@part_for(part.operation, part.operands, finding))
+  root = @parts.pop() else panic("a graph has a root")
+  @parts.push(root.knowing(finding))
+}
+
+// A range that misses the part's own could only come of a false declared fact, and is ignored.
+fn Part.knowing(self, more: Finding) -> Part {
+  claim adds_to(result, self)
+  claim identical(result.inputs, @inputs) and identical(result.ruled, @ruled)
+
+  shape = with_finding(@shape, Frozen.of(more)) else return self
+  directions = (@finding?.value else Finding {}).directions_with(more)
+  finding = Finding { range: shape.range, curvature: shape.curvature, directions }
+  Part { ..self, shape, finding: Frozen.of(finding) }
 }
 
 // Adds a version of `root` that has `replacement` wherever it had `original`, and returns its id.

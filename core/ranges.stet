@@ -114,6 +114,9 @@ pub fn Range.overlap(self, other: Range) -> Range? {
     (result is some(both) and both.has(x)) == (@has(x) and other.has(x))
   }
 
+  claim if result is some(both) { both.is_within(self) and both.is_within(other) }
+  claim if other.is_within(self) { result == other }
+
   low = max(@low, other.low)
   high = min(@high, other.high)
   excludes_zero = @excludes_zero or other.excludes_zero

@@ -52,6 +52,25 @@ pub data Finding {
   directions: Map<Text, Direction> = Map(),
 }
 
+pub fn Finding.direction(self, variable: Str) -> Direction {
+  @directions.get(variable) else :unknown
+}
+
+pub fn Finding.directions_with(self, other: Finding) -> Map<Text, Direction> {
+  claim every name, before in @directions { result.get(name) is some(now) and now.implies(before) }
+
+  var directions = @directions
+  for name, direction in other.directions {
+    invariant every known, before in @directions {
+      directions.get(known) is some(now) and now.implies(before)
+    }
+
+    directions[name] = direction.and_also(@direction(name))
+  }
+
+  directions
+}
+
 // Adds a finding to a shape that the rules gave. Both ranges hold the part's values, so they can
 // only miss each other if a declared fact is false.
 pub fn with_finding(take ruled: Shape?, finding: Frozen<Finding>?) -> Shape? {

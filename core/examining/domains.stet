@@ -95,14 +95,13 @@ fn with_ranges(
   }
 
   graph.revised(so_far => {
-    part = so_far.parts[so_far.root()]
-    before = try part.shape?.range
+    before = try so_far.parts[so_far.root()].shape?.range
     var range = before
     for allowed in try demands.get(so_far.root()) {
       if allowed.any(wide => range.is_within(wide)) { continue }
       range = show(so_far, allowed)?.overlap(range) else continue
     }
 
-    if range == before { none } else { Finding { ..part.finding?.value else Finding {}, range } }
+    if range == before { none } else { Finding { range } }
   })
 }

@@ -3,7 +3,7 @@
 // A first pass goes from the whole formula down, and examines each part that lacks a label that's
 // needed of it. A second goes back up, and lets the rules build on what was shown.
 import ../blame { Suspects, Target, Use }
-import ../graphs { Graph, Id, Part }
+import ../graphs { Graph, Id, Part, knows_more }
 import ../labels { Direction, curvature_of, direction_of }
 import ../shapes { Finding }
 import ./effort { Effort, OutOfEffort }
@@ -30,19 +30,11 @@ fn wanted_label(target: Target) -> Label {
   }
 }
 
-// Returns a part's finding with one more label.
-fn with_label(part: Part, target: Target, label: Label) -> Finding {
-  var finding = part.finding?.value else Finding {}
+fn finding_of(target: Target, label: Label) -> Finding {
   match target {
-    :curvature(_) => {
-      finding.curvature =
-        finding.curvature.and_also(curvature_of(label.is_increasing, label.is_decreasing))
-    }
-    :direction(variable, _) =>
-      finding.directions[variable] = part.shown_direction(variable).and_also(label)
+    :curvature(_) => Finding { curvature: curvature_of(label.is_increasing, label.is_decreasing) }
+    :direction(variable, _) => Finding { directions: Map.of_pairs([(variable, label)]) }
   }
-
-  finding
 }
 
 // The label that an operand needs, to pass `needed` on through this slope.
@@ -201,13 +193,15 @@ fn carried_out(graph: Graph, target: Target, plans: Map<Id, List<Plan>>) -> Grap
       }
     }
 
-    if labels[id] == by_rules { none } else { with_label(so_far.parts[id], target, labels[id]) }
+    if labels[id] == by_rules { none } else { finding_of(target, labels[id]) }
   })
 }
 
 // Returns the formula with a target that's been shown of it.
 pub fn with_target(take graph: Graph, target: Target) -> Graph {
+  claim knows_more(result, old graph)
+
   var labeled = graph
-  labeled.record(with_label(labeled.parts[labeled.root()], target, wanted_label(target)))
+  labeled.record(finding_of(target, wanted_label(target)))
   labeled
 }

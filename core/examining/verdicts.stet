@@ -1,6 +1,6 @@
 // Examines a formula for a goal: it tries to show the goal, and then to refute it.
 import ../blame { Blame, Goal, Target }
-import ../graphs { Graph }
+import ../graphs { Graph, knows_more }
 import ./counterexamples { Counterexample, hole_at }
 import ./domains { examine_domains, with_signs }
 import ./effort { Effort }
@@ -25,6 +25,10 @@ fn allowance(stage: Stage, graph: Graph, effort: F64) -> Effort {
 }
 
 pub fn examined(graph: Graph, goal: Goal, effort: F64) -> Verdict {
+  claim if graph.parts.last()?.shape is not none and result is :shown(shown) {
+    knows_more(shown, graph)
+  }
+
   if blame.is_met(graph, goal) { return :shown(graph) }
 
   var survey = Survey(), defined = graph
