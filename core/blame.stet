@@ -141,31 +141,28 @@ fn curvature_blame(graph: Graph, goal: Curvature, suspects: Suspects) -> Blame? 
   path = path_to_culprit(graph, graph.root(), id => {
     part = graph.parts[id]
     lacking = not_yet_shown(part, needs[id])
-
-    // A sum that's needed to bend both ways may have been examined for just one.
-    left = suspects.get(id)?.filter(use => {
-      not graph.parts[use.operand].curvature().implies(needed_through(use.slope, lacking))
-    })
-
-    var faulty = List<Id>()
-    for use in if left is some(uses) and not uses.is_empty() { uses } else { uses_in(part) } {
-      curvature = graph.parts[use.operand].curvature()
-      needed = needed_through(use.slope, lacking)
-      if curvature.implies(needed) { continue }
-
-      // An operand that has a label is only at fault if the opposite label would have done.
-      is_only_reversed = use.slope is not :unknown and own_curvature(part).implies(lacking)
-      if curvature is :unknown or is_only_reversed {
-        needs[use.operand] = needs[use.operand].and_also(needed)
-        faulty.push(use.operand)
-      }
+    var faulty = faulty_uses(graph, part, suspects.get(id) else [], lacking)
+    if faulty.is_empty() { faulty = faulty_uses(graph, part, uses_in(part), lacking) }
+    for use in faulty {
+      needs[use.operand] = needs[use.operand].and_also(needed_through(use.slope, lacking))
     }
 
-    faulty
+    faulty.map(use => use.operand)
   })
 
   (cause, explanation) = curvature_fault(graph, graph.parts[path[0]], needs[path[0]])
   Blame { path, cause, explanation }
+}
+
+fn faulty_uses(graph: Graph, part: Part, uses: [Use], needed: Curvature) -> List<Use> {
+  uses.filter(use => {
+    curvature = graph.parts[use.operand].curvature()
+
+    // An operand that has a label is only at fault if the opposite label would have done.
+    is_only_reversed = use.slope is not :unknown and own_curvature(part).implies(needed)
+    not curvature.implies(needed_through(use.slope, needed))
+      and (curvature is :unknown or is_only_reversed)
+  })
 }
 
 // Nothing inside a part is blamed for a bend that the part has been shown to have.

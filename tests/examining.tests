@@ -52,7 +52,11 @@ fn check_shown(case: Case, shown: Formula, goal: Goal, edit rng: Rng) {
   expect fault_in(narrow, case.tree, Domain { ..case.domain, x: range }, edit rng) is none
 
   // Whatever else is asked of it, there's an obstacle just when the goal isn't met.
-  for other in goals { expect (shown.why_not(other) is none) == meets(shown, other) }
+  for other in goals {
+    for f in [shown, shown.minus(case.formula).abs(), shown.square().times(shown)] {
+      expect (f.why_not(other) is none) == meets(f, other)
+    }
+  }
 
   point = random_point(edit rng, case.domain)
   before = case.formula.value_at(at(point.x, point.y)) catch _ { return }
@@ -87,7 +91,10 @@ test "a counterexample is real, a shown label is true, and nothing else changes"
         gained += 1
       }
       :refuted(_) => refuted += 1
-      :undecided(_) => {}
+      :undecided(obstacle) => for suggestion in obstacle.suggestions {
+        if not suggestion.formula.is_defined() { continue }
+        expect fault_in(suggestion.formula, tree, case.domain, edit rng) is none
+      }
     }
   }
 

@@ -89,6 +89,12 @@ test "terms that were shown together aren't blamed" {
     == "undecided: x^3 - 6 * x^2 + 15 * x - log(1 + x + y) is pushed up by its other terms and down by log(1 + x + y) as x rises"
 }
 
+test "a term whose weight may have either sign is blamed where it stands" {
+  :undecided(obstacle) = on("x^2 + (log(exp(1)) - 1)*exp(x + y)", 0.0, 1.0).examined(:convex)
+    else panic("its weight isn't known")
+  expect obstacle.part.text() == "(log(exp(1)) - 1) * exp(x + y)"
+}
+
 test "an undecided formula's suggestions build on what was shown" {
   :undecided(obstacle) =
     on("x*exp(x) + x*x/y", 1.0, 2.0).examined(:convex) else panic("it has a quotient")
