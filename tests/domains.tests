@@ -14,6 +14,11 @@ test "a formula that wasn't known to be defined is shown convex" {
   expect on("log(x - x^2)", 0.1, 0.9).shows(:concave)
 }
 
+test "a value that floats get badly wrong is left as it was" {
+  f = over("sqrt(x + (0.5 - x))", anything)
+  expect f.shown(:defined).value_at(at(1e200)) == f.formula.value_at(at(1e200))
+}
+
 test "each kind of domain is shown, and so is one inside another" {
   expect on(
     each(
@@ -35,7 +40,8 @@ test "an operand may touch the edge of a domain that includes it" {
 }
 
 test "an operand in several variables is shown by its quadratic, or by each variable's terms" {
-  expect over("log(1 + x*x - x*y + y*y - x)", anything).shows(:defined)
+  expect over(each("log(1 + x*x - x*y + y*y - x)", "1/sqrt(1 + x*x - x*y + y*y)"), anything)
+    .shows(:defined)
   expect on("log(x*exp(x) + y^3 - 3*y + 2.37)", -1.5, 1.5).shows(:defined)
   expect on("log(x*exp(x) + y^3 - 3*y + 2.36)", -1.5, 1.5).refutes(:defined)
 }

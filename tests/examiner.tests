@@ -5,7 +5,7 @@ import ./declarations { Functions }
 import ./exact { exact_value }
 import ./helpers { meets }
 import ./model { Binary, Domain, Tree, Unary, built }
-import ./precise { Bounds, exactly }
+import ./precise { Bounds, NoBounds, exactly }
 
 type Reader { text: Str, at: Size = 0 }
 
@@ -155,9 +155,9 @@ fn Case.is_refuted_by(self, counterexample: Counterexample, goal: Goal) -> Bool 
           x == after[name]
         })
         and if step.change > 0.0 {
-          goal == :decreasing(step.variable) and last.is_surely_above(first)
+          goal == :decreasing(step.variable) and is_above(last, first)
         } else {
-          goal == :increasing(step.variable) and first.is_surely_above(last)
+          goal == :increasing(step.variable) and is_above(first, last)
         }
     }
     :chord(chord) => {
@@ -170,12 +170,19 @@ fn Case.is_refuted_by(self, counterexample: Counterexample, goal: Goal) -> Bool 
             .is_zero()
         })
         and if chord.excess > 0.0 {
-          goal is :convex | :affine and middle.is_surely_above(height)
+          goal is :convex | :affine and is_above(middle, height)
         } else {
-          goal is :concave | :affine and height.is_surely_above(middle)
+          goal is :concave | :affine and is_above(height, middle)
         }
     }
   }
+}
+
+// A quadratic's failure can be too slight for even these bounds, which round a quotient.
+fn is_above(a: Bounds, b: Bounds) -> Bool fails NoBounds {
+  if a.is_surely_above(b) { return true }
+  if a.high.is_above(b.low) { fail :undecided }
+  false
 }
 
 fn halfway(a: Bounds, b: Bounds) -> Bounds { a.plus(b).times(exactly(0.5)) }

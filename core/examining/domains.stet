@@ -1,11 +1,11 @@
 // Shows where operands' values lie: in their operations' domains, or on one side of zero.
 import ../graphs { Graph, Id, Part }
-import ../ranges { Range, nonnegative }
+import ../ranges { Range, nonnegative, positive }
 import ../shapes { Finding }
 import ./boxes { Outcome }
 import ./effort { Effort, OutOfEffort }
 import ./evaluation { Point, accepted }
-import ./floors { confined }
+import ./floors { is_confined }
 import ./terms { Survey }
 
 // `graph` has the ranges that were shown. `hole` has some coordinates of a point where an operand
@@ -35,13 +35,14 @@ fn domain_of(part: Part, at: Int) -> List<Range> {
 
 fn outcome_for(graph: Graph, survey: Survey, allowed: [Range], edit effort: Effort) -> Outcome
     fails OutOfEffort {
+  // A root that's above zero can be a divisor in turn. No more than that is recorded, since
+  // `value_at` pulls a rounded value back into its range, and so a tighter one could change what it
+  // gives.
+  choices: List<Range> = if allowed == [nonnegative] { [positive, nonnegative] } else { allowed }
   var hints = List<Point>()
-  for range in allowed {
+  for range in choices {
     var worst = Point()
-    if confined(graph, survey, range, edit worst, edit effort) is some(found) {
-      return :inside(found)
-    }
-
+    if is_confined(graph, survey, range, edit worst, edit effort) { return :inside(range) }
     hints.push(worst)
   }
 
@@ -55,10 +56,10 @@ pub fn with_signs(graph: Graph, survey: Survey, edit effort: Effort) -> Graph? {
   var is_better = false, unused = Point()
   revised = with_ranges(graph, signs_for, (so_far, signs) => {
     for sign in signs {
-      found =
-        (confined(so_far, survey, sign, edit unused, edit effort) catch _ { none }) else continue
-      is_better = true
-      return found
+      if (is_confined(so_far, survey, sign, edit unused, edit effort) catch _ { false }) {
+        is_better = true
+        return sign
+      }
     }
 
     none

@@ -10,46 +10,30 @@ import ./reals { real_of }
 import ./semidefinite { Form, downhill }
 import ./terms { Survey, Term, Terms }
 
-// Returns a part of `allowed` that holds all the values of the graph's root. If it can't, `worst`
-// may be left with the coordinates of a point where the root comes nearest to leaving.
-pub fn confined(
+// Says whether all the values of the graph's root are surely in `allowed`. If not, `worst` may be
+// left with the coordinates of a point where the root comes nearest to leaving.
+pub fn is_confined(
   graph: Graph,
   survey: Survey,
   allowed: Range,
   edit worst: Point,
   edit effort: Effort,
-) -> Range? fails OutOfEffort {
-  above = try floor(graph, survey, 1.0, allowed, edit worst, edit effort)
-  below = try floor(graph, survey, -1.0, allowed.negated(), edit worst, edit effort)
-  above.overlap(below.negated())
-}
+) -> Bool fails OutOfEffort {
+  // The high end is the low end of the negation.
+  for (sign, side) in [(1.0, allowed), (-1.0, allowed.negated())] {
+    wanted = spanning(side.low, infinity, side.excludes_zero and side.low == 0.0)
+    if graph.range_of(graph.root()).times(spanning(sign, sign)).is_within(wanted) { continue }
 
-// Shows that `sign` times the root isn't below `allowed`.
-fn floor(
-  graph: Graph,
-  survey: Survey,
-  sign: F64,
-  allowed: Range,
-  edit worst: Point,
-  edit effort: Effort,
-) -> Range? fails OutOfEffort {
-  wanted = spanning(allowed.low, infinity, allowed.excludes_zero and allowed.low == 0.0)
-  if graph.range_of(graph.root()).times(spanning(sign, sign)).is_within(wanted) { return wanted }
-
-  flat = survey.flattened(
-    graph,
-    Term { id: graph.root(), weight: real_of(sign) },
-    _ => false,
-    edit effort,
-  )
-  var found = by_variable(graph, survey, flat, :within(wanted), edit worst, edit effort)
-  if not found.is_within(wanted) {
-    found = try as_quadratic(graph, survey, flat, wanted, edit effort)
+    root = Term { id: graph.root(), weight: real_of(sign) }
+    flat = survey.flattened(graph, root, _ => false, edit effort)
+    found = by_variable(graph, survey, flat, :within(wanted), edit worst, edit effort)
+    if not found.is_within(wanted)
+        and not is_floor_of_quadratic(graph, survey, flat, wanted, edit effort) {
+      return false
+    }
   }
 
-  // `value_at` pulls a value back into its range, so this keeps clear of one that's only been
-  // rounded.
-  spanning(min(wanted.low / 2.0 + found.low / 2.0, found.low), infinity).overlap(wanted)
+  true
 }
 
 // Bounds the terms in each variable together, and takes the range of any other term as it is.
@@ -86,13 +70,13 @@ fn by_variable(
 
 // A quadratic is never negative just when a form is: the one that has one more variable in place
 // of 1.
-fn as_quadratic(
+fn is_floor_of_quadratic(
   graph: Graph,
   survey: Survey,
   flat: Terms,
   wanted: Range,
   edit effort: Effort,
-) -> Range? fails OutOfEffort {
+) -> Bool fails OutOfEffort {
   var quadratic = Quadratic { constant: flat.constant.minus(real_of(wanted.low)) }
   var others = Terms { constant: real_of(0.0), terms: [] }, unused = Point()
   for term in flat.terms {
@@ -103,26 +87,26 @@ fn as_quadratic(
     }
   }
 
-  if quadratic.form.is_empty() and not others.terms.is_empty() { return none }
+  if quadratic.form.is_empty() and not others.terms.is_empty() { return false }
   rest = by_variable(graph, survey, others, :tight, edit unused, edit effort)
-  if not rest.low.is_finite() { return none }
+  if not rest.low.is_finite() { return false }
 
   one: Id = graph.parts.size
   var form = take quadratic.form
   for variable, coefficient in quadratic.linear { form[(variable, one)] = coefficient }
   constant = quadratic.constant.plus(real_of(rest.low))
   form[(one, one)] = constant
-  if not is_semidefinite(form, edit effort) { return none }
-  if wanted.has(wanted.low) { return wanted }
+  if not is_semidefinite(form, edit effort) { return false }
+  if wanted.has(wanted.low) { return true }
 
   // To be above zero, it has to stay that way when a little is taken off.
   for bits in [1, 10, 50] {
     margin = constant.range().low.ldexp(-bits)
     form[(one, one)] = constant.minus(real_of(margin))
-    if margin > 0.0 and is_semidefinite(form, edit effort) { return spanning(margin, infinity) }
+    if margin > 0.0 and is_semidefinite(form, edit effort) { return true }
   }
 
-  none
+  false
 }
 
 fn is_semidefinite(form: Form, edit effort: Effort) -> Bool fails OutOfEffort {
