@@ -6,6 +6,11 @@
   for floats to show is to be undecided. Here a quadratic is refuted if some points that are floats
   break the goal exactly, and the counterexample says by how much. Any other formula is only refuted
   if its rounded values break the goal too.
+- **Does "never changes a formula's value" cover `value_at`'s rounding errors?** The exact value never
+  changes, and nor does any digit from `value_at` if the formula was already defined. But a formula
+  that becomes defined gains ranges, and `value_at` keeps within those. So it can move a last digit
+  at the end of a range, and it fails where a divisor rounds to the wrong side of zero. At 1e200,
+  `1 / (1 + x - x - 0.125)` gave -8, and fails once it's been shown to be defined, and so positive.
 
 ## Rules that must always hold
 1. A formula is called convex, concave, increasing or decreasing only when that holds throughout its
@@ -53,8 +58,9 @@
   had none. It never makes a defined formula undefined, but its `range()` may be looser.
 - A message quotes about 120 bytes of a formula. Printing the formula itself writes all of it.
 - A declared function of several operands gets its range only from its facts' `values`.
-- Nothing is examined unasked, and examining takes bounded effort. Running out of it gives undecided,
-  and the same question always gets the same answer.
-- A point where a formula has no value refutes every goal, but an overflow refutes nothing.
-- A counterexample knows a declared function only by its facts, and by its computed values within
-  their tolerance.
+- A shown formula gains just the goal that was asked for, and the ranges that make it defined. The same
+  part, unexamined, elsewhere in a formula doesn't gain them.
+- If a shown part lacks some other label that's needed, the blame may go inside it.
+- A suggestion keeps what was shown of the parts around the one that it rewrites. An undecided
+  answer's suggestions keep what was shown of the other parts too.
+- A counterexample's points have every variable of the formula. A chord's midpoint is exactly a float.

@@ -2,7 +2,8 @@
 
 Formulas that carry their range, sign, direction and curvature through arithmetic, so that you can
 tell whether one is convex before you minimize it. When a label is missing, the package points to the
-smallest part responsible, and suggests equivalent forms.
+smallest part responsible, and suggests equivalent forms. If you ask, it examines the formula, to show
+the label or to refute it.
 
 Add it to a Stet program with `stet add PATH/TO/THIS/FOLDER local/convexity`.
 
@@ -48,11 +49,71 @@ demo/main.stet goes on to minimize a formula.
 | `range()`, `sign()` | Bounds on every value, rounded outward. They can be loose if a variable appears twice |
 | `is_defined()` | False if it may divide by zero or leave a function's domain. Then it has no range and no label |
 | `why_not(goal)` | The part responsible, the cause and suggestions, or none if the goal is met. A goal is `:convex`, `:concave`, `:affine`, `:defined`, `:increasing(name)` or `:decreasing(name)` |
+| `examine(goal)` | Shown, refuted or undecided, as below |
 | `value_at(point)` | Its value in ordinary floats, for a Map from names to numbers |
 
 `unknown` means that nothing was established, and not that the property is absent. The package never
 rewrites a formula unasked, so `x.times(x)` is `unknown`, and comes with the suggestion `x^2`. A
 suggestion may be just one step, so ask again about its `formula`.
+
+## Examining one
+`examine(goal)` works much harder than the rules do, and gives one of three answers. Nothing is
+examined unasked, and the same question always gets the same answer.
+
+```stet
+import local/convexity { between, constant, variable }
+
+fn main() {
+  x = variable("x", between(0.0, 10.0))
+  cost = x.power(3.0).minus(constant(6.0).times(x.square())).plus(constant(15.0).times(x))
+
+  if cost.examine(:increasing("x")) is :shown(rising) {
+    Console.print("{rising.negated().directions()["x"]}")  // decreasing
+  }
+
+  if cost.examine(:convex) is :refuted(counterexample) {
+    // it's 0 at x = 0 and 14 at x = 2, but 10 at x = 1, which is 3 above their chord
+    Console.print("{counterexample}")
+  }
+
+  y = variable("y", between(1.0, 2.0))
+  if x.power(0.3).times(y.power(0.7)).examine(:concave) is :undecided(obstacle) {
+    Console.print("{obstacle}")  // x^0.3 * y^0.7 multiplies two parts that both vary
+  }
+}
+```
+
+| Answer | What it has |
+|-|-|
+| `:shown(formula)` | The same formula, which now meets the goal. The label is like any other, so go on from this formula and not the original |
+| `:refuted(:chord(chord))` | The points `start`, `end` and their exact `middle`, each with the formula's `value`, and the `excess` of the middle over the chord |
+| `:refuted(:step(step))` | The points `before` and `after`, which differ only in `variable`, each with its `value`, and the `change` between them |
+| `:refuted(:hole(hole))` | A `point` where a `part` has no value, which refutes every goal. An overflow refutes nothing |
+| `:undecided(obstacle)` | The smallest part that's still responsible, the cause and any suggestions, as from `why_not` |
+
+What it settles:
+- **Quadratics,** however they're written, on any ranges. Curvature and directions are decided in
+  exact fractions, so `x^2 - 2*x*y + y^2` is convex, and isn't with the next float in place of 2.
+- **Formulas in one variable** on a finite range, made of any built-in functions but `abs`, `maximum`
+  and `minimum`. It settles curvature, direction and being defined.
+- **Larger formulas,** by examining such parts where they stand, and leaving the rest to the rules. A
+  sum's quadratic terms count together, and so do its terms in each variable, in any order.
+
+For any other formula it still looks for a counterexample, but may miss one. These are its limits:
+- **Borderline cases.** In one variable, it may be undecided if the deciding bend, slope or operand
+  comes very near zero, as the bend of `log(exp(x))` does. So may a borderline quadratic whose
+  coefficient isn't a fraction, such as `sqrt(2)`.
+- **Floats.** A counterexample's points are floats, so `1 / (x^2 - 2)` has no hole that it can name.
+  Its values have to fit in floats, and to break the goal even when they're rounded. A quadratic's
+  needn't: its `excess` or `change` says how slight the failure is.
+- **Declared functions** are known only by their facts, and by their computed values within their
+  tolerance. One is computed only at floats, so a counterexample through it needs operands that are
+  exact, or a fact that gives its direction.
+- **Effort.** It gives up after a number of steps, which grows with the formula's size, and is then
+  undecided. That takes some seconds, or most of a minute for a nest 100,000 deep. A quadratic with
+  every product of 500 variables takes about two seconds, and so does a sum of 50,000 cubics. One of
+  1,000 variables runs out, as a borderline one may well before that, and so does a sum of 1,000 terms
+  as hard as `log(1 + exp(x))`. `examine(goal, effort: 10.0)` allows ten times the steps.
 
 ## Declaring a function
 Give a way to compute it, and some facts. A fact gives its labels to an operand whose whole range it
@@ -100,12 +161,16 @@ return. *Arithmetic* here means `+`, `-`, `*`, `/`, `negated`, `abs`, `square`, 
 - **A formula's `curvature`, `is_convex`, `is_concave` and each variable's `direction` are true,** and
   one that's called constant is constant. This takes for granted that each part's values are in its
   range, and that the other functions rise, fall and bend as the package or your facts state. How
-  arithmetic rises, falls and bends is proved. The values in this proof are fractions, which stand in
+  arithmetic rises, falls and bends is proved. It also takes for granted each label that examining
+  has shown, so what's proved of those is that the labels built on them are true. The values in this proof are fractions, which stand in
   for real numbers.
 - **Narrowing loses nothing.** The formula stays defined, its range gets no wider, and it keeps its
   sign, its curvature and each `direction`. This takes for granted that rounding keeps numbers in
   order, and that narrower operands never give one of the other functions a wider range, or reach
-  values that refute a declared fact.
+  values that refute a declared fact. That covers shown labels too, if a range that examining has
+  shown of a part overlaps the one that the rules give it.
+- **Examining a defined formula loses nothing.** The formula that's handed back has the same parts and
+  variables, its range is no wider, and it keeps its sign, its curvature and each `direction`.
 - `narrowed` accepts any part of a variable's range, gives the variable just that range, and leaves
   the other variables' ranges alone.
 - **Negating** any formula swaps convex with concave and rising with falling, and flips its sign.
@@ -120,6 +185,8 @@ return. *Arithmetic* here means `+`, `-`, `*`, `/`, `negated`, `abs`, `square`, 
 - That a range isn't empty, that one which leaves out zero is on one side of it, and that a variable
   has one range throughout a formula.
 - That a declaration's `values` agree with each other. Its facts are only tried on sample points.
+- That each counterexample's points are in the declared ranges, and that bounds on the formula's exact
+  values there break the goal. The arithmetic behind those bounds is only tested.
 
 ## What's only tested
 Random formulas have every built-in function, lists of up to nine operands, and declared functions of
@@ -138,3 +205,7 @@ one to three. Their ranges are ordinary, infinite, huge and tiny.
   and stays in their ranges, and that the usual convex formulas do get their labels.
 - That `directions()` agrees with `direction`, that the right part is blamed, and that each suggestion
   has the same values as the original.
+- That a shown label is true and meets the goal, that a counterexample is real, and that a formula
+  which becomes defined keeps its text and its values. These are compared with the same bounds on
+  exact values. That examining settles what it's said to is tested on examples, on random quadratics
+  and on random formulas in one variable.

@@ -19,6 +19,13 @@ test "a value that floats get badly wrong is left as it was" {
   expect f.shown(:defined).value_at(at(1e200)) == f.formula.value_at(at(1e200))
 }
 
+test "a divisor that floats put on the wrong side of zero gives no value, where it gave a false one" {
+  f = over("1/(1 + x - x - 0.125)", anything)
+  shown = f.shown(:defined)
+  expect shown.sign() == :positive and f.formula.value_at(at(1e200)) == -8.0
+  expect shown.value_at(at(1e200)) fails :not_finite(_)
+}
+
 test "each kind of domain is shown, and so is one inside another" {
   expect on(
     each(
