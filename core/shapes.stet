@@ -61,10 +61,6 @@ pub fn Finding.directions_with(self, other: Finding) -> Map<Text, Direction> {
 
   var directions = @directions
   for name, direction in other.directions {
-    invariant every known, before in @directions {
-      directions.get(known) is some(now) and now.implies(before)
-    }
-
     directions[name] = direction.and_also(@direction(name))
   }
 

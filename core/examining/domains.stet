@@ -38,7 +38,12 @@ fn outcome_for(graph: Graph, survey: Survey, allowed: [Range], edit effort: Effo
   // A root that's above zero can be a divisor in turn. No more than that is recorded, since
   // `value_at` pulls a rounded value back into its range, and so a tighter one could change what it
   // gives.
-  choices: List<Range> = if allowed == [nonnegative] { [positive, nonnegative] } else { allowed }
+  choices: List<Range> = if allowed == [nonnegative] {
+    [positive, nonnegative]
+  } else {
+    copy allowed
+  }
+
   var hints = List<Point>()
   for range in choices {
     var worst = Point()

@@ -149,7 +149,7 @@ proof fn quotients_are_between_corners(range: Range, a: Range, b: Range, x: F64,
   prove range.low <= quotient_of(x, y).down by {
     if a.low >= 0.0 {
       quotients_shrink(a.low, y, b.high)
-      quotients_rise(a.low, x, y)
+      quotients_rise(a.low, x, y)  // The divisor moves to y, and then the top moves to x.
     } else {
       if x < 0.0 {
         quotients_rise(a.low, x, b.low)

@@ -85,8 +85,10 @@ pub proof fn an_answer_is_in_its_range(
 
   // Each operation of two operands has its lemma in arithmetic.stet.
   if operation is :add { a_sum_is_in_its_range(range, a, b, x, y) }
-  if operation is :multiply { a_product_is_in_its_range(range, a, b, x, y) }
   if operation is :subtract { a_sum_is_in_its_range(range, a, b.negated(), x, -y) }
+
+  // The prover can do without this one, but the list would look incomplete.
+  if operation is :multiply { a_product_is_in_its_range(range, a, b, x, y) }
   if operation is :divide { a_quotient_is_in_its_range(range, a, b, x, y) }
 }
 
