@@ -110,10 +110,10 @@ For any other formula it still looks for a counterexample, but may miss one. The
   tolerance. One is computed only at floats, so a counterexample through it needs operands that are
   exact, or a fact that gives its direction.
 - **Effort.** It gives up after a number of steps, which grows with the formula's size, and is then
-  undecided. That takes some seconds, or most of a minute for a nest 100,000 deep. A quadratic with
-  every product of 500 variables takes about two seconds, and so does a sum of 50,000 cubics. One of
-  1,000 variables runs out, as a borderline one may well before that, and so does a sum of 1,000 terms
-  as hard as `log(1 + exp(x))`. `examine(goal, effort: 10.0)` allows ten times the steps.
+  undecided. That takes a few seconds, or about 20 for a nest 100,000 deep. A sum of 50,000 cubics is
+  shown in about a second, and so is a sum of every product of 500 variables. But a borderline
+  quadratic can run out at a few hundred variables, and so does a sum of 1,000 terms as hard as
+  `log(1 + exp(x))`. `examine(goal, effort: 10.0)` allows ten times the steps.
 
 ## Declaring a function
 Give a way to compute it, and some facts. A fact gives its labels to an operand whose whole range it
