@@ -1,16 +1,11 @@
 # Notes
 
 ## Open questions about the spec
-- **Is a quadratic refuted if its failure is lost when its values are rounded?** An example is
-  `1e20 - x^2` as convex on [0, 1]. Quadratics are to be decided exactly, but a failure too slight
-  for floats to show is to be undecided. Here a quadratic is refuted if some points that are floats
-  break the goal exactly, and the counterexample says by how much. Any other formula is only refuted
-  if its rounded values break the goal too.
-- **Does "never changes a formula's value" cover `value_at`'s rounding errors?** The exact value never
-  changes, and nor does any digit from `value_at` if the formula was already defined. But a formula
-  that becomes defined gains ranges, and `value_at` keeps within those. So it can move a last digit
-  at the end of a range, and it fails where a divisor rounds to the wrong side of zero. At 1e200,
-  `1 / (1 + x - x - 0.125)` gave -8, and fails once it's been shown to be defined, and so positive.
+- **Should what was shown carry over to a replacement that may leave the old variable's range?** Any
+  formula may go in, but a label is only shown within the declared ranges, and rule 1 comes first. The
+  cost curve that's convex for q in [2, 10] isn't convex with an x in [0, 10] put for q. Here the call
+  succeeds, and the parts that had the variable get just the labels of the formula written out by hand.
+  It could fail instead, so that the loss isn't silent.
 
 ## Rules that must always hold
 1. A formula is called convex, concave, increasing or decreasing only when that holds throughout its
@@ -28,7 +23,10 @@
 7. A counterexample is real: its points are within the declared ranges, and the whole formula's exact
    values there break the goal, however the floats round.
 8. A shown label is true throughout the declared ranges, and so is every label that's built on it.
-9. Examining never changes a formula's value, widens its range or takes a label away.
+9. Examining never changes a formula's exact values, widens its range or takes a label away. If the
+   formula was already defined, it changes no digit that `value_at` gives either.
+10. A formula with a replacement put for a variable has the same exact values as the formula written
+    out by hand, and every label that that would have.
 
 ## Other rules
 - "Increasing" isn't strict. A formula is increasing if it never falls, so a constant is both
@@ -45,8 +43,8 @@
 - A part whose range is one point is constant, even if it's a variable.
 - Anything to the power 0 is 1, and `x_log_x` of 0 is 0. A negative base needs a whole exponent.
 - `sum` of an empty list is 0, and the other functions of a list refuse one.
-- For a name that the formula doesn't have, `direction` is none, and `narrowed`, `why_not` and
-  `examine` fail.
+- For a name that the formula doesn't have, `direction` is none, and `narrowed`, `substituted`,
+  `why_not` and `examine` fail.
 - `narrowed` fails unless the new range is within the old one.
 - `value_at` fails outside the declared ranges, and where any part is undefined or overflows. It also
   fails where a divisor or a logarithm's operand rounds to zero, as in `log(exp(x))` at -800.
@@ -64,3 +62,17 @@
 - A suggestion keeps what was shown of the parts around the one that it rewrites. An undecided
   answer's suggestions keep what was shown of the other parts too.
 - A counterexample's points have every variable of the formula. A chord's midpoint is exactly a float.
+- A quadratic is refuted by its exact values, even where rounding hides the failure, as it does for
+  `1e20 - x^2` as convex on [0, 1]. Any other formula's rounded values have to break the goal too.
+- A formula that becomes defined gains ranges, and `value_at` keeps within those. So it can move a last
+  digit at the end of a range, and it fails where a divisor rounds to the wrong side of zero. The same
+  goes for a range that's carried over by `substituted`.
+- `substituted` puts the replacement in once, and simplifies nothing. The old variable goes, and the
+  replacement's variables come in, which may include the old name with any range.
+- What was shown of a part that has the variable carries over if the replacement is defined and its
+  `range()` is within the variable's. What was shown of the other parts, and of the replacement, always
+  does.
+- What carries over is settled by the call. Narrowing the result, or fixing another of its variables,
+  doesn't bring back what was left behind.
+- In a `ConflictingRanges` from `substituted`, `first` is the formula's range and `second` is the
+  replacement's.
