@@ -16,6 +16,7 @@ import ./core/labels
 import ./core/operations { Operation }
 import ./core/ranges
 import ./core/spot_check
+import ./core/substitution
 import ./core/values
 import ./core/writing
 
@@ -297,6 +298,14 @@ pub fn Formula.narrowed(self, name: Str, range: Range) -> Formula
   declared = @graph.variables.get(name) else fail UnknownVariable { name }
   if not range.is_within(declared) { fail NotNarrower { name, declared, requested: range } }
   Formula { graph: @graph.with_range(name, range) }
+}
+
+// Returns the formula with `replacement` wherever it had one variable. The replacement's variables
+// come in with their own ranges, and one of them may have the old name.
+pub fn Formula.substituted(self, name: Str, take replacement: Formula) -> Formula
+    fails UnknownVariable | ConflictingRanges {
+  if not @graph.variables.has(name) { fail UnknownVariable { name } }
+  Formula { graph: substitution.substituted(@graph, name, take replacement.graph) }
 }
 
 // Works out the value at a point in the declared ranges. This is ordinary float arithmetic, so it

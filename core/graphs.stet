@@ -30,6 +30,10 @@ pub type Part {
 
 pub fn Part.curvature(self) -> Curvature { @shape?.curvature else :unknown }
 
+pub fn Part.is_variable(self, variable: Str) -> Bool {
+  @operation is :variable(name, _) and name == variable
+}
+
 pub fn Part.shown_direction(self, variable: Str) -> Direction {
   @finding?.direction(variable) else :unknown
 }
@@ -314,7 +318,7 @@ pub fn Graph.with_range(self, variable: Str, range: Range) -> Graph {
       }
     }
 
-    is_changed = part.operation is :variable(name, _) and name == variable
+    is_changed = part.is_variable(variable)
     operation: Operation = if is_changed { :variable(variable, range) } else { part.operation }
     graph.parts.push(graph.part_for(operation, part.operands, part.finding))
   }
@@ -322,6 +326,36 @@ pub fn Graph.with_range(self, variable: Str, range: Range) -> Graph {
   // Every part keeps its place and its key.
   graph.ids = @ids
   graph
+}
+
+// Returns the formula with `replacement` wherever it had a variable, and every shape worked out
+// again. `findings` has what's known of each part once that's done.
+pub fn Graph.with_replacement(
+  self,
+  variable: Str,
+  take replacement: Graph,
+  findings: [Frozen<Finding>?],
+) -> Graph fails ConflictingRanges {
+  var graph = replacement
+  for name, first in @variables {
+    if name == variable { continue }
+    second = graph.variables.get_or_insert(name, first)
+    if second != first { fail ConflictingRanges { name, first, second } }
+  }
+
+  inner = graph.root()
+  var ids = List<Id>()
+  for id, part in @parts {
+    if part.is_variable(variable) {
+      ids.push(inner)
+    } else {
+      operands = part.operands.map(operand => ids[operand])
+      ids.push(graph.store(graph.part_for(part.operation, operands, findings[id])))
+    }
+  }
+
+  // If no part used the variable, then none uses the replacement.
+  if @parts.any(part => part.is_variable(variable)) { graph } else { graph.rerooted(ids[@root()]) }
 }
 
 // Returns the same formula with every shape worked out again. `learn` is given each part as the

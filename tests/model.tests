@@ -70,6 +70,19 @@ fn random_list(edit rng: Rng, take first: Tree, count: Int, depth: Int) -> List<
   operands
 }
 
+// Writes a tree out again, with `replacement` wherever it had x.
+pub fn written_out(tree: Tree, replacement: Tree) -> Tree {
+  match tree {
+    :x => replacement
+    :y | :number(_) => tree
+    :unary(unary, a) => :unary(unary, written_out(a, replacement))
+    :binary(binary, a, b) =>
+      :binary(binary, written_out(a, replacement), written_out(b, replacement))
+    :of_list(function, trees) => :of_list(function, trees.map(a => written_out(a, replacement)))
+    :declared(function, trees) => :declared(function, trees.map(a => written_out(a, replacement)))
+  }
+}
+
 pub const modest_ends = [-3.0, -1.0, -0.5, 0.0, 0.0, 0.25, 1.0, 1.0, 2.0, 4.0]
 
 pub const extreme_ends = [

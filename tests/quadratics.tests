@@ -4,7 +4,6 @@ import convexity {
 import random
 import ./examiner { on, over }
 import ./helpers { x_in, y_in }
-import ./model { pick }
 
 const variance = "0.04*x^2 + 0.012*x*y + 0.09*y^2"
 
