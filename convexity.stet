@@ -302,6 +302,9 @@ pub fn Formula.narrowed(self, name: Str, range: Range) -> Formula
 
 // Returns the formula with `replacement` wherever it had one variable. The replacement's variables
 // come in with their own ranges, and one of them may have the old name.
+//
+// What examining has shown carries over if the replacement's `range()` is within the variable's.
+// Otherwise the parts that had the variable get just the labels that the rules give them.
 pub fn Formula.substituted(self, name: Str, take replacement: Formula) -> Formula
     fails UnknownVariable | ConflictingRanges {
   if not @graph.variables.has(name) { fail UnknownVariable { name } }

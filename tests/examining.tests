@@ -8,31 +8,11 @@ import ./examiner { Case, case_of }
 import ./helpers { at, meets }
 import ./precise { NoBounds }
 import ./model {
-  Binary, Domain, Point, Tree, Unary, extreme_ends, modest_ends, pick, random_domain, random_point,
-  random_range, random_tree, value_of,
+  Domain, Point, Tree, extreme_ends, modest_ends, pick, random_domain, random_point, random_range,
+  random_tree, smooth_tree, value_of,
 }
 
 const goals: List<Goal> = [:defined, :convex, :concave, :affine, :increasing("x"), :decreasing("x")]
-
-// Arithmetic, powers, exponentials and logarithms, which is where most is shown.
-fn smooth_tree(edit rng: Rng, depth: Int, leaves: [Tree]) -> Tree {
-  if depth == 0 {
-    return if rng.chance(0.7) {
-      pick(edit rng, leaves)
-    } else {
-      :number(pick(edit rng, [-2.0, 0.1, 0.5, 1.0, 3.0, 7.0]))
-    }
-  }
-
-  first = smooth_tree(edit rng, depth - 1, leaves)
-  if rng.chance(0.3) {
-    power = Unary.power(pick(edit rng, [2.0, 2.0, 3.0, 4.0, 0.5, 1.5, 0.3, -1.0, -2.0]))
-    return :unary(pick(edit rng, [Unary.exp, :log, power, power, power]), first)
-  }
-
-  joiner = pick(edit rng, [Binary.add, :add, :subtract, :subtract, :multiply, :multiply, :divide])
-  :binary(joiner, first, smooth_tree(edit rng, rng.below(depth), leaves))
-}
 
 // Checks a shown formula's labels, those that are built on it, and its values.
 fn check_shown(case: Case, shown: Formula, goal: Goal, edit rng: Rng) {

@@ -70,6 +70,26 @@ fn random_list(edit rng: Rng, take first: Tree, count: Int, depth: Int) -> List<
   operands
 }
 
+// Arithmetic, powers, exponentials and logarithms, which is where most is shown.
+pub fn smooth_tree(edit rng: Rng, depth: Int, leaves: [Tree]) -> Tree {
+  if depth == 0 {
+    return if rng.chance(0.7) {
+      pick(edit rng, leaves)
+    } else {
+      :number(pick(edit rng, [-2.0, 0.1, 0.5, 1.0, 3.0, 7.0]))
+    }
+  }
+
+  first = smooth_tree(edit rng, depth - 1, leaves)
+  if rng.chance(0.3) {
+    power = Unary.power(pick(edit rng, [2.0, 2.0, 3.0, 4.0, 0.5, 1.5, 0.3, -1.0, -2.0]))
+    return :unary(pick(edit rng, [Unary.exp, :log, power, power, power]), first)
+  }
+
+  joiner = pick(edit rng, [Binary.add, :add, :subtract, :subtract, :multiply, :multiply, :divide])
+  :binary(joiner, first, smooth_tree(edit rng, rng.below(depth), leaves))
+}
+
 // Writes a tree out again, with `replacement` wherever it had x.
 pub fn written_out(tree: Tree, replacement: Tree) -> Tree {
   match tree {

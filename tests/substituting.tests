@@ -3,17 +3,10 @@ import convexity { ConflictingRanges, Formula, UnknownVariable, between, constan
 import random
 import ./declarations { declare_all }
 import ./examiner { on }
-import ./helpers { at, x_in, y_in }
+import ./helpers { at, plain_cost, q_in, x_in, y_in }
 import ./model {
   Domain, built, extreme_ends, modest_ends, random_domain, random_point, random_range, random_tree,
   written_out,
-}
-
-fn q_in(low: F64, high: F64) -> Formula { variable("q", between(low, high)) }
-
-fn plain_cost() -> Formula {
-  q = q_in(2.0, 10.0)
-  q.power(3.0).minus(constant(6.0).times(q.square())).plus(constant(15.0).times(q))
 }
 
 test "the rules label the result as they would if it were written out" {

@@ -1,0 +1,88 @@
+// What examining has shown of a formula carries over when one of its variables is replaced.
+import convexity { Formula, Goal, between, constant, positive_up_to, variable }
+import ./examiner { on, over }
+import ./helpers { at, plain_cost, q_in, x_in, y_in }
+
+fn shown(f: Formula, goal: Goal) -> Formula {
+  :shown(found) = f.examine(goal) else panic("{f} isn't shown to be {goal}")
+  found
+}
+
+fn cost() -> Formula { shown(shown(plain_cost(), :convex), :increasing("q")) }
+
+test "a curve is applied to a total" {
+  total = x_in(1.0, 5.0).plus(y_in(1.0, 5.0))
+  f = cost().substituted("q", total)
+  expect "{f}" == "(x + y)^3 - 6 * (x + y)^2 + 15 * (x + y)"
+  expect f.variables().keys() == ["x", "y"] and f.value_at(at(1.0, 2.0)) == 18.0
+  expect f.curvature() == :convex
+  expect f.negated().curvature() == :concave
+  expect f.narrowed("x", between(2.0, 3.0)).curvature() == :convex
+  expect plain_cost().substituted("q", total).curvature() == :unknown
+}
+
+test "a curve is turned around" {
+  f = cost().substituted("q", constant(12.0).minus(x_in(2.0, 10.0)))
+  expect f.value_at(at(8.0)) == 28.0
+  expect f.curvature() == :convex
+}
+
+test "a curve is rescaled under its old name" {
+  f = cost().substituted("q", constant(2.0).times(q_in(1.0, 5.0)))
+  expect "{f}" == "(2 * q)^3 - 6 * (2 * q)^2 + 15 * (2 * q)"
+  expect f.value_at(Map.of_pairs([("q", 2.0)])) == 28.0
+  expect f.variables() == Map.of_pairs([("q", between(1.0, 5.0))])
+  expect f.curvature() == :convex
+}
+
+test "a quadratic's variable is tied to the other, or fixed" {
+  risk = on("0.04*x^2 + 0.012*x*y + 0.09*y^2", 0.0, 1.0).shown(:convex)
+  tied = risk.substituted("y", constant(1.0).minus(x_in(0.0, 1.0)))
+  expect tied.curvature() == :convex and tied.variables().keys() == ["x"]
+  expect (tied.value_at(at(0.5)) - 0.0355).abs() < 1e-15
+
+  fixed = risk.substituted("y", constant(0.5))
+  expect fixed.curvature() == :convex and (fixed.value_at(at(1.0)) - 0.0685).abs() < 1e-15
+}
+
+test "a formula that was shown to be defined stays so" {
+  q = q_in(-3.0, 3.0)
+  root = shown(q.square().minus(constant(2.0).times(q)).plus(constant(2.0)).sqrt(), :convex)
+  f = root.substituted("q", x_in(0.0, 3.0).minus(y_in(0.0, 3.0)))
+  expect f.is_defined() and f.curvature() == :convex and f.value_at(at(1.0, 0.0)) == 1.0
+}
+
+test "a bent replacement needs the curve to move the right way" {
+  bowl = x_in(-2.0, 2.0).square().plus(constant(2.0))
+  expect cost().substituted("q", bowl).curvature() == :convex
+  expect cost().negated().substituted("q", bowl).curvature() == :concave
+  expect shown(plain_cost(), :convex).substituted("q", bowl).curvature() == :unknown
+  expect cost().substituted("q", x_in(4.0, 100.0).sqrt()).curvature() == :unknown
+}
+
+test "a shown label combines with one from the rules" {
+  // The first is convex by the rules. They find that the second rises, where x is positive.
+  square = y_in(0.0, 1.0).square().plus(constant(2.0))
+  expect on("x^2 - 4*x", 2.0, 3.0).shown(:increasing("x")).substituted("x", square).is_convex()
+  expect on("x*(x + 2)", -3.0, 3.0).shown(:convex).substituted("x", square).is_convex()
+}
+
+test "nothing carries over to a replacement that may leave the variable's range" {
+  f = cost().substituted("q", each(x_in(0.0, 10.0), x_in(2.0, 11.0), q_in(1.0, 10.0)))
+  expect f.curvature() == :unknown and f.directions().values() == [convexity.Direction.unknown]
+  expect not cost().substituted("q", x_in(-1.0, 100.0).sqrt()).is_defined()
+
+  // This was only shown to be positive without the zero at its end.
+  log = over("log(x*x - x + x)", positive_up_to(1.0))
+  expect not on("sqrt(x - x*x)", 0.0, 1.0)
+    .shown(:defined)
+    .substituted("x", y_in(0.0, 2.0))
+    .is_defined()
+  expect not log.shown(:defined).substituted("x", y_in(0.0, 1.0)).is_defined()
+  expect log.shown(:defined).substituted("x", variable("y", positive_up_to(0.5))).is_defined()
+}
+
+test "a shown part carries its label from inside a larger formula" {
+  f = cost().exp().plus(y_in(0.0, 1.0).square())
+  expect f.substituted("q", x_in(2.0, 9.0).plus(y_in(0.0, 1.0))).is_convex()
+}
