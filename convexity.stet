@@ -275,8 +275,8 @@ pub fn Formula.direction(self, name: Str) -> Direction? {
   @graph.directions_in(name)[@graph.root()]
 }
 
-// Returns the direction in each variable, in the order of their names. It takes about as long as
-// one call of `direction`, and one more for each variable in which a direction has been shown.
+// Returns the direction in each variable, in the order of their names. With many variables, it's
+// far faster than calling `direction` for each.
 pub fn Formula.directions(self) -> Map<Text, Direction> { by_name(@graph.directions()) }
 
 // Returns each variable's range, in the order of their names.

@@ -2,6 +2,7 @@
 //
 // The parts are a flat list in which operands come before what uses them, and equal parts are
 // stored once. So no pass recurses, and none repeats its work on a part that's used many times.
+import ./influences { tables_of }
 import ./labels { Curvature, Direction, direction_of }
 import ./operations { Operand, Operation }
 import ./ranges { Range }
@@ -36,6 +37,10 @@ pub fn Part.is_variable(self, variable: Str) -> Bool {
 
 pub fn Part.shown_direction(self, variable: Str) -> Direction {
   @finding?.direction(variable) else :unknown
+}
+
+pub fn Part.has_shown_direction(self) -> Bool {
+  @finding is some(finding) and not finding.directions.is_empty()
 }
 
 // An operation can't be a key, since it may hold floats, so a key only says where to look. Parts
@@ -494,6 +499,9 @@ pub fn Part.direction_in(self, variable: Str, earlier: [Direction]) -> Direction
   direction.and_also(@shown_direction(variable))
 }
 
+// Up to this many variables, a pass for each is about as quick as working out tables.
+const most_separate_passes = 4
+
 // Returns the whole formula's direction in every variable, in one pass from the root down.
 pub fn Graph.directions(self) -> Map<Text, Direction> {
   if @parts[@root()].shape is none {
@@ -516,9 +524,14 @@ pub fn Graph.directions(self) -> Map<Text, Direction> {
     }
   }
 
-  // An influence is the same for every variable, so one with a shown direction needs its own pass.
-  for name in shown {
-    if directions.has(name) { directions[name] = @directions_in(name)[@root()] }
+  // An influence is the same for every variable, so it leaves out the shown directions.
+  if shown.size > most_separate_passes {
+    tables = tables_of(self)
+    for name, direction in tables[@root()] { directions[name] = direction }
+  } else {
+    for name in shown {
+      if directions.has(name) { directions[name] = @directions_in(name)[@root()] }
+    }
   }
 
   directions

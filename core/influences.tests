@@ -1,0 +1,41 @@
+import random { Rng }
+import ./graphs { combined, leaf }
+import ./operations { Operation }
+import ./ranges { between }
+import ./shapes { Finding }
+
+// Its parts are shared, and its findings needn't be true, since they're taken on trust.
+fn random_graph(edit rng: Rng, names: [Text]) -> Graph {
+  operations = [Operation.add, :add, :subtract, :multiply, :maximum]
+  var pool = names.map(name => leaf(:variable(name, between(-1.0, 2.0))))
+  pool.push(leaf(:constant(0.0)))
+  for _ in 0..rng.between(1, 3 * names.size) {
+    operands = List.filled_by(2, _ => copy pool[rng.below(pool.size)])
+    var next = combined(operations[rng.below(operations.size)], operands)
+    for name in names {
+      directions = Map.of_pairs([(name, Direction.all[rng.below(4)])])
+      if rng.chance(0.3) { next.record(Finding { directions }) }
+    }
+
+    pool.push(next)
+  }
+
+  pool[pool.size - 1]
+}
+
+test "all the directions at once agree with each one alone, wherever some were shown" {
+  names = List.filled_by(each(3, 12), at => "x{at}")
+  var rng = random.new(0), known = 0
+  for _ in 0..2000 {
+    graph = random_graph(edit rng, names)
+    (tables, whole) = (tables_of(graph), graph.directions())
+    for name, _ in graph.variables {
+      alone = graph.directions_in(name)
+      expect whole[name] == alone[graph.root()]
+      for id, directions in tables { expect (directions.get(name) else :constant) == alone[id] }
+      if whole[name] is :increasing | :decreasing { known += 1 }
+    }
+  }
+
+  expect known > 1000
+}
