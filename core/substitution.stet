@@ -3,6 +3,7 @@
 // A part that has the variable is a function of it and of the others. So the rules for a function
 // of some operands apply to it, as long as the replacement stays where the finding was shown.
 import ./graphs { ConflictingRanges, Graph, Id }
+import ./influences { Directions, tables_of }
 import ./labels { Curvature, Direction, composed }
 import ./shapes { Finding }
 
@@ -24,12 +25,20 @@ fn carried_findings(graph: Graph, variable: Str, replacement: Graph) -> List<Fro
   // The rules may know more of a part on just the values that the replacement takes.
   outer = graph.with_range(variable, inner.range)
   slopes = outer.directions_in(variable)
+  has_directions = changed.any(id => graph.parts[id].has_shown_direction())
+  tables = if has_directions { tables_of(outer) } else { Map() }
+  inner_directions = if has_directions { replacement.directions() } else { Directions() }
   for id in changed {
     part = outer.parts[id]
     finding = part.finding else panic("narrowing keeps each finding")
     findings[id] = Frozen.of(Finding {
       range: finding.range,
       curvature: carried_curvature(part.curvature(), slopes[id], inner.curvature),
+      directions: if part.has_shown_direction() and tables.get(id) is some(known) {
+        carried_directions(finding.directions, known, variable, inner_directions)
+      } else {
+        Map()
+      },
     })
   }
 
@@ -47,6 +56,32 @@ fn shown_parts_with(graph: Graph, variable: Str) -> List<Id> {
   }
 
   shown
+}
+
+// Replaces each shown direction that the replacement has a say in. `known` has all of the part's
+// directions, and `inner` has the replacement's.
+fn carried_directions(
+  shown: Directions,
+  known: Directions,
+  variable: Str,
+  inner: Directions,
+) -> Directions {
+  slope = known.get(variable) else :constant
+  var directions = shown.filter((name, _) => name != variable)
+  for name, direction in inner {
+    // In the replacement, the old name is a new variable, which the part doesn't use by itself.
+    direct: Direction = if name == variable { :constant } else { known.get(name) else :constant }
+    directions[name] = carried_direction(direct, slope, direction)
+  }
+
+  directions.retain((_, direction) => direction is not :unknown)
+  directions
+}
+
+// A variable moves a part as `direct` says, and again by way of the replacement, which it moves as
+// `inner` says. `slope` is the part's direction in the variable that's replaced.
+pub fn carried_direction(direct: Direction, slope: Direction, inner: Direction) -> Direction {
+  direct.shared_with(inner.through(slope))
 }
 
 // `outer` is how a part bends, `slope` is its direction in the variable, and `inner` is how the

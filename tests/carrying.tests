@@ -16,6 +16,7 @@ test "a curve is applied to a total" {
   expect "{f}" == "(x + y)^3 - 6 * (x + y)^2 + 15 * (x + y)"
   expect f.variables().keys() == ["x", "y"] and f.value_at(at(1.0, 2.0)) == 18.0
   expect f.curvature() == :convex
+  expect f.direction("x") == :increasing and f.direction("y") == :increasing
   expect f.negated().curvature() == :concave
   expect f.narrowed("x", between(2.0, 3.0)).curvature() == :convex
   expect plain_cost().substituted("q", total).curvature() == :unknown
@@ -24,7 +25,7 @@ test "a curve is applied to a total" {
 test "a curve is turned around" {
   f = cost().substituted("q", constant(12.0).minus(x_in(2.0, 10.0)))
   expect f.value_at(at(8.0)) == 28.0
-  expect f.curvature() == :convex
+  expect f.curvature() == :convex and f.direction("x") == :decreasing
 }
 
 test "a curve is rescaled under its old name" {
@@ -32,7 +33,7 @@ test "a curve is rescaled under its old name" {
   expect "{f}" == "(2 * q)^3 - 6 * (2 * q)^2 + 15 * (2 * q)"
   expect f.value_at(Map.of_pairs([("q", 2.0)])) == 28.0
   expect f.variables() == Map.of_pairs([("q", between(1.0, 5.0))])
-  expect f.curvature() == :convex
+  expect f.curvature() == :convex and f.direction("q") == :increasing
 }
 
 test "a quadratic's variable is tied to the other, or fixed" {
@@ -85,4 +86,34 @@ test "nothing carries over to a replacement that may leave the variable's range"
 test "a shown part carries its label from inside a larger formula" {
   f = cost().exp().plus(y_in(0.0, 1.0).square())
   expect f.substituted("q", x_in(2.0, 9.0).plus(y_in(0.0, 1.0))).is_convex()
+}
+
+test "the old name doesn't keep its old direction" {
+  expect cost().substituted("q", constant(12.0).minus(q_in(2.0, 10.0))).direction("q")
+    == :decreasing
+  expect cost().substituted("q", q_in(-2.0, 2.0).square().plus(constant(2.0))).direction("q")
+    == :unknown
+
+  gone = cost().substituted("q", x_in(2.0, 10.0))
+  expect gone.minus(q_in(2.0, 10.0)).direction("q") == :decreasing
+}
+
+test "a variable that's in the replacement too has to push the same way twice" {
+  rising = on("x*y - x + y", 1.0, 2.0).shown(:increasing("x"))
+  x = x_in(1.0, 2.0)
+  expect rising.substituted("y", x).direction("x") == :increasing
+  expect rising.substituted("y", constant(3.0).minus(x)).direction("x") == :unknown
+  expect rising.substituted("y", constant(3.0).minus(q_in(1.0, 2.0))).direction("x") == :increasing
+  expect rising.substituted("y", constant(1.5)).direction("x") == :increasing
+  expect rising.substituted("x", y_in(1.0, 2.0)).direction("y") == :increasing
+  expect rising.substituted("x", constant(3.0).minus(y_in(1.0, 2.0))).direction("y") == :unknown
+}
+
+test "what's carried over carries over again" {
+  total = cost().substituted("q", x_in(1.0, 5.0).plus(y_in(1.0, 5.0)))
+  f = total.substituted("x", q_in(-1.0, 0.0).negated().exp())
+  expect f.is_convex() and f.direction("q") == :decreasing and f.direction("y") == :increasing
+
+  twice = cost().substituted("q", constant(4.0).plus(cost().over(constant(1000.0))))
+  expect twice.is_convex() and twice.direction("q") == :increasing
 }
