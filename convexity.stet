@@ -11,7 +11,9 @@ import ./core/declared { Definition, default_tolerance }
 import ./core/entropy
 import ./core/examining/counterexamples
 import ./core/examining/verdicts
-import ./core/graphs { Graph, is_redeclared, knows_more }
+import ./core/graphs {
+  Graph, Id, are_joined, is_redeclared, is_written_out, knows_more, ranges_agree,
+}
 import ./core/labels
 import ./core/operations { Operation }
 import ./core/ranges
@@ -307,6 +309,21 @@ pub fn Formula.narrowed(self, name: Str, range: Range) -> Formula
 // Otherwise the parts that had the variable get just the labels that the rules give them.
 pub fn Formula.substituted(self, name: Str, take replacement: Formula) -> Formula
     fails UnknownVariable | ConflictingRanges {
+  spec inner = (old replacement).graph
+  claim succeeds
+    == (@graph.variables.has(name) and ranges_agree(@graph.variables, name, inner.variables))
+  claim if succeeds {
+    are_joined(result.graph.variables, @graph.variables, name, inner.variables)
+  }
+
+  // It's the formula that would be written out by hand, and so has the same exact values.
+  claim if succeeds {
+    any ids: List<Id> {
+      is_written_out(result.graph.parts, ids, @graph.parts, name, inner.parts)
+        and ids.last() == result.graph.parts.size - 1
+    }
+  }
+
   if not @graph.variables.has(name) { fail UnknownVariable { name } }
   Formula { graph: substitution.substituted(@graph, name, take replacement.graph) }
 }

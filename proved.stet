@@ -9,6 +9,7 @@ import ./core/proofs/truth {
   are_traces, curvatures_are_true, directions_are_true, directions_follow, moves_as_shown,
   only_rises,
 }
+import ./core/substitution { carried_curvature, carried_direction }
 
 // A formula's curvature is true along every line segment in its ranges. `traces` has the values of
 // its parts there, and `are_traces` says what's taken for granted of each operation alone.
@@ -172,6 +173,43 @@ pub proof fn the_composition_rule_is_sound(
   require if outer is :constant { whole.graph == on_chords }
 
   claim bends(composed(outer, inner), whole)
+}
+
+// A variable rises, which takes a part's value from `start` to `held` if the replacement is held.
+// It also takes the replacement from `a` to `b`, which takes the part on to `end`.
+pub proof fn a_carried_direction_is_true(
+  direct: Direction,
+  slope: Direction,
+  inner: Direction,
+  a: Int,
+  b: Int,
+  start: Int,
+  held: Int,
+  end: Int,
+) {
+  require moves(direct, start, held), moves(inner, a, b), responds(slope, a, b, held, end)
+
+  claim moves(carried_direction(direct, slope, inner), start, end)
+}
+
+// Along a line segment, `whole` has the heights of a part with the replacement in it. `on_chord` is
+// the part's value with the replacement moved from its graph to its chord, where the part's own
+// variables are all on a line.
+pub proof fn a_carried_curvature_is_true(
+  outer: Curvature,
+  slope: Direction,
+  inner: Curvature,
+  replacement: Heights,
+  whole: Heights,
+  on_chord: Int,
+) {
+  require bends(inner, replacement), bends(outer, Heights { ..whole, graph: on_chord })
+  require responds(slope, replacement.graph, replacement.chord, whole.graph, on_chord)
+
+  // A constant part has one value, wherever its variables are.
+  require if outer is :constant { whole.graph == on_chord }
+
+  claim bends(carried_curvature(outer, slope, inner), whole)
 }
 
 // Joining two facts about one function neither invents a promise nor drops one.
