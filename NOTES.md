@@ -67,12 +67,8 @@
 - A formula that becomes defined gains ranges, and `value_at` keeps within those. So it can move a last
   digit at the end of a range, and it fails where a divisor rounds to the wrong side of zero. The same
   goes for a range that's carried over by `substituted`.
-- `substituted` puts the replacement in once, and simplifies nothing. The old variable goes, and the
-  replacement's variables come in, which may include the old name with any range.
-- What was shown of a part that has the variable carries over if the replacement is defined and its
-  `range()` is within the variable's. What was shown of the other parts, and of the replacement, always
-  does.
-- What carries over is settled by the call. Narrowing the result, or fixing another of its variables,
-  doesn't bring back what was left behind.
+- `substituted` puts the replacement in once, and simplifies nothing.
+- A replacement that may be undefined counts as one that may leave the variable's range. What was shown
+  of the replacement, and of parts without the variable, carries over either way.
 - In a `ConflictingRanges` from `substituted`, `first` is the formula's range and `second` is the
   replacement's.

@@ -40,6 +40,7 @@ demo/main.stet goes on to minimize a formula.
 | A function of one | `a.square()`, `a.sqrt()`, `a.power(exponent)`, `a.abs()`, `a.exp()`, `a.log()`, `a.x_log_x()` |
 | A function of several | `maximum(list)`, `minimum(list)`, `norm(list)`, `log_sum_exp(list)`, `geometric_mean(a, b)`, `square_over(a, b)` |
 | A smaller range | `a.narrowed(name, range)` |
+| A formula in place of a variable | `a.substituted(name, replacement)` |
 
 ## Asking about one
 | Call | Answer |
@@ -115,6 +116,45 @@ For any other formula it still looks for a counterexample, but may miss one. The
   quadratic can run out at a few hundred variables, and so does a sum of 1,000 terms as hard as
   `log(1 + exp(x))`. `examine(goal, effort: 10.0)` allows ten times the steps.
 
+## Putting a formula in place of a variable
+`substituted(name, replacement)` returns the formula with the replacement wherever it had that
+variable. What examining has shown carries over, so a curve is examined once, and then used all over a
+model.
+
+```stet
+import local/convexity { between, constant, variable }
+
+fn main() {
+  q = variable("q", between(2.0, 10.0))
+  plain = q.power(3.0).minus(constant(6.0).times(q.square())).plus(constant(15.0).times(q))
+  :shown(convex) = plain.examine(:convex) else panic("it's convex")
+  :shown(cost) = convex.examine(:increasing("q")) else panic("it rises")
+
+  x = variable("x", between(1.0, 5.0))
+  y = variable("y", between(1.0, 5.0))
+  total = cost.substituted("q", x.plus(y))
+  Console.print("{total}")  // (x + y)^3 - 6 * (x + y)^2 + 15 * (x + y)
+  Console.print("{total.curvature()} and {total.directions()["y"]}")  // convex and increasing
+
+  fixed = total.substituted("y", constant(2.0))
+  Console.print("{fixed.value_at(Map.of_pairs([("x", 1.0)]))}")  // 18
+
+  // x can be 1, where nothing was shown of the curve.
+  Console.print("{cost.substituted("q", x).curvature()}")  // unknown
+}
+```
+
+The old variable is gone, and the replacement's come in with their own ranges. One of them may have the
+old name. The call fails for a name that the formula doesn't have, or if a variable that stays would
+have two ranges.
+
+- **The replacement's `range()` has to be within the variable's,** for what was shown to carry over.
+  Otherwise the call still succeeds, but the parts that had the variable get only the labels that the
+  rules give them. So examine a curve over every value that you'll put in it.
+- **Labels combine as they do for any function.** A convex curve stays convex with an affine
+  replacement, with a convex one if the curve is increasing, and with a concave one if it's decreasing.
+- **It's settled by the call,** so narrow a replacement, or fix its parameters, before you put it in.
+
 ## Declaring a function
 Give a way to compute it, and some facts. A fact gives its labels to an operand whose whole range it
 covers, so state each over the widest range where it's true.
@@ -149,7 +189,9 @@ is finite but wrong, as `x / (x * x).ln()` is at 1e200, the range is wrong too. 
 ## Size
 A sum of 100,000 terms, or a nest that deep, is built and analyzed in a second or two, and takes some
 hundreds of megabytes. Equal parts are stored once, but a formula that you use again is copied, so
-each use of a large one takes time in proportion to its size. If you declare thousands of functions
+each use of a large one takes time in proportion to its size. `substituted` goes through the whole
+formula, and copies each shown direction for each of the replacement's variables. Applying a curve to
+30,000 totals, or to one total of 100,000 variables, takes under a second. If you declare thousands of functions
 and apply them to the same operand, give each its own name, or joining them takes quadratic time.
 
 ## What's proved
@@ -162,8 +204,8 @@ return. *Arithmetic* here means `+`, `-`, `*`, `/`, `negated`, `abs`, `square`, 
   one that's called constant is constant. This takes for granted that each part's values are in its
   range, and that the other functions rise, fall and bend as the package or your facts state. How
   arithmetic rises, falls and bends is proved. It also takes for granted each label that examining
-  has shown, so what's proved of those is that the labels built on them are true. The values in this proof are fractions, which stand in
-  for real numbers.
+  has shown or `substituted` has carried over, so what's proved of those is that the labels built on
+  them are true. The values in this proof are fractions, which stand in for real numbers.
 - **Narrowing loses nothing.** The formula stays defined, its range gets no wider, and it keeps its
   sign, its curvature and each `direction`. This takes for granted that rounding keeps numbers in
   order, and that narrower operands never give one of the other functions a wider range, or reach
@@ -173,6 +215,12 @@ return. *Arithmetic* here means `+`, `-`, `*`, `/`, `negated`, `abs`, `square`, 
   variables, its range is no wider, and it keeps its sign, its curvature and each `direction`.
 - `narrowed` accepts any part of a variable's range, gives the variable just that range, and leaves
   the other variables' ranges alone.
+- **`substituted` gives the formula written out by hand.** It has the same operations on the same
+  operands, with the whole replacement wherever the variable was. Its variables are just the
+  replacement's and those that stay, each with its own range. The call fails just for an unknown name,
+  or for two ranges of a variable that stays.
+- The two rules that carry a curvature and a direction over to a replacement are sound. Applying them
+  to the right parts, and only within the variable's range, is only tested.
 - **Negating** any formula swaps convex with concave and rising with falling, and flips its sign.
   Negating twice restores its range, sign, curvature and each variable's `direction`.
 - **The range of one arithmetic step holds its answer,** for any floats in its operands' ranges. This
@@ -184,6 +232,8 @@ return. *Arithmetic* here means `+`, `-`, `*`, `/`, `negated`, `abs`, `square`, 
 ## What's checked at run time
 - That a range isn't empty, that one which leaves out zero is on one side of it, and that a variable
   has one range throughout a formula.
+- That the part which stands for a substituted formula is the last one stored, as the other calls
+  expect.
 - That a declaration's `values` agree with each other. Its facts are only tried on sample points.
 - That each counterexample's points are in the declared ranges, and that bounds on the formula's exact
   values there break the goal. The arithmetic behind those bounds is only tested.
@@ -209,3 +259,6 @@ one to three. Their ranges are ordinary, infinite, huge and tiny.
   which becomes defined keeps its text and its values. These are compared with the same bounds on
   exact values. That examining settles what it's said to is tested on examples, on random quadratics
   and on random formulas in one variable.
+- That a substituted formula has every label that it would have if it were written out by hand, and
+  each that follows from the labels of the formula and its replacement. That it prints the same, that
+  `value_at` gives the same digits if the one by hand is defined, and that what's carried over is true.
