@@ -200,17 +200,22 @@ return. *Arithmetic* here means `+`, `-`, `*`, `/`, `negated`, `abs`, `square`, 
 `minimum`. The *other functions* are roots, other powers, `exp`, `log`, `x_log_x`, `norm`,
 `log_sum_exp`, `geometric_mean`, `square_over` and those that you declare.
 
+The laws are about the formula as the package has stored it. That this is the formula that you built,
+with the facts that you declared, is only tested.
+
 - **A formula's `curvature`, `is_convex`, `is_concave` and each variable's `direction` are true,** and
-  one that's called constant is constant. This takes for granted that each part's values are in its
-  range, and that the other functions rise, fall and bend as the package or your facts state. How
-  arithmetic rises, falls and bends is proved. It also takes for granted each label that examining
-  has shown or `substituted` has carried over, so what's proved of those is that the labels built on
-  them are true. The values in this proof are fractions, which stand in for real numbers.
+  one that's called constant is constant. The proof covers how arithmetic rises, falls and bends, and
+  how labels combine, with fractions standing in for real numbers. It takes three things for granted:
+  - Each part's values are in its range.
+  - The other functions rise, fall and bend as the package or your facts state.
+  - Each label that examining has shown, or `substituted` has carried over, is true.
 - **Narrowing loses nothing.** The formula stays defined, its range gets no wider, and it keeps its
-  sign, its curvature and each `direction`. This takes for granted that rounding keeps numbers in
-  order, and that narrower operands never give one of the other functions a wider range, or reach
-  values that refute a declared fact. That covers shown labels too, if a range that examining has
-  shown of a part overlaps the one that the rules give it.
+  sign, its curvature and each `direction`, including those that were shown or carried over. This takes
+  three things for granted too:
+  - Rounding keeps numbers in order.
+  - Narrower operands never give one of the other functions a wider range, or reach values that refute
+    a declared fact.
+  - A range that was shown or carried over overlaps the one that the rules give the same part.
 - **Examining a defined formula loses nothing.** The formula that's handed back has the same parts and
   variables, its range is no wider, and it keeps its sign, its curvature and each `direction`.
 - `narrowed` accepts any part of a variable's range, gives the variable just that range, and leaves
@@ -219,13 +224,15 @@ return. *Arithmetic* here means `+`, `-`, `*`, `/`, `negated`, `abs`, `square`, 
   operands, with the whole replacement wherever the variable was. Its variables are just the
   replacement's and those that stay, each with its own range. The call fails just for an unknown name,
   or for two ranges of a variable that stays.
-- The two rules that carry a curvature and a direction over to a replacement are sound. Applying them
-  to the right parts, and only within the variable's range, is only tested.
+- `substituted` combines a part's labels with the replacement's by sound rules, such as that a convex,
+  increasing curve of a convex replacement is convex. That it applies those rules to the right parts,
+  and only if the replacement stays in the variable's range, is only tested.
 - **Negating** any formula swaps convex with concave and rising with falling, and flips its sign.
   Negating twice restores its range, sign, curvature and each variable's `direction`.
 - **The range of one arithmetic step holds its answer,** for any floats in its operands' ranges. This
   takes for granted that rounding keeps numbers in order, and gives true bounds on one answer.
-- A part is only called defined if its operands' ranges are in its domain.
+- A part is only called defined if its operands' ranges are in its domain. That those ranges hold the
+  operands' values is only tested, so it isn't proved that a defined formula always has a value.
 - A declared fact gives its direction and curvature just when it covers every operand's range. For a
   function of several operands, so does its `values`.
 
