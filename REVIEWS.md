@@ -70,3 +70,83 @@ All of it went through callers that aren't committed.
 - A model of 30,000 substituted totals, which was narrowed, examined, asked `why_not` and put inside
   another curve. None took over about ten seconds. Fixing 1,000 parameters in a model of 1,000 totals
   took 3 s.
+
+## 2027-01-09, second review, at 95aff27
+
+Two bugs, in which `examine` is undecided about a formula that README.md says it settles. I saw no
+false label, range or counterexample, and no panic. I didn't try the first review's bug again, and no
+code has changed since.
+
+### Bug 1: a clearly convex sum is undecided once its variables are multiplied together
+This is a logistic loss plus a quadratic penalty.
+
+```stet
+x = variable("x", between(-10.0, 10.0))
+y = variable("y", between(-10.0, 10.0))
+loss = constant(1.0).plus(x.exp()).log()
+penalty = x.square().plus(x.times(y)).plus(y.square())
+
+loss.examine(:convex)                // shown
+penalty.examine(:convex)             // shown
+loss.plus(penalty).examine(:convex)  // undecided: x * y multiplies two parts that both vary
+```
+
+**The right answer** is shown. README.md says that larger formulas are settled "by examining such
+parts where they stand, and leaving the rest to the rules". Each part here is shown by itself, and the
+sum of the two shown formulas is convex by the rules. None of the stated limits applies: the sum's
+bend is at least 1 in every direction, and it gives up after 0.05 s, with `effort: 1000.0` too.
+
+**What it did:** it was undecided, with no suggestion, and blamed a term of the penalty.
+
+- It's shown with x in [-6, 6], and undecided with x in [-7, 7] and on each wider range about zero
+  that I tried, up to [-50, 50].
+- It's undecided even with `1000*x^2 + 0.001*x*y + 1000*y^2` for the penalty, and shown with
+  `x^2 + y^2`.
+- With the same penalty, it's also undecided for `x * exp(-x)` with x and y in [2, 100], and for
+  `x * (2 + 100/x)`, a quantity times its average cost, with x and y in [1, 10].
+
+### Bug 2: a discounted quadratic is undecided from the 65th period on
+With x and y in [0, 1], examine `(x^2 - 2*x*y + y^2) * 0.95^65` as convex, where the factor is
+`constant(0.95).power(65.0)`.
+
+**The right answer** is shown, since it's a positive multiple of `(x - y)^2`. README.md says that
+quadratics are decided in exact fractions "however they're written", and gives this very one as its
+example. It makes an exception for a coefficient that "isn't a fraction", but 0.95^65 is one.
+
+**What it did:** it was undecided, with no suggestion, and with `effort: 100.0` too. With 64 for the
+exponent it's shown. So the sum of `0.95^t * (x_t^2 - 2*x_t*x_(t-1) + x_(t-1)^2)` is shown at once for
+64 periods, and undecided for 65. Dividing by `1.05^65` does the same. If the factor is built by
+multiplying by 0.95 again and again, it's shown for 157 factors and undecided for 158.
+
+### Known gaps, for the owner to decide
+1. **Scaling the ticket's cost curve can make it undecided.** `x^3 - 6*x^2 + 15*x` is shown convex on
+   [2, 10], but 1.2 times it, or a third of it, is undecided, and `x^2` is blamed. So are 68 of the
+   factors 0.01, 0.02, … 1. Its bend is zero at 2, so README.md's limit on borderline cases covers
+   this, but a price or a change of units shouldn't decide the answer. Examining the curve first, and
+   scaling it afterward, works.
+2. **Everyday formulas in one variable can run out of effort.** A present value of 360 payments of
+   mixed sign, as the sum of `c_t / (1 + r)^t` with r in [0, 0.2], is undecided as convex. So is the
+   likelihood `log(p^70 * (1 - p)^130)` as concave on [0.01, 0.99]. Both are shown in about three
+   seconds with `effort: 10.0`, but the answer doesn't say that the effort ran out, so a user can't
+   tell these from the bugs above, where more effort is no help.
+
+### What I tried
+All of it went through callers that aren't committed, and was aimed at what the first review didn't
+list.
+
+- About 190,000 random formulas that could use eleven declared functions, among them a step, a kink,
+  bounded domains and functions of two operands. They were examined at efforts from 0 to 0.05, and their
+  suggestions were followed to the end, which never went round in a circle. Labels, ranges, values and
+  counterexamples were compared with 300-bit values from mpmath. The only mismatches were in computed
+  values, and those that I read came from ordinary rounding.
+- 24,000 quadratics, written in many ways, on open, infinite, one-point and narrow ranges. Curvature and
+  directions were compared with exact fractions. None was wrong, and 28 of 157,000 answers were
+  undecided. All 28 were failures that mixed very different scales, which README.md's limit on floats
+  seems to cover.
+- About 109,000 sums of curves and products with a known answer, shuffled, regrouped and put inside other
+  functions. Seven true goals were undecided, which led to bug 1, and so were eight that only just fail.
+- Times: sums of 100,000 terms through `why_not` and `examine`, recurrences thousands deep, 1,000 norms
+  of up to 1,000 operands (29 s to examine, the slowest), and declarations with 1,000 facts or 2,000
+  operands.
+- Odd names for variables, different functions under one name, and an effort that's NaN, negative or
+  infinite.
