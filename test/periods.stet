@@ -38,8 +38,47 @@ fn is_concave_with(f: Formula, count: Int, direction: convexity.Direction) -> Bo
   f.curvature() == :concave and f.directions().count((_, found) => found == direction) == count
 }
 
+// The ways that a model can use its past. The first two have a new variable for each period.
+table Habit        | periods: Int | is_rising: Bool {
+  keeps_a_share    | 1000         | true
+  uses_two_curves  | 700          | true
+  has_no_direction | 50_000       | false
+  leaves_the_range | 50_000       | false
+}
+
+fn stepped(habit: Habit, g: Formula, take s: Formula, period: Int) -> Formula {
+  match habit {
+    :keeps_a_share => s.plus(g.substituted("q", s.plus(input(period)))).over(constant(2.0))
+    :uses_two_curves => {
+      larger = g.substituted("q", g.substituted("q", s)).sqrt().sqrt()
+      larger.plus(g.substituted("q", s.plus(input(period)))).over(constant(2.0))
+    }
+    :has_no_direction => g.substituted("q", s.minus(constant(0.1)).abs())
+    :leaves_the_range =>
+      g.substituted("q", convexity.minimum([s, constant(1.0)]).plus(constant(2.0)))
+  }
+}
+
+// However a model uses its past, a period costs no more than copying what it uses.
+fn time_habits(g: Formula) {
+  for habit in Habit.all {
+    timed(
+      habit.name,
+      habit.periods,
+      input(0),
+      (s, t) => stepped(habit, g, s, t),
+      f => if habit.is_rising {
+        is_concave_with(f, habit.periods, :increasing)
+      } else {
+        f.is_defined()
+      },
+    )
+  }
+}
+
 fn main() {
   g = growth()
+  time_habits(g)
   ones = Map.of(List.filled_by(2000, period => "u{period}"), name => (name, 1.0))
   timed(
     "2,000 inputs",
