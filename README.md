@@ -191,8 +191,11 @@ A sum of 100,000 terms, or a nest that deep, is built and analyzed in a second o
 hundreds of megabytes. Equal parts are stored once, but a formula that you use again is copied, so
 each use of a large one takes time in proportion to its size. `substituted` goes through the whole
 formula, and copies each shown direction for each of the replacement's variables. Applying a curve to
-30,000 totals, or to one total of 100,000 variables, takes under a second. If you declare thousands of functions
-and apply them to the same operand, give each its own name, or joining them takes quadratic time.
+30,000 totals, or to one total of 100,000 variables, takes under a second. So does feeding a curve's
+result back into it 100,000 times, or 2,000 times with a new variable each time. The latter takes
+400 MB, and twice the periods take four times the time and memory. If you declare thousands of
+functions and apply them to the same operand, give each its own name, or joining them takes quadratic
+time.
 
 ## What's proved
 The laws are in proved.stet, and what they rest on is in core/proofs/. Each is about the calls that

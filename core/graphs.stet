@@ -2,16 +2,20 @@
 //
 // The parts are a flat list in which operands come before what uses them, and equal parts are
 // stored once. So no pass recurses, and none repeats its work on a part that's used many times.
-import ./influences { tables_of }
+import ./influences { Directions, outer_tables, tables_of }
 import ./labels { Curvature, Direction, direction_of }
 import ./operations { Operand, Operation }
 import ./ranges { Range }
 import ./shapes {
-  Finding, Shape, has_finding, is_negation, is_shape_of, may_be_undefined, shape_of, with_finding,
+  Finding, Shape, has_finding, is_negation, is_same_finding, is_shape_of, may_be_undefined,
+  shape_of, with_finding,
 }
 
 // A part's position in its graph.
 pub type Id = Size
+
+// Orders a heap so that a part comes out before its operands.
+pub fn is_later(a: Id, b: Id) -> Bool { a > b }
 
 // `shape` is none if the part isn't known to have a value throughout the variables' ranges.
 // `inputs` is what was known of the operands when the shape was worked out, and `ruled` is the
@@ -53,9 +57,12 @@ fn key_of(part: Part) -> Key {
 }
 
 // The last part is the whole formula. `variables` may have some that no part uses.
+// `kept_tables` has some parts' directions, so that they aren't worked out again. They depend on
+// the shapes inside those parts, so a graph whose shapes are worked out again starts without any.
 pub type Graph {
   pub readonly parts: List<Part> = [],
   pub readonly variables: Map<Text, Range> = Map(),
+  pub readonly kept_tables: Map<Id, Frozen<Directions>> = Map(),
   ids: Map<Key, Id> = Map(),
 }
   // No shape is out of date, however its part was merged, copied or narrowed.
@@ -196,7 +203,7 @@ fn Graph.store(edit self, take part: Part) -> Id {
     is_equal = @parts[id].operation == part.operation
       and @parts[id].operands == part.operands
       and @parts[id].shape == part.shape
-      and @parts[id].finding == part.finding
+      and is_same_finding(@parts[id].finding, part.finding)
     if is_equal { return id }
     key.serial += 1
   }
@@ -233,6 +240,7 @@ fn Graph.absorb(edit self, other: Graph) -> Id fails ConflictingRanges {
     ids.push(@store(Part { ..part, operands: part.operands.map(id => ids[id]) }))
   }
 
+  for id, directions in other.kept_tables { @kept_tables[ids[id]] = directions }
   ids[other.root()]
 }
 
@@ -608,11 +616,17 @@ pub fn Graph.directions(self) -> Map<Text, Direction> {
     return Map.of(@variables.keys(), name => (name, Direction.unknown))
   }
 
+  var directions = Map.of(@variables.keys(), name => (name, Direction.constant))
+  if not @kept_tables.is_empty() {
+    tables = outer_tables(self)
+    for name, direction in tables[@root()] { directions[name] = direction }
+    return directions
+  }
+
   // How the whole formula moves as each part rises.
   var influences = List.filled(@parts.size, Direction.constant)
   influences[@root()] = :increasing
 
-  var directions = Map.of(@variables.keys(), name => (name, Direction.constant))
   var shown = Set<Text>()
   for id, part in reverse @parts {
     shape = part.shape else panic("every part of a defined formula is defined")
@@ -635,4 +649,11 @@ pub fn Graph.directions(self) -> Map<Text, Direction> {
   }
 
   directions
+}
+
+// Keeps what `directions` works out of a defined formula, for those that are built on it.
+pub fn Graph.keep_tables(edit self) {
+  claim identical(@parts, old @parts) and identical(@variables, old @variables)
+
+  for id, directions in take outer_tables(self) { @kept_tables[id] = Frozen.of(directions) }
 }

@@ -70,3 +70,20 @@ test "nothing inside a shown part is blamed for the label that it has" {
   expect mixed.blamed(:affine) == "log(x) is concave, but needs to be affine"
   expect mixed.with(convex).blamed(:affine) == "exp(x) is convex, but needs to be concave"
 }
+
+test "findings are the same just when they say the same, with a digest or without" {
+  tables: List<Map<Text, Direction>> = [
+    Map.of_pairs([("x", Direction.increasing), ("y", Direction.decreasing)]),
+    Map.of_pairs([("y", Direction.decreasing), ("x", Direction.increasing)]),
+    Map.of_pairs([("x", Direction.decreasing), ("y", Direction.increasing)]),
+    Map.of_pairs([("x increasing 1 y", Direction.decreasing)]),
+  ]
+
+  [a, b] = List.filled_by(2, _ => {
+    directions = tables[each(0..4)]
+    digest = if each(false, true) { shapes.digest_of(directions) } else { none }
+    Finding { directions, digest }
+  }) else panic("there are two")
+
+  expect is_same_finding(Frozen.of(a), Frozen.of(b)) == (a.directions == b.directions)
+}

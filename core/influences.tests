@@ -4,19 +4,23 @@ import ./operations { Operation }
 import ./ranges { between }
 import ./shapes { Finding }
 
-// Its parts are shared, and its findings needn't be true, since they're taken on trust.
-fn random_graph(edit rng: Rng, names: [Text]) -> Graph {
+// Its parts are shared, and its findings needn't be true, since they're taken on trust. `keeping`
+// is the chance that a part's tables are kept, which may be before its findings are recorded.
+fn random_graph(edit rng: Rng, names: [Text], keeping: F64 = 0.0) -> Graph {
   operations = [Operation.add, :add, :subtract, :multiply, :maximum]
   var pool = names.map(name => leaf(:variable(name, between(-1.0, 2.0))))
   pool.push(leaf(:constant(0.0)))
   for _ in 0..rng.between(1, 3 * names.size) {
     operands = List.filled_by(2, _ => copy pool[rng.below(pool.size)])
     var next = combined(operations[rng.below(operations.size)], operands)
+    is_kept = keeping > 0.0 and rng.chance(keeping)
+    if is_kept and rng.chance(0.3) { next.keep_tables() }
     for name in names {
       directions = Map.of_pairs([(name, Direction.all[rng.below(4)])])
       if rng.chance(0.3) { next.record(Finding { directions }) }
     }
 
+    if is_kept and rng.chance(0.7) { next.keep_tables() }
     pool.push(next)
   }
 
@@ -38,4 +42,20 @@ test "all the directions at once agree with each one alone, wherever some were s
   }
 
   expect known > 1000
+}
+
+test "the tables that are kept agree with each direction alone, whatever is built on them" {
+  names = List.filled_by(each(3, 12), at => "x{at}")
+  var rng = random.new(0), known = 0
+  for _ in 0..2000 {
+    built = random_graph(edit rng, names, keeping: 0.5)
+    for graph in [built, built.with_range("x0", between(0.0, 1.0))] {
+      for name, direction in graph.directions() {
+        expect direction == graph.directions_in(name)[graph.root()]
+        if direction is :increasing | :decreasing and built.kept_tables.size > 1 { known += 1 }
+      }
+    }
+  }
+
+  expect known > 500
 }

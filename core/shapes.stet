@@ -1,4 +1,5 @@
 // Works out what's known of a part, from its operation and what's known of its operands.
+import sha256 { Sha256 }
 import ./labels { Curvature, Direction, composed, curvature_of }
 import ./operations { Behavior, Operand, Operation }
 import ./proofs/own_ranges { is_in_domain }
@@ -45,11 +46,28 @@ pub fn shape_of(operation: Operation, inputs: [Operand]) -> Shape? {
 
 // What examining has shown of a part. It's about the part's values throughout the variables'
 // ranges, so it stays true when they're narrowed, or when a piece of the part is written another
-// way.
+// way. `digest` stands for `directions`, where those may be many.
 pub data Finding {
   range: Range = anything,
   curvature: Curvature = :unknown,
   directions: Map<Text, Direction> = Map(),
+  digest: [u8; 32]? = none,
+}
+
+pub fn digest_of(directions: Map<Text, Direction>) -> [u8; 32] {
+  var hash = Sha256.new()
+  for name, direction in directions { hash.add("{name.size} {name} {direction} ") }
+  hash.digest()
+}
+
+// Joining two formulas compares each part that they share. If that went through all of a part's
+// directions, a model that uses its last period twice would take cubic time.
+pub fn is_same_finding(first: Frozen<Finding>?, second: Frozen<Finding>?) -> Bool {
+  a = first else return second is none
+  b = second else return false
+  a.range == b.range
+    and a.curvature == b.curvature
+    and ((a.digest is not none and a.digest == b.digest) or a.directions == b.directions)
 }
 
 pub fn Finding.direction(self, variable: Str) -> Direction {

@@ -5,16 +5,24 @@
 import ./graphs { ConflictingRanges, Graph, Id }
 import ./influences { Directions, tables_of }
 import ./labels { Curvature, Direction, composed }
-import ./shapes { Finding }
+import ./shapes { Finding, digest_of }
 
 pub fn substituted(graph: Graph, variable: Str, take replacement: Graph) -> Graph
     fails ConflictingRanges {
-  findings = carried_findings(graph, variable, replacement)
-  graph.with_replacement(variable, replacement, findings)
+  var inner = replacement
+  findings = carried_findings(graph, variable, edit inner)
+  graph.with_replacement(variable, inner, findings)
 }
 
 // Returns what's still known of each part, once the replacement is in it.
-fn carried_findings(graph: Graph, variable: Str, replacement: Graph) -> List<Frozen<Finding>?> {
+fn carried_findings(
+  graph: Graph,
+  variable: Str,
+  edit replacement: Graph,
+) -> List<Frozen<Finding>?> {
+  claim identical(replacement.parts, old replacement.parts)
+  claim identical(replacement.variables, old replacement.variables)
+
   var findings = graph.parts.map(part => part.finding)
   changed = shown_parts_with(graph, variable)
   for id in changed { findings[id] = none }
@@ -27,18 +35,24 @@ fn carried_findings(graph: Graph, variable: Str, replacement: Graph) -> List<Fro
   slopes = outer.directions_in(variable)
   has_directions = changed.any(id => graph.parts[id].has_shown_direction())
   tables = if has_directions { tables_of(outer) } else { Map() }
+
+  // The result may be the next replacement, whose directions can then go on from these.
+  if has_directions { replacement.keep_tables() }
   inner_directions = if has_directions { replacement.directions() } else { Directions() }
   for id in changed {
     part = outer.parts[id]
     finding = part.finding else panic("narrowing keeps each finding")
+    directions = if part.has_shown_direction() and tables.get(id) is some(known) {
+      carried_directions(finding.directions, known, variable, inner_directions)
+    } else {
+      Directions()
+    }
+
     findings[id] = Frozen.of(Finding {
       range: finding.range,
       curvature: carried_curvature(part.curvature(), slopes[id], inner.curvature),
-      directions: if part.has_shown_direction() and tables.get(id) is some(known) {
-        carried_directions(finding.directions, known, variable, inner_directions)
-      } else {
-        Map()
-      },
+      digest: digest_of(directions),
+      directions,
     })
   }
 

@@ -1,6 +1,6 @@
 // Tells what kind of formula each part is, and takes a part apart into weighted terms.
 import ../entropy
-import ../graphs { Graph, Id, Part }
+import ../graphs { Graph, Id, Part, is_later }
 import ../operations { Operation }
 import ../ranges { Range }
 import ./effort { Effort, OutOfEffort }
@@ -112,8 +112,6 @@ pub fn Survey.flattened(
 
   flat
 }
-
-fn is_later(a: Id, b: Id) -> Bool { a > b }
 
 fn Survey.pieces_of(self, part: Part, weight: Real) -> List<Term>? {
   match (part.operation, part.operands[..]) {
