@@ -1,5 +1,8 @@
 // What's shown of some formulas is shown of their sums and positive multiples.
-import ./examiner { on }
+import convexity { between }
+import random
+import ./examiner { on, over }
+import ./model { pick }
 
 const penalty = "(x^2 + x*y + y^2)"
 const loss = "log(1 + exp(x))"
@@ -16,4 +19,41 @@ test "a curve plus a quadratic that multiplies its variable is shown convex" {
 test "a quadratic makes up for a curve's bend, as far as it can" {
   expect on("{penalty} - 5*{loss}", -10.0, 10.0).shows(:convex)
   expect on("{penalty} - 7*{loss}", -10.0, 10.0).refutes(:convex)
+}
+
+// A curve in v that's convex on its range. Some of these have a bend that's hard to tell from zero,
+// and need a quadratic with some bend to spare.
+data Curve { terms: List<Text>, low: F64, high: F64, is_shown_alone: Bool = true }
+
+const curves: List<Curve> = [
+  Curve { terms: ["log(1 + exp(v))"], low: -10.0, high: 10.0 },
+  Curve { terms: ["log(exp(v) + exp(-v))", "3*v"], low: -7.0, high: 4.0 },
+  Curve { terms: ["v*exp(-v)"], low: 2.0, high: 100.0 },
+  Curve { terms: ["v*exp(-v)"], low: 2.0, high: 5.0 },
+  Curve { terms: ["v*sqrt(v)"], low: 0.0, high: 4.0 },
+  Curve { terms: ["sqrt(1 + v^2)"], low: -30.0, high: 30.0 },
+  Curve { terms: ["-v/(1 + v)", "exp(-v)"], low: 0.0, high: 1000.0 },
+  Curve { terms: ["v^3", "-6*v^2"], low: 2.0, high: 10.0 },
+  Curve { terms: ["log(1 + exp(v))"], low: -300.0, high: 300.0, is_shown_alone: false },
+  Curve { terms: ["v*(2 + 100/v)"], low: 1.0, high: 10.0, is_shown_alone: false },
+  Curve { terms: ["log(exp(v))"], low: -3.0, high: 3.0, is_shown_alone: false },
+]
+
+test "convex curves and a convex quadratic are shown together, in any order of their terms" {
+  set_time_limit(120s)
+  var rng = random.new(0)
+  for first in curves {
+    for product in [-2.0, 0.001, 1.0, 1.99] {
+      second = pick(edit rng, curves)
+      var terms: List<Text> = ["x^2", "{product}*x*y", "y*y"]
+      for (curve, name) in [(first, "x"), (second, "y")] {
+        if product == -2.0 and not curve.is_shown_alone { continue }
+        terms.extend(curve.terms.map(term => term.replace("v", name)))
+      }
+
+      rng.shuffle(edit terms)
+      (x, y) = (between(first.low, first.high), between(second.low, second.high))
+      _ = over(terms.join(" + "), x, y).shown(:convex)
+    }
+  }
 }
