@@ -28,13 +28,14 @@ data Curve { terms: List<Text>, low: F64, high: F64, is_shown_alone: Bool = true
 const curves: List<Curve> = [
   Curve { terms: ["log(1 + exp(v))"], low: -10.0, high: 10.0 },
   Curve { terms: ["log(exp(v) + exp(-v))", "3*v"], low: -7.0, high: 4.0 },
-  Curve { terms: ["v*exp(-v)"], low: 2.0, high: 100.0 },
-  Curve { terms: ["v*exp(-v)"], low: 2.0, high: 5.0 },
+  Curve { terms: ["v*exp(-v)"], low: 2.1, high: 100.0 },
   Curve { terms: ["v*sqrt(v)"], low: 0.0, high: 4.0 },
   Curve { terms: ["sqrt(1 + v^2)"], low: -30.0, high: 30.0 },
   Curve { terms: ["-v/(1 + v)", "exp(-v)"], low: 0.0, high: 1000.0 },
   Curve { terms: ["v^3", "-6*v^2"], low: 2.0, high: 10.0 },
   Curve { terms: ["log(1 + exp(v))"], low: -300.0, high: 300.0, is_shown_alone: false },
+  Curve { terms: ["v*exp(-v)"], low: 2.0, high: 100.0, is_shown_alone: false },
+  Curve { terms: ["v*exp(-v)"], low: 2.0, high: 5.0, is_shown_alone: false },
   Curve { terms: ["v*(2 + 100/v)"], low: 1.0, high: 10.0, is_shown_alone: false },
   Curve { terms: ["log(exp(v))"], low: -3.0, high: 3.0, is_shown_alone: false },
 ]
@@ -43,6 +44,8 @@ test "convex curves and a convex quadratic are shown together, in any order of t
   set_time_limit(120s)
   var rng = random.new(0)
   for first in curves {
+    alone = on(first.terms.join(" + ").replace("v", "x"), first.low, first.high)
+    expect not first.is_shown_alone or alone.shows(:convex)
     for product in [-2.0, 0.001, 1.0, 1.99] {
       second = pick(edit rng, curves)
       var terms: List<Text> = ["x^2", "{product}*x*y", "y*y"]

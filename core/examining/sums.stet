@@ -99,40 +99,108 @@ pub fn Sum.suspects(self, faults: Faults) -> List<Term> {
 pub fn Sum.bend_faults(self, edit effort: Effort) -> Faults fails OutOfEffort {
   var form = copy @quadratic.form, faults = Faults {}
   for variable, _ in @curves { form[(variable, variable)] = @square(variable) }
-  for block in take independent_forms(form) {
-    products = block.keys()
+  for block in independent_forms(form) {
     faults.leads.push(@bend_fault(block, edit effort) else continue)
-    for (a, b) in products { faults.variables.extend([a, b]) }
+    for (a, b), _ in block { faults.variables.extend([a, b]) }
   }
 
   faults
 }
 
-fn Sum.bend_fault(self, take block: Form, edit effort: Effort) -> Lead? fails OutOfEffort {
-  var form = block, center = Point()
-  for (variable, other) in form.keys() {
-    if variable != other or not @curves.has(variable) { continue }
+fn Sum.bend_fault(self, block: Form, edit effort: Effort) -> Lead? fails OutOfEffort {
+  curved = block.keys().filter(((a, b)) => a == b and @curves.has(a)).map(((a, _)) => a)
 
-    // A variable that's in no product only has to bend the right way, and it doesn't matter how
-    // much.
-    is_alone = form.size == 1
-    floor = if is_alone {
-      @floor(variable, @square(variable), 2, :within(nonnegative), edit effort)
-    } else {
-      @floor(variable, real_of(0.0), 2, :tight, edit effort)
-    }
-
-    center[@name(variable)] = floor.at
-    if is_alone and floor.bound.low >= 0.0 { return none }
-    if is_alone or not floor.bound.low.is_finite() {
-      return Lead { center, step: @along(variable) }
-    }
-
-    form[(variable, variable)].add(real_of(floor.bound.low), edit effort)
+  // A variable that's in no product only has to bend the right way, and it doesn't matter how much.
+  if block.size == 1 and curved is [variable] {
+    floor = @floor(variable, @square(variable), 2, :within(nonnegative), edit effort)
+    if floor.bound.low >= 0.0 { return none }
+    return Lead { center: Map.of_pairs([(@name(variable), floor.at)]), step: @along(variable) }
   }
 
-  direction = try downhill(form, edit effort)
+  var floors = Map<Id, Floor>()
+  lead = try @fault_at_least_bends(block, curved, edit floors, edit effort)
+  is_convex = @bends_enough(block, curved, floors, edit effort) catch _ { false }
+  if is_convex { none } else { lead }
+}
+
+fn Sum.least_bend(self, variable: Id, edit effort: Effort) -> Floor fails OutOfEffort {
+  @floor(variable, real_of(0.0), 2, :tight, edit effort)
+}
+
+// Leaves in `floors` the least bends that it worked out. It stops at one that has no bound.
+fn Sum.fault_at_least_bends(
+  self,
+  block: Form,
+  curved: [Id],
+  edit floors: Map<Id, Floor>,
+  edit effort: Effort,
+) -> Lead? fails OutOfEffort {
+  var center = Point(), bends = Map<Id, F64>()
+  for variable in curved {
+    floor = @least_bend(variable, edit effort)
+    floors[variable] = floor
+    center[@name(variable)] = floor.at
+    if not floor.bound.low.is_finite() { return Lead { center, step: @along(variable) } }
+    bends[variable] = floor.bound.low
+  }
+
+  direction = try downhill(with_bends(block, bends, edit effort), edit effort)
   Lead { center, step: Map.of(direction.keys(), id => (@name(id), direction[id])) }
+}
+
+fn with_bends(block: Form, bends: Map<Id, F64>, edit effort: Effort) -> Form fails OutOfEffort {
+  var form = block
+  for variable, bend in bends { form[(variable, variable)].add(real_of(bend), edit effort) }
+  form
+}
+
+// What a curve is asked for, in place of its least bend. `all_but` lets go of a share of all the
+// bend that's been seen in its variable, and `zero` asks only that the curve be convex.
+type Demand = all_but(F64) | zero
+
+const demands: List<Demand> = [
+  :all_but(0.5),
+  :all_but(0.05),
+  :all_but(1e-3),
+  :zero,
+  :all_but(1e-6),
+  :all_but(1e-9),
+]
+
+// A least bend may be lost in rounding, as that of log(1 + exp(x)) is. So this looks for smaller
+// bends that are enough for the quadratic, and are easier to show.
+fn Sum.bends_enough(
+  self,
+  block: Form,
+  curved: [Id],
+  take known: Map<Id, Floor>,
+  edit effort: Effort,
+) -> Bool fails OutOfEffort {
+  var floors = known
+  for variable in curved[floors.size..] { floors[variable] = @least_bend(variable, edit effort) }
+
+  demands.any(demand => {
+    bends = Map.of(curved, id => (id, demand.bend(floors[id], @square(id))))
+    unshown = bends.filter((id, bend) => bend > floors[id].bound.low)
+    not unshown.is_empty()
+      and bends.all((_, bend) => bend.is_finite())
+      and downhill(with_bends(block, bends, edit effort), edit effort) is none
+      and unshown.all((id, bend) => {
+        wanted = ranges.spanning(bend, infinity)
+        @floor(id, real_of(0.0), 2, :within(wanted), edit effort).bound.is_within(wanted)
+      })
+  })
+}
+
+// It's never less than what's been shown already.
+fn Demand.bend(self, floor: Floor, square: Real) -> F64 {
+  seen = floor.lowest.high
+  asked = match self {
+    :all_but(share) => seen - share * (seen + square.range().high).abs()
+    :zero => if seen >= 0.0 { 0.0 } else { -infinity }
+  }
+
+  if asked > floor.bound.low { asked } else { floor.bound.low }
 }
 
 fn Sum.along(self, variable: Id) -> Point { Map.of_pairs([(@name(variable), 1.0)]) }
