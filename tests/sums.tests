@@ -60,3 +60,15 @@ test "convex curves and a convex quadratic are shown together, in any order of t
     }
   }
 }
+
+const cost = "(x^3 - 6*x^2 + 15*x)"
+
+test "a cost curve is convex at any price" {
+  expect on("{cost}/3", 2.0, 10.0).shows(:convex) and on("1.2*{cost}", 2.0, 10.0).shows(:convex)
+  for cents in 1..=100 {
+    expect on("{cost}*{F64(cents) / 100.0}", 2.0, 10.0).shows(:convex)
+  }
+
+  expect on("20*x - 1.2*{cost}", 2.0, 10.0).shows(:concave)
+  expect on("1.2*{cost}", 1.9, 10.0).refutes(:convex)
+}
