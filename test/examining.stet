@@ -28,10 +28,15 @@ fn correlated(count: Int, correlation: F64) -> Formula {
   sum(terms)
 }
 
-fn cubic_costs(count: Int, low: F64) -> Formula {
-  sum(variables(count, low, 10.0).map(x => {
-    x.power(3.0).minus(constant(6.0).times(x.square())).plus(constant(15.0).times(x))
-  }))
+fn cubic_cost(x: Formula) -> Formula {
+  x.power(3.0).minus(constant(6.0).times(x.square())).plus(constant(15.0).times(x))
+}
+
+fn cubic_costs(count: Int, low: F64) -> Formula { sum(variables(count, low, 10.0).map(cubic_cost)) }
+
+fn priced_costs(count: Int) -> Formula {
+  xs = variables(count, 2.0, 10.0)
+  sum(List.filled_by(count, at => constant(F64(at + 1) / 100.0).times(cubic_cost(xs[at]))))
 }
 
 // It's zero wherever the variables are all equal, so it's only just convex.
@@ -61,6 +66,7 @@ fn main() {
   timed("100 that are too correlated", correlated(100, 1.001), :convex, is_refuted)
   timed("1,000 cubic costs", cubic_costs(1000, 2.0), :convex, is_shown)
   timed("1,000 that start too low", cubic_costs(1000, 1.9), :convex, is_refuted)
+  timed("10,000 with a price each", priced_costs(10_000), :convex, is_shown)
   timed("the spread of 100", spread(100), :convex, is_shown)
   timed("a chain of 10,000", chain(10_000), :convex, is_shown)
 

@@ -1,6 +1,6 @@
 // What's shown of some formulas is shown of their sums and positive multiples.
-import convexity { between }
-import random
+import convexity { Goal, between }
+import random { Rng }
 import ./examiner { on, over }
 import ./model { pick }
 
@@ -71,4 +71,36 @@ test "a cost curve is convex at any price" {
 
   expect on("20*x - 1.2*{cost}", 2.0, 10.0).shows(:concave)
   expect on("1.2*{cost}", 1.9, 10.0).refutes(:convex)
+}
+
+// Each only just meets its goal, at one end of its range.
+const borderline: List<(Text, F64, Goal)> = [
+  (cost, 2.0, :convex),
+  ("(x^2*9 - 3*x^3)", 1.0, :concave),
+  ("(x^4 - 24*x^2 + y^3 - 6*y*y)", 2.0, :convex),
+  ("(x^3 - 6*x^2 + 9*x)", 3.0, :increasing("x")),
+  ("(x*y + 17*x - x^3)", 3.0, :decreasing("x")),
+]
+
+// A fraction, written in one of the ways that a price or a unit may be.
+fn scaled(text: Str, edit rng: Rng) -> Text {
+  (a, b) = (F64(rng.between(1, 999)) / 100.0, rng.between(1, 12))
+  pick(edit rng, ["{a}*{text}", "{text}/{a}", "{text}*{a}/{b}", "{a}^{b}*{text}", "-({text}/-{b})"])
+}
+
+test "a fraction of a borderline curve meets the curve's goal" {
+  var rng = random.new(0)
+  for (text, low, goal) in borderline {
+    _ = on(text, low, 10.0).shown(goal)
+    for _ in 0..20 { _ = on(scaled(text, edit rng), low, 10.0).shown(goal) }
+  }
+}
+
+test "a multiple of an operand is in a root's domain just if the operand is" {
+  var rng = random.new(0)
+  text = each("(x^3 - 6*x^2 + 9*x)", "(x^2 - 2*x*y + y^2)", "exp(-0.05)*(x^2 - 2*x*y + y^2)")
+  for _ in 0..20 {
+    _ = on("sqrt({scaled(text, edit rng)})", 3.0, 10.0).shown(:defined)
+    expect on("sqrt(-{scaled(text, edit rng)})", 3.0, 10.0).refutes(:defined)
+  }
 }
