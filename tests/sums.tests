@@ -91,7 +91,7 @@ fn scaled(text: Str, edit rng: Rng) -> Text {
 test "a fraction of a borderline curve meets the curve's goal" {
   var rng = random.new(0)
   for (text, low, goal) in borderline {
-    _ = on(text, low, 10.0).shown(goal)
+    expect on(text, low, 10.0).shows(goal)
     for _ in 0..20 { _ = on(scaled(text, edit rng), low, 10.0).shown(goal) }
   }
 }

@@ -25,15 +25,29 @@ pub fn is_confined(
     if graph.range_of(graph.root()).times(spanning(sign, sign)).is_within(wanted) { continue }
 
     root = Term { id: graph.root(), weight: real_of(sign) }
-    flat = survey.flattened(graph, root, _ => false, edit effort)
-    found = by_variable(graph, survey, flat, :within(wanted), edit worst, edit effort)
-    if not found.is_within(wanted)
-        and not is_floor_of_quadratic(graph, survey, flat, wanted, edit effort) {
-      return false
-    }
+    if is_floor(graph, survey, root, wanted, edit worst, edit effort) { continue }
+
+    // A factor can't change a sign, but rounding it into each term can hide one.
+    if wanted.low != 0.0 { return false }
+    unscaled = survey.unscaled(graph, root, edit effort) else return false
+    var unused = Point()
+    if not is_floor(graph, survey, unscaled, wanted, edit unused, edit effort) { return false }
   }
 
   true
+}
+
+fn is_floor(
+  graph: Graph,
+  survey: Survey,
+  whole: Term,
+  wanted: Range,
+  edit worst: Point,
+  edit effort: Effort,
+) -> Bool fails OutOfEffort {
+  flat = survey.flattened(graph, whole, _ => false, edit effort)
+  by_variable(graph, survey, flat, :within(wanted), edit worst, edit effort).is_within(wanted)
+    or is_floor_of_quadratic(graph, survey, flat, wanted, edit effort)
 }
 
 // Bounds the terms in each variable together, and takes the range of any other term as it is.

@@ -68,6 +68,11 @@ pub fn Ratio.times(self, other: Ratio) -> Ratio {
   reduced(@digits.mul(other.digits), @exponent + other.exponent, @divisor.mul(other.divisor))
 }
 
+// The odd part of what the number is divided by.
+pub fn Ratio.denominator(self) -> Ratio {
+  reduced((copy @divisor).to_integer(), 0, Nat.from_u64(1))
+}
+
 // Returns none for zero.
 pub fn Ratio.reciprocal(self) -> Ratio? {
   if @sign() == 0 { return none }

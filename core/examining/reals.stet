@@ -82,6 +82,25 @@ pub fn Real.over(self, divisor: Real) -> Real? {
   if divisor.range().excludes_zero { real_within(@range().over(divisor.range())) } else { none }
 }
 
+// Returns a positive factor that turns all of these numbers into floats, or else 1. So it turns
+// 1 / 3 and -2 into 1 and -6.
+pub fn factor_for_floats(numbers: [Real], edit effort: Effort) -> Real fails OutOfEffort {
+  one = real_of(1.0)
+  if numbers.all(is_float) { return one }
+  first = numbers.first_where(number => not number.is_zero()) else panic("zero is a float")
+  var factor = one.over(if first.is_negative() { first.negated() } else { first }) else return one
+  for number in numbers {
+    effort.spend(2 * (number.cost() + factor.cost()))
+    :exact(ratio) = number.times(factor) else return one
+    if ratio.divisor.bit_length() > 53 { return one }
+    factor = factor.times(:exact(ratio.denominator()))
+  }
+
+  if numbers.all(number => is_float(number.times(factor))) { factor } else { one }
+}
+
+fn is_float(number: Real) -> Bool { number.range().is_point() }
+
 // Estimates the steps of effort that one operation on this number takes.
 pub fn Real.cost(self) -> Int {
   :exact(ratio) = self else return 5

@@ -36,3 +36,14 @@ test "a range around zero has no certain sign" {
   expect not unsure.is_positive() and not unsure.is_negative() and not unsure.is_nonnegative()
   expect not unsure.is_zero() and unsure.times(real_of(0.0)).is_zero()
 }
+
+test "a shared factor is taken out of some numbers, if that leaves floats" {
+  var effort = Effort { left: 1_000_000 }
+  price = each(quotient(1.0, 3.0), quotient(1.2, 7.0), real_of(1.2))
+  numbers = [0.0, -3.0, 5.0, 7.0].map(x => real_of(x).times(price))
+  factor = factor_for_floats(numbers, edit effort)
+  expect numbers.map(number => number.times(factor)) == [0.0, -3.0, 5.0, 7.0].map(real_of)
+
+  other = each(quotient(0.1, 0.7).times(price).times(real_of(0.3)), real_within(between(1.0, 2.0)))
+  expect factor_for_floats(numbers + [other], edit effort) == real_of(1.0)
+}

@@ -3,14 +3,14 @@
 // Each question is about one side only, such as whether the sum is convex. To ask about the other
 // side, a caller negates the weights.
 import ../graphs { Graph, Id }
-import ../ranges { Range, nonnegative }
+import ../ranges { Range }
 import ../rounding { infinity }
 import ./effort { Effort, OutOfEffort }
 import ./evaluation { Point }
 import ./points
 import ./profiles { Aim, Floor, profile_of }
 import ./quadratics { Quadratic, independent_forms }
-import ./reals { Real, real_of, real_within }
+import ./reals { Real, factor_for_floats, real_of, real_within }
 import ./search { Lead }
 import ./semidefinite { Form, downhill }
 import ./terms { Survey, Term, Terms }
@@ -18,6 +18,13 @@ import ./terms { Survey, Term, Terms }
 // The terms in one variable that aren't quadratic. Those in `lacking` don't have the label by
 // themselves.
 data Curve { all: List<Term> = [], lacking: List<Term> = [] }
+
+fn Curve.times(self, factor: Real) -> Curve {
+  Curve {
+    all: @all.map(term => term.times(factor)),
+    lacking: @lacking.map(term => term.times(factor)),
+  }
+}
 
 // Each of `quadratic_terms` has its variables. `others` are the terms that can't be examined here,
 // and are left to the rules.
@@ -62,9 +69,15 @@ fn Sum.square(self, variable: Id) -> Real {
 
 // Bounds the slope or the bend of a curve plus a multiple of its variable's square. The terms that
 // have the label can only help, and may be hard to bound, so it's first tried without them.
-fn Sum.floor(self, variable: Id, square: Real, k: Int, aim: Aim, edit effort: Effort) -> Floor
-    fails OutOfEffort {
-  curve = @curves[variable]
+fn Sum.floor(
+  self,
+  variable: Id,
+  curve: Curve,
+  square: Real,
+  k: Int,
+  aim: Aim,
+  edit effort: Effort,
+) -> Floor fails OutOfEffort {
   without = profile_of(@graph, @survey, variable, curve.lacking, square.range(), edit effort)
     .floor(k, aim, edit effort)
   is_enough = aim is :within(wanted) and without.bound.is_within(wanted)
@@ -73,6 +86,20 @@ fn Sum.floor(self, variable: Id, square: Real, k: Int, aim: Aim, edit effort: Ef
   whole = profile_of(@graph, @survey, variable, curve.all, square.range(), edit effort)
     .floor(k, aim, edit effort)
   Floor { ..whole, bound: ranges.spanning(max(whole.bound.low, without.bound.low), infinity) }
+}
+
+// Returns none if that slope or bend is surely at least `least`, and otherwise where it's lowest.
+//
+// A profile rounds each weight by itself, which would spoil a curve that only just gets there. So
+// a factor that they share, such as a price, is taken out first.
+fn Sum.shortfall(self, variable: Id, square: Real, k: Int, least: Real, edit effort: Effort) -> F64?
+    fails OutOfEffort {
+  curve = @curves[variable]
+  factor = factor_for_floats(curve.all.map(term => term.weight) + [square, least], edit effort)
+  wanted = ranges.spanning(least.times(factor).range().high, infinity)
+  floor =
+    @floor(variable, curve.times(factor), square.times(factor), k, :within(wanted), edit effort)
+  if floor.bound.is_within(wanted) { none } else { floor.at }
 }
 
 // The variables in which the terms that were examined may lack the label, and where to look.
@@ -112,9 +139,8 @@ fn Sum.bend_fault(self, block: Form, edit effort: Effort) -> Lead? fails OutOfEf
 
   // A variable that's in no product only has to bend the right way, and it doesn't matter how much.
   if block.size == 1 and curved is [variable] {
-    floor = @floor(variable, @square(variable), 2, :within(nonnegative), edit effort)
-    if floor.bound.low >= 0.0 { return none }
-    return Lead { center: Map.of_pairs([(@name(variable), floor.at)]), step: @along(variable) }
+    at = try @shortfall(variable, @square(variable), 2, real_of(0.0), edit effort)
+    return Lead { center: Map.of_pairs([(@name(variable), at)]), step: @along(variable) }
   }
 
   var floors = Map<Id, Floor>()
@@ -124,7 +150,7 @@ fn Sum.bend_fault(self, block: Form, edit effort: Effort) -> Lead? fails OutOfEf
 }
 
 fn Sum.least_bend(self, variable: Id, edit effort: Effort) -> Floor fails OutOfEffort {
-  @floor(variable, real_of(0.0), 2, :tight, edit effort)
+  @floor(variable, @curves[variable], real_of(0.0), 2, :tight, edit effort)
 }
 
 // Leaves in `floors` the least bends that it worked out. It stops at one that has no bound.
@@ -185,10 +211,9 @@ fn Sum.bends_enough(
     not unshown.is_empty()
       and bends.all((_, bend) => bend.is_finite())
       and downhill(with_bends(block, bends, edit effort), edit effort) is none
-      and unshown.all((id, bend) => {
-        wanted = ranges.spanning(bend, infinity)
-        @floor(id, real_of(0.0), 2, :within(wanted), edit effort).bound.is_within(wanted)
-      })
+      and unshown.all(
+        (id, bend) => @shortfall(id, real_of(0.0), 2, real_of(bend), edit effort) is none
+      )
   })
 }
 
@@ -234,10 +259,8 @@ fn Sum.slope_fault(self, variable: Id, edit effort: Effort) -> Lead? fails OutOf
   line[variable] = own
   var lead = Lead { center: @corner_below_zero(base, line, edit effort), step: @along(variable) }
   if @curves.has(variable) and from_others.range().low.is_finite() {
-    wanted = ranges.spanning(-from_others.range().low, infinity)
-    floor = @floor(variable, @square(variable), 1, :within(wanted), edit effort)
-    if floor.bound.is_within(wanted) { return none }
-    lead.center[@name(variable)] = floor.at
+    at = try @shortfall(variable, @square(variable), 1, from_others.negated(), edit effort)
+    lead.center[@name(variable)] = at
   }
 
   lead

@@ -75,6 +75,8 @@ fn Survey.exact_constant(self, part: Part, range: Range, edit effort: Effort) ->
 
 pub data Term { id: Id, weight: Real }
 
+pub fn Term.times(self, factor: Real) -> Term { Term { id: @id, weight: @weight.times(factor) } }
+
 // `constant` plus each of the terms, none of which is a constant, a sum or a multiple.
 pub data Terms { constant: Real, terms: List<Term> }
 
@@ -111,6 +113,21 @@ pub fn Survey.flattened(
   }
 
   flat
+}
+
+// Returns a term with the same sign as a multiple, but with its factors taken off. Returns none if
+// it has no factor but 1 or -1, or one whose sign isn't known.
+pub fn Survey.unscaled(self, graph: Graph, multiple: Term, edit effort: Effort) -> Term?
+    fails OutOfEffort {
+  var term = multiple
+  while @pieces_of(graph.parts[term.id], term.weight) is some([piece]) {
+    effort.spend(piece.weight.cost())
+    term = piece
+  }
+
+  sign = real_of(if term.weight.is_negative() { -1.0 } else { 1.0 })
+  if term.weight == sign or not term.weight.times(sign).is_positive() { return none }
+  Term { id: term.id, weight: sign }
 }
 
 fn Survey.pieces_of(self, part: Part, weight: Real) -> List<Term>? {
