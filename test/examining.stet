@@ -54,6 +54,24 @@ fn chain(count: Int) -> Formula {
   }))
 }
 
+// `discount` gives the factor for a period.
+fn discounted<E>(periods: Int, discount: fn(Int) -> Formula fails E) -> Formula {
+  xs = variables(periods + 1, 0.0, 1.0)
+  sum(List.filled_by(periods, at => {
+    (now, before) = (xs[at + 1], xs[at])
+    gap = now.square().minus(constant(2.0).times(now).times(before)).plus(before.square())
+    discount(at + 1).times(gap)
+  }))
+}
+
+fn as_power(period: Int) -> Formula { constant(0.95).power(F64(period)) }
+
+fn as_factors(period: Int) -> Formula {
+  var product = constant(0.95)
+  for _ in 1..period { product = product.times(constant(0.95)) }
+  product
+}
+
 fn deep_nest(depth: Int) -> Formula {
   x = variable("x", between(0.1, 0.9))
   var nest = x.times(x)
@@ -69,6 +87,8 @@ fn main() {
   timed("10,000 with a price each", priced_costs(10_000), :convex, is_shown)
   timed("the spread of 100", spread(100), :convex, is_shown)
   timed("a chain of 10,000", chain(10_000), :convex, is_shown)
+  timed("360 discounted periods", discounted(360, as_power), :convex, is_shown)
+  timed("360 that repeat the factor", discounted(360, as_factors), :convex, is_shown)
 
   // This uses up all of its effort, and a pass that recursed would overflow the stack.
   if deep_nest(100_000).examine(:convex, effort: 0.1) is not :undecided(_) {

@@ -104,3 +104,11 @@ test "a multiple of an operand is in a root's domain just if the operand is" {
     expect on("sqrt(-{scaled(text, edit rng)})", 3.0, 10.0).refutes(:defined)
   }
 }
+
+const squared_gap = "(x^2 - 2*x*y + y^2)"
+
+test "a discounted quadratic is decided in any period" {
+  discount = each("*0.95^64", "*0.95^65", "/1.05^65", "*exp(-0.05)")
+  expect on("{squared_gap}{discount}", 0.0, 1.0).shows(:convex)
+  expect on("(x^2 - 3*x*y + y^2){discount}", 0.0, 1.0).refutes(:convex)
+}
