@@ -1,8 +1,8 @@
 // What's shown of some formulas is shown of their sums and positive multiples.
-import convexity { Goal, between }
+import convexity { Formula, Goal, between, sum, variable }
 import random { Rng }
-import ./examiner { on, over }
-import ./model { pick }
+import ./examiner { case_of, on, over }
+import ./model { Domain, Tree, pick, smooth_tree }
 
 const penalty = "(x^2 + x*y + y^2)"
 const loss = "log(1 + exp(x))"
@@ -111,4 +111,94 @@ test "a discounted quadratic is decided in any period" {
   discount = each("*0.95^64", "*0.95^65", "/1.05^65", "*exp(-0.05)")
   expect on("{squared_gap}{discount}", 0.0, 1.0).shows(:convex)
   expect on("(x^2 - 3*x*y + y^2){discount}", 0.0, 1.0).refutes(:convex)
+}
+
+test "a long power is as exact as its factors, wherever it stands in a quadratic" {
+  w = each("0.95^65", "0.95^150", "1.05^-65")
+  expect on("{w}*x^2 - 2*{w}*x*y + y^2*{w}", 0.0, 1.0).shows(:convex)
+  expect on("{w}*x^2 - 2.0000000000000004*{w}*x*y + y^2*{w}", 0.0, 1.0).formula.examine(:convex)
+    is :refuted(_)
+}
+
+fn parsed(text: Str) -> Formula { on(text, 2.0, 10.0).formula }
+
+// Formulas with x and y in [2, 10], which are hard to show or have nothing to spare.
+fn delicate_formulas() -> List<Formula> {
+  curve = on(cost, 2.0, 10.0).shown(:convex)
+  :shown(both) = curve.examine(:increasing("x")) else panic("it rises")
+  [
+    cost,
+    squared_gap,
+    "y^3 - 6*y^2",
+    "x^3 - 6*x^2 + 12*x",
+    "x*y - 2*x",
+    "x^2 - 2*x*y + y^2 + abs(x - y)",
+    "x*x - x*(x - 1) + exp(x + y) - exp(x + y)",
+    "log(1 + exp(x))",
+    "sqrt(x^2 - 5*x + 7)",
+    "(x*x - x*y + y*y)^2",
+    "exp(sqrt(2)*{cost}/100)",
+  ].map(text => parsed(text))
+    + [
+      both,
+      both.substituted("x", parsed("(x + y)/2")),
+      both.substituted("x", parsed("x/4 + 3*y/4")).plus(parsed("x*x + y*y")).plus(parsed("x*y")),
+    ]
+}
+
+const factors = ["1", "1.2", "1/3", "exp(-0.05)", "sqrt(2)", "0.95^400", "1.05^-400", "log(3) - 1"]
+
+fn multiple_of(f: Formula, edit rng: Rng) -> Formula {
+  factor = parsed(pick(edit rng, factors))
+  match rng.below(3) {
+    0 => factor.times(f)
+    1 => f.times(factor)
+    else => f.over(factor)
+  }
+}
+
+// Adds up multiples of the formulas, and of sums of them, in any grouping.
+fn mixture_of(take formulas: List<Formula>, edit rng: Rng) -> Formula {
+  var terms = formulas.map(f => multiple_of(f, edit rng))
+  while terms.size > 1 {
+    rng.shuffle(edit terms)
+    pair = sum(terms.split_off(terms.size - 2))
+    terms.push(if rng.chance(0.3) { multiple_of(pair, edit rng) } else { pair })
+  }
+
+  terms[0]
+}
+
+test "what's shown of some formulas is shown of any sum of positive multiples of them" {
+  set_time_limit(120s)
+  goal = each(Goal.convex, :concave, :affine, :increasing("x"), :decreasing("x"))
+  var rng = random.new(0), pool = delicate_formulas()
+  for _ in 0..30 {
+    tree = smooth_tree(edit rng, 2, [Tree.x, :x, :y])
+    pool.push(case_of(tree, Domain { x: between(2.0, 10.0), y: between(2.0, 10.0) }, Map()).formula)
+  }
+
+  pool.extend(pool.map(f => f.negated()))
+  pool.retain(f => f.variables().has("x") and f.examine(goal, effort: 0.01) is :shown(_))
+  expect pool.size > 4
+  for _ in 0..25 {
+    f = mixture_of(List.filled_by(rng.between(1, 4), _ => pick(edit rng, pool)), edit rng)
+    verdict = f.examine(goal, effort: 0.1)
+    if verdict is not :shown(_) { panic("{f}, as {goal}, is {verdict}") }
+  }
+}
+
+test "such a sum isn't shown if one of its formulas only just fails" {
+  set_time_limit(120s)
+  var rng = random.new(0)
+  pool = delicate_formulas()
+  (z, w) = (variable("z", between(1.9999999999999998, 10.0)), variable("w", between(2.0, 10.0)))
+  for text in [cost, "x^2 - 2.0000000000000004*x*y + y^2"] {
+    failing = parsed(text).substituted("x", z)
+    for _ in 0..5 {
+      own = if failing.variables().has("y") { failing.substituted("y", w) } else { failing }
+      f = mixture_of([own, pick(edit rng, pool[..4]), pick(edit rng, pool[..4])], edit rng)
+      expect f.examine(:convex, effort: 0.02) is not :shown(_)
+    }
+  }
 }
