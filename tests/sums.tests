@@ -146,6 +146,15 @@ fn delicate_formulas() -> List<Formula> {
     ]
 }
 
+test "a part that was shown before doesn't keep a quadratic's terms apart" {
+  curve = on(cost, 2.0, 10.0).shown(:convex).substituted("x", parsed("(x + y)/2"))
+  var rng = random.new(0), terms = ["x^2", "x*y", "y^2"].map(text => parsed(text)) + [curve]
+  for _ in 0..10 {
+    rng.shuffle(edit terms)
+    expect sum(terms).examine(:convex) is :shown(_)
+  }
+}
+
 const factors = ["1", "1.2", "1/3", "exp(-0.05)", "sqrt(2)", "0.95^400", "1.05^-400", "log(3) - 1"]
 
 fn multiple_of(f: Formula, edit rng: Rng) -> Formula {

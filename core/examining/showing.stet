@@ -3,8 +3,9 @@
 // A first pass goes from the whole formula down, and examines each part that lacks a label that's
 // needed of it. A second goes back up, and lets the rules build on what was shown.
 import ../blame { Suspects, Target, Use }
-import ../graphs { Graph, Id, Part, knows_more }
-import ../labels { Direction, curvature_of, direction_of }
+import ../graphs { Graph, Id, knows_more }
+import ../labels { curvature_of }
+import ../needs { Label, label_of, labels_of, lacking_labels, needed_through, sides, wanted_label }
 import ../shapes { Finding }
 import ./effort { Effort, OutOfEffort }
 import ./reals { real_of }
@@ -12,38 +13,10 @@ import ./search { Lead }
 import ./sums { sum_of }
 import ./terms { Survey, Term }
 
-// A label of the kind that the target is about. Convex counts as increasing here, concave as
-// decreasing and affine as constant, since that's how the slope moves.
-type Label = Direction
-
-fn label_of(part: Part, target: Target, earlier: [Label]) -> Label {
-  match target {
-    :curvature(_) => direction_of(part.curvature().is_convex, part.curvature().is_concave)
-    :direction(variable, _) => part.direction_in(variable, earlier)
-  }
-}
-
-fn wanted_label(target: Target) -> Label {
-  match target {
-    :curvature(needed) => direction_of(needed.is_convex, needed.is_concave)
-    :direction(_, needed) => needed
-  }
-}
-
 fn finding_of(target: Target, label: Label) -> Finding {
   match target {
     :curvature(_) => Finding { curvature: curvature_of(label.is_increasing, label.is_decreasing) }
     :direction(variable, _) => Finding { directions: Map.of_pairs([(variable, label)]) }
-  }
-}
-
-// The label that an operand needs, to pass `needed` on through this slope.
-fn needed_through(slope: Direction, needed: Label) -> Label {
-  match slope {
-    :constant => :unknown
-    :increasing => needed
-    :decreasing => needed.negated()
-    :unknown => if needed is :unknown { :unknown } else { :constant }
   }
 }
 
@@ -53,6 +26,10 @@ fn has_label(term: Term, labels: [Label]) -> Bool { labels[term.id].implies(need
 
 // A part has `label` if each of `others` has the label that it needs.
 data Plan { label: Label, others: List<Term> }
+
+fn Plan.gives(self, side: Label, labels: [Label]) -> Bool {
+  @label == side and @others.all(term => has_label(term, labels))
+}
 
 // `graph` has all that was shown. `leads` say where the rest went wrong, from the outside in.
 pub data Attempt { graph: Graph, leads: List<Lead> = [], suspects: Suspects = Map() }
@@ -69,10 +46,7 @@ type Descent {
   suspects: Suspects = Map(),
 }
 
-pub fn attempt(graph: Graph, survey: Survey, target: Target, edit effort: Effort) -> Attempt {
-  var labels = List<Label>()
-  for part in graph.parts { labels.push(label_of(part, target, labels)) }
-
+fn Descent.new(graph: Graph, survey: Survey, target: Target) -> Descent {
   variable: Id? = match target {
     :curvature(_) => none
     :direction(name, _) => graph.parts.find_where(
@@ -80,17 +54,20 @@ pub fn attempt(graph: Graph, survey: Survey, target: Target, edit effort: Effort
     ) else panic("a formula is constant in a variable that no part uses")
   }
 
-  var descent = Descent {
+  Descent {
     graph,
     survey,
     variable,
-    labels,
+    labels: labels_of(graph, target),
     needs: List.filled(graph.parts.size, Label.unknown),
   }
+}
 
+pub fn attempt(graph: Graph, survey: Survey, target: Target, edit effort: Effort) -> Attempt {
+  var descent = Descent(graph, survey, target)
   descent.needs[graph.root()] = wanted_label(target)
   for id in reverse 0..graph.parts.size {
-    for side in [Label.increasing, Label.decreasing] {
+    for side in sides {
       if descent.needs[id].implies(side) and not descent.labels[id].implies(side) {
         descent.examine(id, side, edit effort)
       }
@@ -98,11 +75,47 @@ pub fn attempt(graph: Graph, survey: Survey, target: Target, edit effort: Effort
   }
 
   Attempt {
-    graph: carried_out(graph, target, descent.plans),
+    graph: carried_out(graph, target, (id, side, labels) => {
+      descent.plans.get(id)?.any(plan => plan.gives(side, labels)) else false
+    }),
     leads: descent.leads,
     suspects: descent.suspects,
   }
 }
+
+// Examines each piece of a sum by itself, just as it's grouped, from the inside out.
+//
+// `attempt` goes straight from a sum to its terms, and multiplies any factor into each of them. If
+// that has to be rounded, it can lose what's plain of the pieces, as it does in
+// exp(-1) * (x^2 - 2*x*y + y^2). Here a sum of positive multiples has any label that its pieces do.
+//
+// `best` is `graph` with all that's been shown of it since. Pieces are only left out of a sum for
+// the labels that they have in `graph`, so each is examined just as it would be alone.
+pub fn piece_by_piece(graph: Graph, best: Graph, survey: Survey, target: Target, edit effort: Effort) -> Graph {
+  descent = Descent(graph, survey, target)
+  lacking = lacking_labels(best, labels_of(best, target), wanted_label(target))
+  has_findings = graph.parts.any(part => part.finding is not none)
+  carried_out(best, target, (id, side, labels) => {
+    if not lacking[id].implies(side) { return false }
+    for omitted in Omitted.all {
+      if omitted is :shown and not has_findings { break }
+      report = descent.report(term_for(id, side), omitted, edit effort)
+      if report.is_settled and report.suspects.all(term => has_label(term, labels)) { return true }
+      if omitted is :labeled and not report.is_partial { break }
+    }
+
+    false
+  })
+}
+
+// The term that has to be convex or increasing, for a part to have this label.
+fn term_for(id: Id, side: Label) -> Term {
+  Term { id, weight: real_of(if side is :increasing { 1.0 } else { -1.0 }) }
+}
+
+// Which of the pieces that have the label are left out of a sum: all of them, none, or just those
+// that were examined before.
+type Omitted = labeled | nothing | shown
 
 // What came of examining a part's terms. If they're settled, the part has its label once each of
 // `suspects` does. `is_partial` says that pieces with the label were left out.
@@ -110,14 +123,14 @@ data Report { is_settled: Bool, is_partial: Bool, suspects: List<Term>, leads: L
 
 // Makes plans for a part if it can, and says what's needed of the parts inside it.
 fn Descent.examine(edit self, id: Id, side: Label, edit effort: Effort) {
-  whole = Term { id, weight: real_of(if side is :increasing { 1.0 } else { -1.0 }) }
+  whole = term_for(id, side)
 
   // Pieces that have the label may be hard to take apart, so it's first tried without them. They're
   // put back if that leaves any work, since they may be what makes up for the rest.
-  var report = @report(whole, true, edit effort)
+  var report = @report(whole, :labeled, edit effort)
   @plan(id, side, report)
   if report.is_partial and not (report.is_settled and report.suspects.is_empty()) {
-    full = @report(whole, false, edit effort)
+    full = @report(whole, :nothing, edit effort)
     @plan(id, side, full)
     if full.is_settled or not report.is_settled { report = full }
   }
@@ -149,13 +162,18 @@ fn Descent.plan(edit self, id: Id, side: Label, report: Report) {
 fn Descent.need(edit self, id: Id, label: Label) { @needs[id] = @needs[id].and_also(label) }
 
 // This takes at most half of the effort that's left, so that there's some for what's tried next.
-fn Descent.report(self, whole: Term, skips_labeled: Bool, edit effort: Effort) -> Report {
+fn Descent.report(self, whole: Term, omitted: Omitted, edit effort: Effort) -> Report {
   var share = Effort { left: effort.left / 2 }, is_partial = false
   effort.left -= share.left
   report = {
     flat = @survey.flattened(@graph, whole, term => {
       if @labels[term.id] is :constant { return true }
-      is_skipped = skips_labeled and has_label(term, @labels)
+      is_skipped = has_label(term, @labels) and match omitted {
+        :labeled => true
+        :nothing => false
+        :shown => @graph.parts[term.id].finding is not none
+      }
+
       is_partial = is_partial or is_skipped
       is_skipped
     }, edit share)
@@ -181,15 +199,17 @@ fn Descent.report(self, whole: Term, skips_labeled: Bool, edit effort: Effort) -
   report
 }
 
-fn carried_out(graph: Graph, target: Target, plans: Map<Id, List<Plan>>) -> Graph {
+// `is_shown` is asked about each label that the rules don't give a part, once the parts before it
+// have theirs.
+fn carried_out(graph: Graph, target: Target, is_shown: fn(Id, Label, [Label]) -> Bool) -> Graph {
   var labels = List<Label>()
   graph.revised(so_far => {
     id = so_far.root()
     by_rules = label_of(so_far.parts[id], target, labels)
     labels.push(by_rules)
-    for plan in try plans.get(id) {
-      if plan.others.all(term => has_label(term, labels)) {
-        labels[id] = labels[id].and_also(plan.label)
+    for side in sides {
+      if not by_rules.implies(side) and is_shown(id, side, labels) {
+        labels[id] = labels[id].and_also(side)
       }
     }
 

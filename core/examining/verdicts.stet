@@ -6,7 +6,7 @@ import ./domains { examine_domains, with_signs }
 import ./effort { Effort }
 import ./evaluation { Point }
 import ./search { Lead, Scrutiny }
-import ./showing { Attempt, attempt, with_target }
+import ./showing { Attempt, attempt, piece_by_piece, with_target }
 import ./terms { Survey }
 
 // `undecided` has the formula with all that was shown of its parts, and the part that's left.
@@ -17,6 +17,7 @@ pub type Verdict = shown(Graph) | refuted(Counterexample) | undecided(Graph, Bla
 table Stage | steps: Int | steps_for_each_part: Int {
   showing   | 60_000_000 | 1000
   refuting  | 20_000_000 | 100
+  piecing   | 10_000_000 | 200
 }
 
 fn allowance(stage: Stage, graph: Graph, effort: F64) -> Effort {
@@ -62,6 +63,13 @@ pub fn examined(graph: Graph, goal: Goal, effort: F64) -> Verdict {
   is_quadratic = survey.is_quadratic(graph.root())
   if counterexample(graph, goal.target(), best.leads, is_quadratic, effort) is some(found) {
     return :refuted(found)
+  }
+
+  // This can take quadratic time on a sum that fails, so it waits until all else has been tried.
+  if blame.is_met(defined, :defined) {
+    steps = allowance(:piecing, graph, effort)
+    pieced = piece_by_piece(defined, best.graph, survey, goal.target(), edit steps)
+    if blame.is_met(pieced, goal) { return :shown(with_target(defined, goal.target())) }
   }
 
   fault = blame.find(best.graph, goal, best.suspects) else panic("the goal isn't met")
