@@ -99,11 +99,16 @@ What it settles:
   and `minimum`. It settles curvature, direction and being defined.
 - **Larger formulas,** by examining such parts where they stand, and leaving the rest to the rules. A
   sum's quadratic terms count together, and so do its terms in each variable, in any order.
+- **Sums of positive multiples** of formulas that it shows one by one, given enough effort. So a
+  price, a unit or a discount doesn't decide the answer, even if it's `exp(-0.05)` or `0.95^360`.
 
 For any other formula it still looks for a counterexample, but may miss one. These are its limits:
 - **Borderline cases.** In one variable, it may be undecided if the deciding bend, slope or operand
   comes very near zero, as the bend of `log(exp(x))` does. So may a borderline quadratic whose
   coefficient isn't a fraction, such as `sqrt(2)`.
+- **Long fractions.** A quadratic's coefficients are exact up to 16,384 bits, counting the numerator
+  and the denominator. That's `0.95^157`, or as many factors of 0.95. A longer one counts as not being
+  a fraction, so write it once, as a factor of the whole quadratic, and not in each term.
 - **Floats.** A counterexample's points are floats, so `1 / (x^2 - 2)` has no hole that it can name.
   Its values have to fit in floats, and to break the goal even when they're rounded. A quadratic's
   needn't: its `excess` or `change` says how slight the failure is.

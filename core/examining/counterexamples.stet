@@ -84,9 +84,10 @@ pub fn broken_between(
   start: Point,
   end: Point,
   edit effort: Effort,
+  has_exact_constants: Bool = false,
 ) -> Counterexample? fails OutOfEffort {
-  (first, at_start) = try sampled(graph, start, edit effort)
-  (last, at_end) = try sampled(graph, end, edit effort)
+  (first, at_start) = try sampled(graph, start, has_exact_constants, edit effort)
+  (last, at_end) = try sampled(graph, end, has_exact_constants, edit effort)
   match target {
     :direction(variable, needed) => {
       is_step = start.all((name, value) => {
@@ -102,7 +103,8 @@ pub fn broken_between(
       if is_step { :step(Step { variable, before: first, after: last, change }) } else { none }
     }
     :curvature(needed) => {
-      (middle, at_middle) = try sampled(graph, try midpoint(start, end), edit effort)
+      (middle, at_middle) =
+        try sampled(graph, try midpoint(start, end), has_exact_constants, edit effort)
       exact = excess_of(at_start, at_end, at_middle)
       excess =
         try breach(exact, rounded_excess(first, last, middle), needed.is_concave, needed.is_convex)
@@ -125,9 +127,14 @@ fn midpoint(start: Point, end: Point) -> Point? {
 }
 
 // Returns none unless the formula surely has a value there, and a float can hold it.
-fn sampled(graph: Graph, point: Point, edit effort: Effort) -> (Sample, Real)? fails OutOfEffort {
+fn sampled(
+  graph: Graph,
+  point: Point,
+  has_exact_constants: Bool,
+  edit effort: Effort,
+) -> (Sample, Real)? fails OutOfEffort {
   if not is_in_ranges(point, graph) { return none }
-  :value(real) = outcome_at(graph, point, edit effort) else return none
+  :value(real) = outcome_at(graph, point, edit effort, has_exact_constants) else return none
   value = match real {
     :exact(ratio) => try ratio.nearest()
     :within(range) =>

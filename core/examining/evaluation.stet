@@ -12,7 +12,13 @@ pub type Point = Map<Text, F64>
 // `undefined` has a part that surely has no value. `unsure` means that some part may have none.
 pub type Outcome = value(Real) | undefined(Id) | unsure
 
-pub fn outcome_at(graph: Graph, point: Point, edit effort: Effort) -> Outcome fails OutOfEffort {
+// `has_exact_constants` makes the constants as exact as they are in a quadratic, which can be slow.
+pub fn outcome_at(
+  graph: Graph,
+  point: Point,
+  edit effort: Effort,
+  has_exact_constants: Bool = false,
+) -> Outcome fails OutOfEffort {
   var values = List<Real?>()
   for id, part in graph.parts {
     operands = part.operands.filter_map(operand => values[operand])
@@ -26,7 +32,13 @@ pub fn outcome_at(graph: Graph, point: Point, edit effort: Effort) -> Outcome fa
         if is_surely_outside(operand, accepted(part.operation, at)) { return :undefined(id) }
       }
 
-      values.push(applied(part.operation, operands))
+      values.push(
+        if has_exact_constants and part.curvature() is :constant {
+          applied_to_constants(part.operation, operands)
+        } else {
+          applied(part.operation, operands)
+        }
+      )
     }
   }
 
@@ -74,6 +86,15 @@ pub fn applied(operation: Operation, operands: [Real]) -> Real? {
   if operation is :declared(function) { return real_within(try declared_range(function, inputs)) }
   behavior = try operation.behavior(inputs.map(range => Operand { range, curvature: :constant }))
   real_within(behavior.range)
+}
+
+// The same, but a whole power is multiplied out for as long as a product of its factors would be.
+pub fn applied_to_constants(operation: Operation, operands: [Real]) -> Real? {
+  if operation is :power(exponent) and operands[0].exact_power(exponent) is some(power) {
+    return power
+  }
+
+  applied(operation, operands)
 }
 
 // Up to this exponent, a whole power is multiplied out.

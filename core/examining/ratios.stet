@@ -68,6 +68,10 @@ pub fn Ratio.times(self, other: Ratio) -> Ratio {
   reduced(@digits.mul(other.digits), @exponent + other.exponent, @divisor.mul(other.divisor))
 }
 
+pub fn Ratio.power(self, count: Size) -> Ratio {
+  Ratio { digits: @digits.pow(count), exponent: @exponent * count, divisor: @divisor.pow(count) }
+}
+
 // The odd part of what the number is divided by.
 pub fn Ratio.denominator(self) -> Ratio {
   reduced((copy @divisor).to_integer(), 0, Nat.from_u64(1))

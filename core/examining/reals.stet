@@ -1,4 +1,5 @@
 // Real numbers that stay exact for as long as they can, and are otherwise kept within a range.
+import ../curves { is_whole }
 import ../labels { Direction, direction_of }
 import ../ranges { Range }
 import ./effort { Effort, OutOfEffort }
@@ -80,6 +81,17 @@ pub fn Real.times(self, other: Real) -> Real {
 pub fn Real.over(self, divisor: Real) -> Real? {
   if divisor is :exact(ratio) { return @times(:exact(try ratio.reciprocal())) }
   if divisor.range().excludes_zero { real_within(@range().over(divisor.range())) } else { none }
+}
+
+// Returns none unless the answer is short enough to stay exact.
+pub fn Real.exact_power(self, exponent: F64) -> Real? {
+  :exact(base) = self else return none
+  count = try exponent.abs().to_int(0, most_bits)
+
+  // A power is at least this long, since only the leading bits of the base may add nothing to it.
+  if not is_whole(exponent) or count * (base.bits() - 2) > most_bits { return none }
+  power = (if exponent < 0.0 { try base.reciprocal() } else { base }).power(count)
+  if power.bits() <= most_bits { :exact(power) } else { none }
 }
 
 // Returns a positive factor that turns all of these numbers into floats, or else 1. So it turns

@@ -47,3 +47,19 @@ test "a shared factor is taken out of some numbers, if that leaves floats" {
   other = each(quotient(0.1, 0.7).times(price).times(real_of(0.3)), real_within(between(1.0, 2.0)))
   expect factor_for_floats(numbers + [other], edit effort) == real_of(1.0)
 }
+
+test "a power is exact just as long as the product of its factors is" {
+  base = each(real_of(0.95), real_of(-1.05), quotient(2.0, 3.0), real_of(1e300))
+  var product = real_of(1.0)
+  for count in 0..400 {
+    is_exact = product is :exact(_)
+    expect base.exact_power(F64(count)) == if is_exact { product } else { none }
+    if is_exact {
+      expect base.exact_power(F64(-count)) == real_of(1.0).over(product)
+    }
+
+    product = product.times(base)
+  }
+
+  expect base.exact_power(each(0.5, 1e300)) is none and real_of(0.0).exact_power(-1.0) is none
+}

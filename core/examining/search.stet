@@ -88,8 +88,16 @@ fn tried(
   edit effort: Effort,
 ) -> Counterexample? fails OutOfEffort {
   if scrutiny is :rounded and not looks_broken(graph, target, segment, edit effort) { return none }
-  found = try broken_between(graph, target, segment.start, segment.end, edit effort)
-  if scrutiny is :faint or is_visible(found) { found } else { none }
+  is_faint = scrutiny is :faint
+  found = try broken_between(
+    graph,
+    target,
+    segment.start,
+    segment.end,
+    edit effort,
+    has_exact_constants: is_faint,
+  )
+  if is_faint or is_visible(found) { found } else { none }
 }
 
 // Tries points at random, and some along the leads. A question always gets the same ones.

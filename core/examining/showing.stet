@@ -91,7 +91,13 @@ pub fn attempt(graph: Graph, survey: Survey, target: Target, edit effort: Effort
 //
 // `best` is `graph` with all that's been shown of it since. Pieces are only left out of a sum for
 // the labels that they have in `graph`, so each is examined just as it would be alone.
-pub fn piece_by_piece(graph: Graph, best: Graph, survey: Survey, target: Target, edit effort: Effort) -> Graph {
+pub fn piece_by_piece(
+  graph: Graph,
+  best: Graph,
+  survey: Survey,
+  target: Target,
+  edit effort: Effort,
+) -> Graph {
   descent = Descent(graph, survey, target)
   lacking = lacking_labels(best, labels_of(best, target), wanted_label(target))
   has_findings = graph.parts.any(part => part.finding is not none)
