@@ -137,3 +137,64 @@ test "the result's labels are true, and include those by hand and those that fol
   // Nothing above would be tried if nothing were shown.
   expect gained > 60 and outside > 60
 }
+
+// Builds on a formula in one of the ways that keep all of its labels.
+fn built_on(f: Formula, edit rng: Rng) -> Formula {
+  z = convexity.variable("z", convexity.between(0.0, 1.0))
+  match rng.below(4) {
+    0 => f
+    1 => f.plus(z)
+    2 => z.minus(f.negated())
+    else => convexity.variable("w", convexity.anything).plus(z).substituted("w", f)
+  }
+}
+
+test "asking why names the ranges whenever they cost something that was shown, and blames the same part" {
+  set_time_limit(120s)
+  functions = declare_all()
+  var rng = random.new(each(0..2)), lost = 0, unrelated = 0
+  for _ in 0..1500 {
+    domain = random_domain(edit rng, modest_ends)
+    inner = smooth_tree(edit rng, rng.between(0, 1), [Tree.x, :y])
+    g = built(inner, domain, functions)
+    given = g.range() else continue
+    declared = random_range(edit rng, modest_ends)
+    tree = smooth_tree(edit rng, rng.between(2, 3), [Tree.x, :x, :x, :y])
+    plain = built(tree, Domain { ..domain, x: declared }, functions)
+    if not plain.variables().has("x") { continue }
+
+    f = examined(plain, edit rng)
+    var twin = copy rng
+    found = built_on(f.substituted("x", g), edit rng)
+    by_hand = built_on(built(written_out(tree, inner), domain, functions), edit twin)
+    is_inside = given.is_within(declared)
+    was_shown = goals.any(goal => meets(f, goal) and not meets(plain, goal))
+    note = "shown for x in {declared} didn't carry over to a replacement in {given}"
+    for goal in goals {
+      if goal is :increasing(name) | :decreasing(name) and not found.variables().has(name) {
+        continue
+      }
+
+      obstacle = found.why_not(goal) else continue
+      if is_inside {
+        expect not obstacle.explanation.contains("carry over")
+        continue
+      }
+
+      usual = by_hand.why_not(goal) else panic("it has every label that it would have by hand")
+      expect obstacle.part.text() == usual.part.text() and obstacle.cause == usual.cause
+      expect obstacle.explanation.starts_with(usual.explanation)
+      if not was_shown {
+        expect obstacle.explanation == usual.explanation
+        unrelated += 1
+      } else if f.is_defined()
+          and follows(goal, f, g)
+          and not (plain.is_defined() and follows(goal, plain, g)) {
+        if not obstacle.explanation.contains(note) { panic("{f} with {g}, as {goal}: {obstacle}") }
+        lost += 1
+      }
+    }
+  }
+
+  expect lost > 50 and unrelated > 50
+}
