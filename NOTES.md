@@ -1,11 +1,7 @@
 # Notes
 
 ## Open questions about the spec
-- **Should what was shown carry over to a replacement that may leave the old variable's range?** Any
-  formula may go in, but a label is only shown within the declared ranges, and rule 1 comes first. The
-  cost curve that's convex for q in [2, 10] isn't convex with an x in [0, 10] put for q. Here the call
-  succeeds, and the parts that had the variable get just the labels of the formula written out by hand.
-  It could fail instead, so that the loss isn't silent.
+None.
 
 ## Rules that must always hold
 1. A formula is called convex, concave, increasing or decreasing only when that holds throughout its
@@ -27,6 +23,9 @@
    formula was already defined, it changes no digit that `value_at` gives either.
 10. A formula with a replacement put for a variable has the same exact values as the formula written
     out by hand, and every label that that would have.
+11. If examining shows a goal for each of some formulas, then with enough effort it shows that goal for
+    any sum of positive multiples of them.
+12. When a replacement's range costs a formula something that was shown, asking why says so.
 
 ## Other rules
 - "Increasing" isn't strict. A formula is increasing if it never falls, so a constant is both
@@ -70,5 +69,11 @@
 - `substituted` puts the replacement in once, and simplifies nothing.
 - A replacement that may be undefined counts as one that may leave the variable's range. What was shown
   of the replacement, and of parts without the variable, carries over either way.
+- An explanation mentions a replacement's range if the goal needs a label that it cost, even when some
+  other part is the one that's blamed. If the formula may be undefined, it mentions only those that
+  have to do with that.
+- It gives the replacement's range as it was at the call, even after narrowing. It names up to five
+  replacements, starting with those around the blamed part, and counts the rest.
+- A replacement that had no range is only mentioned once it's known to be defined.
 - In a `ConflictingRanges` from `substituted`, `first` is the formula's range and `second` is the
   replacement's.

@@ -155,7 +155,11 @@ have two ranges.
 
 - **The replacement's `range()` has to be within the variable's,** for what was shown to carry over.
   Otherwise the call still succeeds, but the parts that had the variable get only the labels that the
-  rules give them. So examine a curve over every value that you'll put in it.
+  rules give them. There's no slack at the ends, and `range()` is rounded outward. So examine a curve
+  over a little more than every value that you'll put in it.
+- **If that costs a label, asking why says so,** and so does an undecided answer, in any formula that's
+  built on the result. The explanation then ends like this: `what was shown for q in [2, 10] didn't
+  carry over to a replacement in [2, 10.000000000000004], so examining over a wider range may help`.
 - **Labels combine as they do for any function.** A convex curve stays convex with an affine
   replacement, with a convex one if the curve is increasing, and with a concave one if it's decreasing.
 - **It's settled by the call,** so narrow a replacement, or fix its parameters, before you put it in.
@@ -273,7 +277,9 @@ one to three. Their ranges are ordinary, infinite, huge and tiny.
 - That a shown label is true and meets the goal, that a counterexample is real, and that a formula
   which becomes defined keeps its text and its values. These are compared with the same bounds on
   exact values. That examining settles what it's said to is tested on examples, on random quadratics
-  and on random formulas in one variable.
+  and on random formulas in one variable. So is that it shows a sum of positive multiples of formulas
+  that it shows one by one.
 - That a substituted formula has every label that it would have if it were written out by hand, and
   each that follows from the labels of the formula and its replacement. That it prints the same, that
   `value_at` gives the same digits if the one by hand is defined, and that what's carried over is true.
+- That an explanation names a replacement's range when it cost a shown label, and blames the same part.

@@ -306,7 +306,8 @@ pub fn Formula.narrowed(self, name: Str, range: Range) -> Formula
 // come in with their own ranges, and one of them may have the old name.
 //
 // What examining has shown carries over if the replacement's `range()` is within the variable's.
-// Otherwise the parts that had the variable get just the labels that the rules give them.
+// Otherwise the parts that had the variable get just the labels that the rules give them, and
+// `why_not` gives both ranges if one that was shown is missed.
 pub fn Formula.substituted(self, name: Str, take replacement: Formula) -> Formula
     fails UnknownVariable | ConflictingRanges {
   spec inner = (old replacement).graph

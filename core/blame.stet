@@ -3,6 +3,7 @@ import ./curves
 import ./declared
 import ./graphs { Graph, Id, Part }
 import ./labels { Curvature, Direction, curvature_of }
+import ./losses
 import ./writing
 
 // A label that a caller would like a formula to have. A Text is a variable's name.
@@ -47,11 +48,14 @@ pub type Suspects = Map<Id, List<Use>>
 
 // Returns none if the formula meets the goal.
 pub fn find(graph: Graph, goal: Goal, suspects: Suspects = Map()) -> Blame? {
-  if graph.parts[graph.root()].shape is none { return domain_blame(graph) }
-  match goal.target() {
+  found = try match goal.target() {
+    _ if graph.parts[graph.root()].shape is none => some(domain_blame(graph))
     :curvature(needed) => curvature_blame(graph, needed, suspects)
     :direction(variable, needed) => direction_blame(graph, variable, needed, suspects)
   }
+
+  note = losses.note_for(graph, goal.target(), found, suspects)
+  Blame { ..found, explanation: found.explanation + note }
 }
 
 // Returns the smallest piece of a part that has no curvature, or else the part itself.
@@ -92,7 +96,7 @@ fn path_to_culprit(graph: Graph, start: Id, faulty_operands: fn(Id) -> List<Id>)
 // A place where a part uses an operand that can affect it.
 pub data Use { operand: Id, slope: Direction }
 
-fn uses_in(part: Part) -> List<Use> {
+pub fn uses_in(part: Part) -> List<Use> {
   slopes = part.shape?.slopes else panic("every part of a defined formula is defined")
   List
     .filled_by(slopes.size, at => Use { operand: part.operands[at], slope: slopes[at] })

@@ -4,6 +4,7 @@
 // stored once. So no pass recurses, and none repeats its work on a part that's used many times.
 import ./influences { Directions, outer_tables, tables_of }
 import ./labels { Curvature, Direction, direction_of }
+import ./losses { Losses, add_moved }
 import ./operations { Operand, Operation }
 import ./ranges { Range }
 import ./shapes {
@@ -59,10 +60,13 @@ fn key_of(part: Part) -> Key {
 // The last part is the whole formula. `variables` may have some that no part uses.
 // `kept_tables` has some parts' directions, so that they aren't worked out again. They depend on
 // the shapes inside those parts, so a graph whose shapes are worked out again starts without any.
+//
+// `losses` are kept beside the parts, so that they don't keep equal parts from being stored once.
 pub type Graph {
   pub readonly parts: List<Part> = [],
   pub readonly variables: Map<Text, Range> = Map(),
   pub readonly kept_tables: Map<Id, Frozen<Directions>> = Map(),
+  pub readonly losses: Losses = Map(),
   ids: Map<Key, Id> = Map(),
 }
   // No shape is out of date, however its part was merged, copied or narrowed.
@@ -181,6 +185,7 @@ fn Graph.copied_into(self, take empty: Graph, root: Id) -> Graph {
     ids[id] = graph.store(Part { ..part, operands: part.operands.map(operand => ids[operand]) })
   }
 
+  add_moved(edit graph.losses, @losses, id => ids.get(id))
   graph
 }
 
@@ -241,6 +246,7 @@ fn Graph.absorb(edit self, other: Graph) -> Id fails ConflictingRanges {
   }
 
   for id, directions in other.kept_tables { @kept_tables[ids[id]] = directions }
+  add_moved(edit @losses, other.losses, id => ids[id])
   ids[other.root()]
 }
 
@@ -324,7 +330,7 @@ pub fn Graph.with_range(self, variable: Str, range: Range) -> Graph {
 
   claim is_redeclared(result, self, variable, range)
 
-  var graph = Graph { variables: @variables }
+  var graph = Graph { variables: @variables, losses: @losses }
   graph.variables[variable] = range
   for done, part in @parts {
     invariant graph.parts.size == done
@@ -420,12 +426,13 @@ pub spec fn is_written_out(
 spec fn is_same_operation(a: Operation, b: Operation) -> Bool { identical(a, b) or a == b }
 
 // Returns the formula with `replacement` wherever it had a variable, and every shape worked out
-// again. `findings` has what's known of each part once that's done.
+// again. `findings` has what's known of each part once that's done, and `lost` what no longer is.
 pub fn Graph.with_replacement(
   self,
   variable: Str,
   take replacement: Graph,
   findings: [Frozen<Finding>?],
+  lost: Losses,
 ) -> Graph fails ConflictingRanges {
   claim succeeds == ranges_agree(@variables, variable, (old replacement).variables)
   claim if succeeds {
@@ -468,13 +475,15 @@ pub fn Graph.with_replacement(
     panic("the whole formula contains each other part, so it's the last")
   }
 
+  add_moved(edit graph.losses, @losses, id => ids[id])
+  add_moved(edit graph.losses, lost, id => ids[id])
   graph
 }
 
 // Returns the same formula with every shape worked out again. `learn` is given each part as the
 // last of a graph, and may return a finding to add to it.
 pub fn Graph.revised(self, learn: fn(Graph) -> Finding?) -> Graph {
-  var graph = Graph { variables: @variables, ids: @ids }
+  var graph = Graph { variables: @variables, losses: @losses, ids: @ids }
   for part in @parts {
     invariant identical(graph.variables, @variables)
 
@@ -539,6 +548,8 @@ pub fn Graph.substitute(edit self, root: Id, original: Id, replacement: Id) -> I
     changed[id] = @store(@part_for(@parts[id].operation, operands, @parts[id].finding))
   }
 
+  moved = @losses.filter((id, _) => changed.has(id))
+  add_moved(edit @losses, moved, id => changed.get(id) else id)
   changed[root]
 }
 

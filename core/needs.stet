@@ -1,5 +1,5 @@
 // Works out which labels a target needs of a formula's parts.
-import ./blame { Target }
+import ./blame { Suspects, Target, uses_in }
 import ./graphs { Graph, Part }
 import ./labels { Direction, direction_of }
 
@@ -40,8 +40,14 @@ pub fn needed_through(slope: Direction, needed: Label) -> Label {
 }
 
 // Returns what each part lacks, of the label that the rules need of it for the root to have
-// `wanted`. `held` has the parts' labels.
-pub fn lacking_labels(graph: Graph, held: [Label], wanted: Label) -> List<Label> {
+// `wanted`. `held` has the parts' labels. A sum that has `suspects` needs nothing of its other
+// terms.
+pub fn lacking_labels(
+  graph: Graph,
+  held: [Label],
+  wanted: Label,
+  suspects: Suspects = Map(),
+) -> List<Label> {
   var lacking = List.filled(graph.parts.size, Label.unknown)
   lacking[graph.root()] = wanted
   for id, part in reverse graph.parts {
@@ -49,9 +55,9 @@ pub fn lacking_labels(graph: Graph, held: [Label], wanted: Label) -> List<Label>
       lacking[id].is_increasing and not held[id].is_increasing,
       lacking[id].is_decreasing and not held[id].is_decreasing,
     )
-    slopes = part.shape?.slopes else panic("the formula is defined")
-    for at, operand in part.operands {
-      lacking[operand] = lacking[operand].and_also(needed_through(slopes[at], lacking[id]))
+    if lacking[id] is :unknown { continue }
+    for use in suspects.get(id) else uses_in(part) {
+      lacking[use.operand] = lacking[use.operand].and_also(needed_through(use.slope, lacking[id]))
     }
   }
 

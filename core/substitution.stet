@@ -2,33 +2,43 @@
 //
 // A part that has the variable is a function of it and of the others. So the rules for a function
 // of some operands apply to it, as long as the replacement stays where the finding was shown.
+import ./blame { Use }
 import ./graphs { ConflictingRanges, Graph, Id }
 import ./influences { Directions, tables_of }
 import ./labels { Curvature, Direction, composed }
+import ./losses { Loss, Losses, Overreach }
+import ./ranges { anything, nonnegative, positive }
 import ./shapes { Finding, digest_of }
 
 pub fn substituted(graph: Graph, variable: Str, take replacement: Graph) -> Graph
     fails ConflictingRanges {
-  var inner = replacement
-  findings = carried_findings(graph, variable, edit inner)
-  graph.with_replacement(variable, inner, findings)
+  var inner = replacement, findings = graph.parts.map(part => part.finding), lost = Losses()
+  changed = shown_parts_with(graph, variable)
+  if not changed.is_empty() {
+    (declared, given) = (graph.variables[variable], inner.parts[inner.root()].shape?.range)
+    if given?.is_within(declared) == true {
+      carry(edit findings, changed, graph, variable, edit inner)
+    } else {
+      for id in changed { findings[id] = none }
+      lost = losses_of(changed, graph, Overreach { variable, declared, given })
+    }
+  }
+
+  graph.with_replacement(variable, inner, findings, lost)
 }
 
-// Returns what's still known of each part, once the replacement is in it.
-fn carried_findings(
+// Changes some parts' findings to what's still known of them, once the replacement is in them.
+fn carry(
+  edit findings: [Frozen<Finding>?],
+  changed: [Id],
   graph: Graph,
   variable: Str,
   edit replacement: Graph,
-) -> List<Frozen<Finding>?> {
+) {
   claim identical(replacement.parts, old replacement.parts)
   claim identical(replacement.variables, old replacement.variables)
 
-  var findings = graph.parts.map(part => part.finding)
-  changed = shown_parts_with(graph, variable)
-  for id in changed { findings[id] = none }
-
-  inner = replacement.parts[replacement.root()].shape else return findings
-  if changed.is_empty() or not inner.range.is_within(graph.variables[variable]) { return findings }
+  inner = replacement.parts[replacement.root()].shape else panic("it's within the range")
 
   // The rules may know more of a part on just the values that the replacement takes.
   outer = graph.with_range(variable, inner.range)
@@ -55,8 +65,49 @@ fn carried_findings(
       directions,
     })
   }
+}
 
-  findings
+// Returns what was known of the parts whose findings are dropped.
+fn losses_of(changed: [Id], graph: Graph, cause: Overreach) -> Losses {
+  // As in `carry`, the rules may know more on the values that the replacement takes. But on just
+  // one of them, they'd call every part constant.
+  shared = cause.given?.overlap(cause.declared) else cause.declared
+  outer = graph.with_range(cause.variable, if shared.is_point() { cause.declared } else { shared })
+  slopes = outer.directions_in(cause.variable)
+  has_directions = changed.any(id => graph.parts[id].has_shown_direction())
+  tables = if has_directions { tables_of(outer) } else { Map() }
+
+  var places = Map<Text, Id>()
+  for id, part in graph.parts {
+    if part.operation is :variable(name, _) { places[name] = id }
+  }
+
+  // The whole formula may stop being defined, even if it has no finding of its own.
+  var lost = Losses()
+  for id in changed + [graph.root()] {
+    part = outer.parts[id]
+    if part.shape is none { continue }
+    finding = part.finding else Frozen.of(Finding {})
+    inputs: List<Use> = if part.has_shown_direction() {
+      tables[id].map((name, slope) => Use { operand: places[name], slope })
+    } else {
+      [Use { operand: places[cause.variable], slope: slopes[id] }]
+    }
+
+    lost[id] = [
+      Loss {
+        cause,
+        sign: [positive, nonnegative, positive.negated(), nonnegative.negated()].first_where(
+          side => finding.range.is_within(side)
+        ) else anything,
+        curvature: finding.curvature,
+        has_directions: part.has_shown_direction(),
+        inputs,
+      },
+    ]
+  }
+
+  lost
 }
 
 // Returns the parts that have both a finding and this variable.

@@ -155,8 +155,7 @@ test "asking why names the ranges whenever they cost something that was shown, a
   var rng = random.new(each(0..2)), lost = 0, unrelated = 0
   for _ in 0..1500 {
     domain = random_domain(edit rng, modest_ends)
-    inner = smooth_tree(edit rng, rng.between(0, 1), [Tree.x, :y])
-    g = built(inner, domain, functions)
+    g = built(smooth_tree(edit rng, rng.between(0, 1), [Tree.x, :y]), domain, functions)
     given = g.range() else continue
     declared = random_range(edit rng, modest_ends)
     tree = smooth_tree(edit rng, rng.between(2, 3), [Tree.x, :x, :x, :y])
@@ -166,7 +165,7 @@ test "asking why names the ranges whenever they cost something that was shown, a
     f = examined(plain, edit rng)
     var twin = copy rng
     found = built_on(f.substituted("x", g), edit rng)
-    by_hand = built_on(built(written_out(tree, inner), domain, functions), edit twin)
+    unexamined = built_on(plain.substituted("x", g), edit twin)
     is_inside = given.is_within(declared)
     was_shown = goals.any(goal => meets(f, goal) and not meets(plain, goal))
     note = "shown for x in {declared} didn't carry over to a replacement in {given}"
@@ -181,7 +180,7 @@ test "asking why names the ranges whenever they cost something that was shown, a
         continue
       }
 
-      usual = by_hand.why_not(goal) else panic("it has every label that it would have by hand")
+      usual = unexamined.why_not(goal) else panic("examining takes no label away")
       expect obstacle.part.text() == usual.part.text() and obstacle.cause == usual.cause
       expect obstacle.explanation.starts_with(usual.explanation)
       if not was_shown {

@@ -68,7 +68,7 @@ test "the loss is still named in whatever is built on the result" {
     f.substituted("y", q_in(1.0, 2.0).exp()),
     q_in(-1000.0, 2000.0).exp().substituted("q", f),
     cost().substituted("q", constant(4.0).plus(f.over(constant(1000.0)))),
-    shown(f, :increasing("x")),
+    shown(f.plus(on("sqrt(x^2 - 5*x + 7)", 2.0, 10.0).formula), :defined),
     suggested.formula,
   ] {
     expect why_not(built, :convex).contains(note)
