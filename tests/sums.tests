@@ -21,6 +21,14 @@ test "a quadratic makes up for a curve's bend, as far as it can" {
   expect on("{penalty} - 7*{loss}", -10.0, 10.0).refutes(:convex)
 }
 
+test "a curve is only let off as much bend as the quadratic has to spare" {
+  // The least bend in y is lost in rounding, and the sum is convex up to a factor of 6.
+  other = "log(1 + exp(y))"
+  expect on("{penalty} - 5.999*{loss} + {other}", -50.0, 50.0).shows(:convex)
+  factor = each(6.001, 6.000000001, 6.000000000000001)
+  expect not on("{penalty} - {factor}*{loss} + {other}", -50.0, 50.0).shows(:convex)
+}
+
 // A curve in v that's convex on its range. Some of these have a bend that's hard to tell from zero,
 // and need a quadratic with some bend to spare.
 data Curve { terms: List<Text>, low: F64, high: F64, is_shown_alone: Bool = true }
