@@ -119,7 +119,8 @@ For any other formula it still looks for a counterexample, but may miss one. The
   undecided. That takes a few seconds, or about 20 for a nest 100,000 deep. A sum of 50,000 cubics is
   shown in about a second, and so is a sum of every product of 500 variables. But a borderline
   quadratic can run out at a few hundred variables, and so does a sum of 1,000 terms as hard as
-  `log(1 + exp(x))`. `examine(goal, effort: 10.0)` allows ten times the steps.
+  `log(1 + exp(x))`, or of 100 if a quadratic multiplies their variables together.
+  `examine(goal, effort: 10.0)` allows ten times the steps.
 
 ## Putting a formula in place of a variable
 `substituted(name, replacement)` returns the formula with the replacement wherever it had that

@@ -3,25 +3,31 @@
 // A loss only ever adds to an explanation. No label rests on one.
 import ./blame { Blame, Suspects, Target, Use }
 import ./graphs { Graph, Id }
-import ./labels { Curvature, Direction, composed, direction_of }
+import ./labels { Curvature, direction_of }
 import ./needs { Label, labels_of, lacking_labels, sides, wanted_label }
-import ./ranges { Range }
+import ./ranges { Range, anything, nonnegative, positive }
 
 // A replacement wasn't within its variable's range. `given` is none if it had no range.
 pub data Overreach { variable: Text, declared: Range, given: Range? }
 
-// What was known of a part before an overreach. It was defined, its values had the sign of `sign`,
-// and it was a function of `inputs` with this curvature. Those have the replacement, and if the
-// part had a shown direction, its other variables too.
+// What was known of a part before an overreach. It was defined, its values were within `side`, and
+// it was a function of `inputs` with this curvature. The inputs are the replacement and, if the
+// part had a shown direction, its other variables.
 pub data Loss {
   cause: Overreach,
-  sign: Range,
+  side: Range,
   curvature: Curvature,
   has_directions: Bool,
   inputs: List<Use>,
 }
 
 pub type Losses = Map<Id, List<Loss>>
+
+// Returns all the numbers that have a range's sign.
+pub fn side_of(range: Range) -> Range {
+  halves = [positive, nonnegative, positive.negated(), nonnegative.negated()]
+  halves.first_where(half => range.is_within(half)) else anything
+}
 
 // Adds the losses of another graph's parts. `place` says where each of those is now, if anywhere.
 pub fn add_moved(edit losses: Losses, others: Losses, place: fn(Id) -> Id?) {
@@ -103,7 +109,7 @@ fn costing_values(graph: Graph) -> List<Cost> {
   }
 
   costs_where(graph, (id, loss) => if graph.parts[id].shape is some(shape) {
-    is_in_operand[id] and not shape.range.is_within(loss.sign)
+    is_in_operand[id] and not shape.range.is_within(loss.side)
   } else {
     loss.inputs.all(use => graph.parts[use.operand].shape is not none)
   })

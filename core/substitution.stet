@@ -6,8 +6,7 @@ import ./blame { Use }
 import ./graphs { ConflictingRanges, Graph, Id }
 import ./influences { Directions, tables_of }
 import ./labels { Curvature, Direction, composed }
-import ./losses { Loss, Losses, Overreach }
-import ./ranges { anything, nonnegative, positive }
+import ./losses { Loss, Losses, Overreach, side_of }
 import ./shapes { Finding, digest_of }
 
 pub fn substituted(graph: Graph, variable: Str, take replacement: Graph) -> Graph
@@ -97,9 +96,7 @@ fn losses_of(changed: [Id], graph: Graph, cause: Overreach) -> Losses {
     lost[id] = [
       Loss {
         cause,
-        sign: [positive, nonnegative, positive.negated(), nonnegative.negated()].first_where(
-          side => finding.range.is_within(side)
-        ) else anything,
+        side: side_of(finding.range),
         curvature: finding.curvature,
         has_directions: part.has_shown_direction(),
         inputs,

@@ -1,4 +1,5 @@
-// Examines a formula for a goal: it tries to show the goal, and then to refute it.
+// Examines a formula for a goal: it tries to show the goal, and then to refute it. Last, it tries
+// to show the goal of a sum piece by piece.
 import ../blame { Blame, Goal, Target }
 import ../graphs { Graph, knows_more }
 import ./counterexamples { Counterexample, hole_at }
