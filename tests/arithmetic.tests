@@ -1,5 +1,5 @@
 import convexity { ConflictingRanges, EmptyRange, NotFinite, between, constant, variable }
-import ./helpers { x_in, y_in }
+import ./helpers/basics { x_in, y_in }
 
 test "a weighted sum is affine, and follows the signs of its weights" {
   f = constant(2.0).times(x_in(1.0, 3.0)).minus(y_in(0.0, 8.0).over(constant(4.0)))

@@ -1,7 +1,7 @@
 // What examining has shown of a formula carries over when one of its variables is replaced.
 import convexity { Formula, Goal, between, constant, positive_up_to, variable }
-import ./examiner { on, over }
-import ./helpers { at, plain_cost, q_in, x_in, y_in }
+import ./helpers/basics { at, plain_cost, q_in, x_in, y_in }
+import ./helpers/cases { on, over }
 
 fn shown(f: Formula, goal: Goal) -> Formula {
   :shown(found) = f.examine(goal) else panic("{f} isn't shown to be {goal}")

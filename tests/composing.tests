@@ -1,13 +1,13 @@
 // The rules that substituting must keep, on random formulas that have been examined.
 import convexity { Formula, Goal, Range }
 import random { Rng }
-import ./declarations { Functions, declare_all }
-import ./exact { fault_in }
-import ./helpers { at, meets }
-import ./model {
+import ./helpers/basics { at, meets }
+import ./helpers/exact_values { fault_in }
+import ./helpers/model {
   Domain, Tree, built, extreme_ends, modest_ends, pick, random_domain, random_point, random_range,
   random_tree, smooth_tree, written_out,
 }
+import ./helpers/sample_functions { Functions, declare_all }
 
 const goals: List<Goal> = [
   :defined,

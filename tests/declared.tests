@@ -4,8 +4,8 @@ import convexity {
   nonnegative, nonpositive, positive, variable,
 }
 import random { Rng }
-import ./helpers { at, x_in, y_in }
-import ./model { modest_ends, pick, random_range }
+import ./helpers/basics { at, x_in, y_in }
+import ./helpers/model { modest_ends, pick, random_range }
 
 fn cosh_of(x: F64) -> F64 { x.cosh() }
 

@@ -1,6 +1,6 @@
 import convexity { Fact, Goal, anything, between, constant, declare, positive_up_to }
-import ./examiner { on, over }
-import ./helpers { at, x_in }
+import ./helpers/basics { at, x_in }
+import ./helpers/cases { on, over }
 
 test "a formula that wasn't known to be defined is shown convex" {
   f = on("sqrt(x^2 - 2*x + 2)", -3.0, 3.0)

@@ -2,15 +2,15 @@
 // counterexample.
 import convexity { Formula, Goal, between }
 import random { Rng }
-import ./declarations { Functions, declare_all }
-import ./exact { fault_in }
-import ./examiner { Case, case_of }
-import ./helpers { at, meets }
-import ./precise { NoBounds }
-import ./model {
+import ./helpers/basics { at, meets }
+import ./helpers/cases { Case, case_of }
+import ./helpers/exact_values { fault_in }
+import ./helpers/model {
   Domain, Point, Tree, extreme_ends, modest_ends, pick, random_domain, random_point, random_range,
   random_tree, smooth_tree, value_of,
 }
+import ./helpers/precise { NoBounds }
+import ./helpers/sample_functions { Functions, declare_all }
 
 const goals: List<Goal> = [:defined, :convex, :concave, :affine, :increasing("x"), :decreasing("x")]
 

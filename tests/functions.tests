@@ -2,7 +2,7 @@ import convexity {
   Curvature, Direction, Formula, NoOperands, NoValue, NotFinite, anything, between, constant,
   geometric_mean, log_sum_exp, maximum, minimum, norm, square_over, sum, variable,
 }
-import ./helpers { at, x_in, y_in }
+import ./helpers/basics { at, x_in, y_in }
 
 fn labels(f: Formula) -> (Curvature, Direction) {
   (f.curvature(), f.direction("x") else panic("it has an x"))

@@ -1,12 +1,12 @@
 // The spec's three laws, on random formulas.
 import convexity { Formula, Range, Sign, between, maximum, variable }
 import random { Rng }
-import ./declarations { declare_all }
-import ./helpers { at }
-import ./model {
+import ./helpers/basics { at }
+import ./helpers/model {
   Domain, Point, Tree, built, extreme_ends, is_at_most, modest_ends, random_domain, random_point,
   random_range, random_tree, value_of,
 }
+import ./helpers/sample_functions { declare_all }
 
 fn has_sign(value: F64, sign: Sign) -> Bool {
   match sign {

@@ -1,7 +1,7 @@
 // Asking why says so, when a replacement's range has cost a formula something that was shown.
 import convexity { Formula, Goal, between, constant, sum, variable }
-import ./examiner { on }
-import ./helpers { plain_cost, q_in, x_in, y_in }
+import ./helpers/basics { plain_cost, q_in, x_in, y_in }
+import ./helpers/cases { on }
 
 fn shown(f: Formula, goal: Goal) -> Formula {
   :shown(found) = f.examine(goal) else panic("{f} isn't shown to be {goal}")

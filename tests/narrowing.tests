@@ -1,5 +1,5 @@
 import convexity { NotNarrower, UnknownVariable, between, constant, maximum, nonnegative }
-import ./helpers { x_in, y_in }
+import ./helpers/basics { x_in, y_in }
 
 test "narrowing can establish a label, and leaves the original alone" {
   f = x_in(-2.0, 2.0).power(3.0)

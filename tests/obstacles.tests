@@ -1,8 +1,8 @@
 import convexity { Fact, Formula, Goal, UnknownVariable, between, constant, declare, maximum, sum }
 import random
-import ./declarations { declare_all }
-import ./helpers { meets, x_in, y_in }
-import ./model { built, extreme_ends, modest_ends, random_domain, random_tree }
+import ./helpers/basics { meets, x_in, y_in }
+import ./helpers/model { built, extreme_ends, modest_ends, random_domain, random_tree }
+import ./helpers/sample_functions { declare_all }
 
 fn why_not(f: Formula, goal: Goal) -> Text { f.why_not(goal)?.text() else "no obstacle" }
 

@@ -1,6 +1,6 @@
 import convexity { Goal, anything, between, constant, norm, positive, positive_up_to }
-import ./examiner { on, over }
-import ./helpers { x_in }
+import ./helpers/basics { x_in }
+import ./helpers/cases { on, over }
 
 const rising = Goal.increasing("x")
 const falling = Goal.decreasing("x")

@@ -2,8 +2,8 @@ import convexity {
   Formula, Goal, anything, between, constant, nonnegative, positive, positive_up_to, sum, variable,
 }
 import random
-import ./examiner { on, over }
-import ./helpers { x_in, y_in }
+import ./helpers/basics { x_in, y_in }
+import ./helpers/cases { on, over }
 
 const variance = "0.04*x^2 + 0.012*x*y + 0.09*y^2"
 

@@ -1,6 +1,6 @@
 import convexity { Fact, Goal, UnknownVariable, anything, between, constant, declare }
-import ./examiner { on, over }
-import ./helpers { x_in }
+import ./helpers/basics { x_in }
+import ./helpers/cases { on, over }
 
 test "a goal that's already met is shown at once" {
   expect on("x^2 + exp(y)", 0.0, 1.0).examined(:convex, effort: 0.0).text()

@@ -1,13 +1,13 @@
 // Putting a formula in place of a variable.
 import convexity { ConflictingRanges, Formula, UnknownVariable, between, constant, variable }
 import random
-import ./declarations { declare_all }
-import ./examiner { on }
-import ./helpers { at, plain_cost, q_in, x_in, y_in }
-import ./model {
+import ./helpers/basics { at, plain_cost, q_in, x_in, y_in }
+import ./helpers/cases { on }
+import ./helpers/model {
   Domain, built, extreme_ends, modest_ends, random_domain, random_point, random_range, random_tree,
   written_out,
 }
+import ./helpers/sample_functions { declare_all }
 
 test "the rules label the result as they would if it were written out" {
   f = q_in(0.0, 1.0).exp().plus(variable("z", between(0.0, 1.0)))

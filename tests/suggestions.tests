@@ -1,12 +1,12 @@
 import convexity { Formula, Goal, between, constant }
 import random { Rng }
-import ./declarations { declare_all }
-import ./exact { misses_value }
-import ./helpers { at, x_in, y_in }
-import ./model {
+import ./helpers/basics { at, x_in, y_in }
+import ./helpers/exact_values { misses_value }
+import ./helpers/model {
   Binary, Point, Tree, Unary, built, extreme_ends, modest_ends, pick, random_domain, random_point,
   random_tree, value_of,
 }
+import ./helpers/sample_functions { declare_all }
 
 // Takes the first suggestion until the goal is met or there's none.
 fn followed(f: Formula, goal: Goal) -> Text {

@@ -1,8 +1,8 @@
 // What's shown of some formulas is shown of their sums and positive multiples.
 import convexity { Formula, Goal, between, sum, variable }
 import random { Rng }
-import ./examiner { case_of, on, over }
-import ./model { Domain, Tree, pick, smooth_tree }
+import ./helpers/cases { case_of, on, over }
+import ./helpers/model { Domain, Tree, pick, smooth_tree }
 
 const penalty = "(x^2 + x*y + y^2)"
 const loss = "log(1 + exp(x))"

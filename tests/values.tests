@@ -3,11 +3,11 @@ import convexity {
   variable,
 }
 import random
-import ./declarations { Functions, declare_all }
-import ./helpers { at, x_in, y_in }
-import ./model {
+import ./helpers/basics { at, x_in, y_in }
+import ./helpers/model {
   Domain, Tree, built, extreme_ends, modest_ends, random_domain, random_point, random_tree,
 }
+import ./helpers/sample_functions { Functions, declare_all }
 
 test "a formula prints with the parentheses that it needs" {
   x = x_in(1.0, 2.0)

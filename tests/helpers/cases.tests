@@ -1,11 +1,11 @@
 // Examines formulas that are written as text, and checks each answer against the exact values of a
 // plain tree.
 import convexity { Counterexample, Formula, Goal, Range, Sample, Verdict, anything, between }
-import ./declarations { Functions }
-import ./exact { exact_value }
-import ./helpers { meets }
+import ./basics { meets }
+import ./exact_values { exact_value }
 import ./model { Binary, Domain, Tree, Unary, built }
 import ./precise { Bounds, NoBounds, exactly }
+import ./sample_functions { Functions }
 
 type Reader { text: Str, at: Size = 0 }
 

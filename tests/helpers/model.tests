@@ -1,7 +1,7 @@
 // Random formulas as plain trees, with values that owe nothing to the package's reasoning.
 import convexity { Formula, Range, between, constant, variable }
 import random { Rng }
-import ./declarations { Declared, Functions }
+import ./sample_functions { Declared, Functions }
 
 pub type Unary = negate | abs | exp | log | x_log_x | power(F64)
 
