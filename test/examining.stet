@@ -1,5 +1,5 @@
 // Examines large formulas. Each that's timed has to get its answer within ten seconds.
-import convexity { Formula, Goal, Verdict, anything, between, constant, sum, variable }
+import convexity { Formula, Goal, Verdict, between, constant, sum, variable }
 
 fn timed(what: Str, formula: Formula, goal: Goal, is_right: fn(Verdict) -> Bool) {
   start = Clock.monotonic()

@@ -4,7 +4,7 @@ import random { Rng }
 import ./helpers/basics { at, meets }
 import ./helpers/exact_values { fault_in }
 import ./helpers/model {
-  Domain, Tree, built, extreme_ends, modest_ends, pick, random_domain, random_point, random_range,
+  Domain, Tree, built, extreme_ends, modest_ends, random_domain, random_point, random_range,
   random_tree, smooth_tree, written_out,
 }
 import ./helpers/sample_functions { Functions, declare_all }

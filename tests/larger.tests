@@ -1,8 +1,8 @@
 // Formulas whose parts are examined where they stand.
-import convexity { Formula, Goal, anything, between, constant, maximum, sum, variable }
+import convexity { Formula, Goal, between, constant, maximum, sum, variable }
 import random
 import ./helpers/basics { at, x_in, y_in }
-import ./helpers/cases { on, over }
+import ./helpers/cases { on }
 
 const rising = Goal.increasing("x")
 

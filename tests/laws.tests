@@ -1,6 +1,6 @@
 // The spec's three laws, on random formulas.
 import convexity { Formula, Range, Sign, between, maximum, variable }
-import random { Rng }
+import random
 import ./helpers/basics { at }
 import ./helpers/model {
   Domain, Point, Tree, built, extreme_ends, is_at_most, modest_ends, random_domain, random_point,

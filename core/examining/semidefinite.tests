@@ -1,4 +1,4 @@
-import random { Rng }
+import random
 import ../ranges { between }
 import ./reals { real_of, real_within }
 

@@ -1,5 +1,5 @@
 import ../entropy
-import ../ranges { Range, between }
+import ../ranges { between }
 import ./scaled { first_order }
 
 fn x_in(low: F64, high: F64) -> Series { [Scaled { range: between(low, high) }, number(1.0)] }

@@ -7,7 +7,7 @@ import ../graphs { Graph, Id, knows_more }
 import ../labels { curvature_of }
 import ../needs { Label, label_of, labels_of, lacking_labels, needed_through, sides, wanted_label }
 import ../shapes { Finding }
-import ./effort { Effort, OutOfEffort }
+import ./effort { Effort }
 import ./reals { real_of }
 import ./search { Lead }
 import ./sums { sum_of }

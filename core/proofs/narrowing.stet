@@ -1,7 +1,5 @@
 // Narrowing a variable takes no label from any part, and widens no range.
-import ../graphs {
-  Graph, Part, are_known_as, direction_from, is_excused, is_narrowing, is_same_part, rests_on,
-}
+import ../graphs { Graph, Part, are_known_as, is_excused, is_narrowing, is_same_part, rests_on }
 import ../labels { Direction }
 import ../declared { JointFact, are_within, stated_curvature, stated_slope }
 import ../operations { Behavior, Operand, Operation }

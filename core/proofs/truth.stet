@@ -3,10 +3,8 @@
 import ../graphs { Graph, Part, direction_from, directions_of, rests_on }
 import ../labels { Direction }
 import ../shapes { Shape }
-import ./meaning { Place, Trace, a_level_chord, bends, is_chord, moves }
-import ./own_facts {
-  are_constants_true, has_own_facts, is_arithmetic, is_computed, is_level, arithmetic_has_its_facts,
-}
+import ./meaning { Place, Trace, bends, is_chord, moves }
+import ./own_facts { has_own_facts, is_arithmetic, is_computed, is_level, arithmetic_has_its_facts }
 
 // Says that `traces` has the values of each defined part along one line segment. It takes for
 // granted that those are in the parts' ranges, that they bend as any finding says, and that an

@@ -3,7 +3,7 @@
 import convexity { Counterexample, Formula, Goal, Range, Sample, Verdict, anything, between }
 import ./basics { meets }
 import ./exact_values { exact_value }
-import ./model { Binary, Domain, Tree, Unary, built }
+import ./model { Binary, Domain, Tree, built }
 import ./precise { Bounds, NoBounds, exactly }
 import ./sample_functions { Functions }
 
