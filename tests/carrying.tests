@@ -1,14 +1,7 @@
 // What examining has shown of a formula carries over when one of its variables is replaced.
-import convexity { Formula, Goal, between, constant, positive_up_to, variable }
-import ./helpers/basics { at, plain_cost, q_in, x_in, y_in }
+import convexity { between, constant, positive_up_to, variable }
+import ./helpers/basics { at, cost, plain_cost, q_in, shown, x_in, y_in }
 import ./helpers/cases { on, over }
-
-fn shown(f: Formula, goal: Goal) -> Formula {
-  :shown(found) = f.examine(goal) else panic("{f} isn't shown to be {goal}")
-  found
-}
-
-fn cost() -> Formula { shown(shown(plain_cost(), :convex), :increasing("q")) }
 
 test "a curve is applied to a total" {
   total = x_in(1.0, 5.0).plus(y_in(1.0, 5.0))

@@ -1,23 +1,13 @@
 // The rules that substituting must keep, on random formulas that have been examined.
 import convexity { Formula, Goal, Range }
 import random { Rng }
-import ./helpers/basics { at, meets }
+import ./helpers/basics { at, goals, meets }
 import ./helpers/exact_values { fault_in }
 import ./helpers/model {
   Domain, Tree, built, extreme_ends, modest_ends, random_domain, random_point, random_range,
   random_tree, smooth_tree, written_out,
 }
 import ./helpers/sample_functions { Functions, declare_all }
-
-const goals: List<Goal> = [
-  :defined,
-  :convex,
-  :concave,
-  :increasing("x"),
-  :decreasing("x"),
-  :increasing("y"),
-  :decreasing("y"),
-]
 
 // Examines a formula for most goals, and keeps whatever is shown.
 fn examined(take formula: Formula, edit rng: Rng) -> Formula {

@@ -1,20 +1,11 @@
 // Asking why says so, when a replacement's range has cost a formula something that was shown.
 import convexity { Formula, Goal, between, constant, sum, variable }
-import ./helpers/basics { plain_cost, q_in, x_in, y_in }
+import ./helpers/basics { cost, plain_cost, q_in, shown, why_not, x_in, y_in }
 import ./helpers/cases { on }
-
-fn shown(f: Formula, goal: Goal) -> Formula {
-  :shown(found) = f.examine(goal) else panic("{f} isn't shown to be {goal}")
-  found
-}
-
-fn cost() -> Formula { shown(shown(plain_cost(), :convex), :increasing("q")) }
 
 fn blend(share: F64) -> Formula {
   constant(share).times(x_in(2.0, 10.0)).plus(constant(1.0 - share).times(y_in(2.0, 10.0)))
 }
-
-fn why_not(f: Formula, goal: Goal) -> Text { f.why_not(goal)?.text() else panic("{f} is {goal}") }
 
 fn undecided(f: Formula, goal: Goal) -> Text {
   :undecided(obstacle) = f.examine(goal) else panic("{f} is decided")

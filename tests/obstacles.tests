@@ -1,10 +1,8 @@
-import convexity { Fact, Formula, Goal, UnknownVariable, between, constant, declare, maximum, sum }
+import convexity { Fact, Goal, UnknownVariable, between, constant, declare, maximum, sum }
 import random
-import ./helpers/basics { meets, x_in, y_in }
+import ./helpers/basics { meets, why_not, x_in, y_in }
 import ./helpers/model { built, extreme_ends, modest_ends, random_domain, random_tree }
 import ./helpers/sample_functions { declare_all }
-
-fn why_not(f: Formula, goal: Goal) -> Text { f.why_not(goal)?.text() else "no obstacle" }
 
 test "the blame goes past the parts that only inherit a fault" {
   x = x_in(1.0, 2.0)
@@ -18,7 +16,7 @@ test "the blame goes past the parts that only inherit a fault" {
   expect why_not(x.square().plus(y).log(), :convex)
     == "log(x^2 + y) applies a concave function, but needs to be convex"
   expect why_not(x.square(), :affine) == "x^2 is convex, but needs to be affine"
-  expect why_not(x.square(), :convex) == "no obstacle"
+  expect x.square().why_not(:convex) is none
 }
 
 test "of several faults, the smallest is named" {

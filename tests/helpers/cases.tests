@@ -1,7 +1,7 @@
 // Examines formulas that are written as text, and checks each answer against the exact values of a
 // plain tree.
 import convexity { Counterexample, Formula, Goal, Range, Sample, Verdict, anything, between }
-import ./basics { meets }
+import ./basics { goals, meets }
 import ./exact_values { exact_value }
 import ./model { Binary, Domain, Tree, built }
 import ./precise { Bounds, NoBounds, exactly }
@@ -120,16 +120,6 @@ pub fn Case.shown(self, goal: Goal) -> Formula {
 
 pub fn Case.shows(self, goal: Goal) -> Bool { @examined(goal) is :shown(_) }
 pub fn Case.refutes(self, goal: Goal) -> Bool { @examined(goal) is :refuted(_) }
-
-const goals: List<Goal> = [
-  :defined,
-  :convex,
-  :concave,
-  :increasing("x"),
-  :decreasing("x"),
-  :increasing("y"),
-  :decreasing("y"),
-]
 
 fn is_same(shown: Formula, original: Formula) -> Bool {
   shown.text() == original.text()
