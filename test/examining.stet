@@ -1,12 +1,9 @@
 // Examines large formulas. Each that's timed has to get its answer within ten seconds.
 import convexity { Formula, Goal, Verdict, between, constant, sum, variable }
+import ./helpers/checks { timed }
 
-fn timed(what: Str, formula: Formula, goal: Goal, is_right: fn(Verdict) -> Bool) {
-  start = Clock.monotonic()
-  verdict = formula.examine(goal)
-  taken = Clock.monotonic() - start
-  Console.print("{what}: {taken.ms()} ms")
-  if not is_right(verdict) or taken > 10s { panic("wrong or slow: {what}") }
+fn time_examining(what: Str, formula: Formula, goal: Goal, is_right: fn(Verdict) -> Bool) {
+  timed(what, _ => is_right(formula.examine(goal)))
 }
 
 fn is_shown(verdict: Verdict) -> Bool { verdict is :shown(_) }
@@ -80,15 +77,15 @@ fn deep_nest(depth: Int) -> Formula {
 }
 
 fn main() {
-  timed("100 correlated variables", correlated(100, 0.5), :convex, is_shown)
-  timed("100 that are too correlated", correlated(100, 1.001), :convex, is_refuted)
-  timed("1,000 cubic costs", cubic_costs(1000, 2.0), :convex, is_shown)
-  timed("1,000 that start too low", cubic_costs(1000, 1.9), :convex, is_refuted)
-  timed("10,000 with a price each", priced_costs(10_000), :convex, is_shown)
-  timed("the spread of 100", spread(100), :convex, is_shown)
-  timed("a chain of 10,000", chain(10_000), :convex, is_shown)
-  timed("360 discounted periods", discounted(360, as_power), :convex, is_shown)
-  timed("360 that repeat the factor", discounted(360, as_factors), :convex, is_shown)
+  time_examining("100 correlated variables", correlated(100, 0.5), :convex, is_shown)
+  time_examining("100 that are too correlated", correlated(100, 1.001), :convex, is_refuted)
+  time_examining("1,000 cubic costs", cubic_costs(1000, 2.0), :convex, is_shown)
+  time_examining("1,000 that start too low", cubic_costs(1000, 1.9), :convex, is_refuted)
+  time_examining("10,000 with a price each", priced_costs(10_000), :convex, is_shown)
+  time_examining("the spread of 100", spread(100), :convex, is_shown)
+  time_examining("a chain of 10,000", chain(10_000), :convex, is_shown)
+  time_examining("360 discounted periods", discounted(360, as_power), :convex, is_shown)
+  time_examining("360 that repeat the factor", discounted(360, as_factors), :convex, is_shown)
 
   // This uses up all of its effort, and a pass that recursed would overflow the stack.
   if deep_nest(100_000).examine(:convex, effort: 0.1) is not :undecided(_) {

@@ -1,27 +1,24 @@
 // Feeds an examined curve's result back into it, period after period. Each model has to be built
 // and asked about within ten seconds.
 import convexity { Formula, between, constant, variable }
+import ./helpers/checks { timed }
 
-fn confirm(what: Str, holds: Bool) {
-  if not holds { panic("wrong or slow: {what}") }
-}
-
-fn timed<E>(
+fn time_periods<E>(
   what: Str,
   periods: Int,
-  take first: Formula,
+  first: Formula,
   next: fn(take Formula, Int) -> Formula fails E,
   is_right: fn(Formula) -> Bool fails E,
 ) {
-  start = Clock.monotonic()
-  var stock = first
-  for period in 0..periods {
-    stock = next(stock, period)
-    confirm(what, Clock.monotonic() - start < 10s)
-  }
+  timed(what, stopwatch => {
+    var stock = first
+    for period in 0..periods {
+      stock = next(stock, period)
+      stopwatch.confirm_in_time()
+    }
 
-  confirm(what, is_right(stock) and Clock.monotonic() - start < 10s)
-  Console.print("{what}: {(Clock.monotonic() - start).ms()} ms")
+    is_right(stock)
+  })
 }
 
 fn growth() -> Formula {
@@ -62,7 +59,7 @@ fn stepped(habit: Habit, g: Formula, take s: Formula, period: Int) -> Formula {
 // However a model uses its past, a period costs no more than copying what it uses.
 fn time_habits(g: Formula) {
   for habit in Habit.all {
-    timed(
+    time_periods(
       habit.name,
       habit.periods,
       input(0),
@@ -80,21 +77,21 @@ fn main() {
   g = growth()
   time_habits(g)
   ones = Map.of(List.filled_by(2000, period => "u{period}"), name => (name, 1.0))
-  timed(
+  time_periods(
     "2,000 inputs",
     2000,
     constant(0.0),
     (s, t) => g.substituted("q", s.plus(input(t))),
     f => is_concave_with(f, 2000, :increasing) and (f.value_at(ones) - 0.280776).abs() < 1e-6,
   )
-  timed(
+  time_periods(
     "2,000 withdrawals",
     2000,
     constant(0.0),
     (s, t) => g.substituted("q", s.plus(constant(1.0).minus(input(t)))),
     f => is_concave_with(f, 2000, :decreasing),
   )
-  timed(
+  time_periods(
     "100,000 periods of one variable",
     100_000,
     variable("x", between(0.0, 2.0)),

@@ -1,12 +1,9 @@
 // Runs formulas that are very long or very deep through each call. One that recursed would overflow
 // the stack here, and one that took quadratic time would run for hours.
 import convexity { Formula, between, constant, maximum, sum, variable }
+import ./helpers/checks { confirm }
 
 const size = 100_000
-
-fn confirm(what: Str, holds: Bool) {
-  if not holds { panic("wrong answer: {what}") }
-}
 
 fn long_sum() {
   var terms = List<Formula>(), point = Map<Text, F64>()

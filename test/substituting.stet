@@ -1,14 +1,13 @@
 // Uses one examined curve all over large models. Each has to be built and asked about within ten
 // seconds.
 import convexity { Formula, between, constant, sum, variable }
+import ./helpers/checks { timed }
 
-fn timed<E>(what: Str, count: Int, model: fn([Formula]) -> Formula fails E) {
-  start = Clock.monotonic()
-  f = model(List.filled_by(count, index => variable("x{index}", between(1.0, 5.0))))
-  is_right = f.is_convex() and f.directions().count((_, found) => found is :increasing) == count
-  taken = Clock.monotonic() - start
-  Console.print("{what}: {taken.ms()} ms")
-  if not is_right or taken > 10s { panic("wrong or slow: {what}") }
+fn time_model<E>(what: Str, count: Int, model: fn([Formula]) -> Formula fails E) {
+  timed(what, _ => {
+    f = model(List.filled_by(count, index => variable("x{index}", between(1.0, 5.0))))
+    f.is_convex() and f.directions().count((_, found) => found is :increasing) == count
+  })
 }
 
 fn cost() -> Formula {
@@ -29,10 +28,10 @@ fn of_mean(curve: Formula, xs: [Formula]) -> Formula {
 
 fn main() {
   curve = cost()
-  timed("1,000 totals", 1001, xs => neighbors(curve, xs))
-  timed("30,000 totals", 30_001, xs => neighbors(curve, xs))
-  timed("a total of 100,000", 100_000, xs => of_mean(curve, xs))
-  timed("one of 30,000 rescaled", 30_000, xs => {
+  time_model("1,000 totals", 1001, xs => neighbors(curve, xs))
+  time_model("30,000 totals", 30_001, xs => neighbors(curve, xs))
+  time_model("a total of 100,000", 100_000, xs => of_mean(curve, xs))
+  time_model("one of 30,000 rescaled", 30_000, xs => {
     neighbors(curve, xs).substituted("x7", variable("x7", between(0.0, 1.0)).exp())
   })
 }
