@@ -1,5 +1,5 @@
 // What examining has shown of a formula carries over when one of its variables is replaced.
-import convexity { between, constant, positive_up_to, variable }
+import convexity { Direction, Formula, between, constant, positive_up_to, variable }
 import ./helpers/basics { at, cost, plain_cost, q_in, shown, x_in, y_in }
 import ./helpers/cases { on, over }
 
@@ -63,7 +63,7 @@ test "a shown label combines with one from the rules" {
 
 test "nothing carries over to a replacement that may leave the variable's range" {
   f = cost().substituted("q", each(x_in(0.0, 10.0), x_in(2.0, 11.0), q_in(1.0, 10.0)))
-  expect f.curvature() == :unknown and f.directions().values() == [convexity.Direction.unknown]
+  expect f.curvature() == :unknown and f.directions().values() == [Direction.unknown]
   expect not cost().substituted("q", x_in(-1.0, 100.0).sqrt()).is_defined()
 
   // This was only shown to be positive without the zero at its end.
@@ -109,4 +109,53 @@ test "what's carried over carries over again" {
 
   twice = cost().substituted("q", constant(4.0).plus(cost().over(constant(1000.0))))
   expect twice.is_convex() and twice.direction("q") == :increasing
+}
+
+// Feeds each input to a curve that's concave and rising, along with the curve's last result.
+fn stock_after(inputs: [Formula]) -> Formula {
+  q = q_in(0.0, 2.0)
+  plain = constant(0.5).times(q).over(constant(1.0).plus(q))
+  growth = shown(shown(plain, :concave), :increasing("q"))
+  var stock = constant(0.0)
+  for input in inputs { stock = growth.substituted("q", stock.plus(input)) }
+  stock
+}
+
+fn deposit(name: Str) -> Formula { variable(name, between(0.0, 1.0)) }
+fn withdrawal(name: Str) -> Formula { constant(1.0).minus(deposit(name)) }
+
+fn is_concave_with(f: Formula, directions: Map<Text, Direction>) -> Bool {
+  f.curvature() == :concave
+    and f.directions() == directions
+    and directions.all((name, direction) => f.direction(name) == direction)
+}
+
+test "each input's direction is carried through the periods after it" {
+  inputs = [
+    deposit("a"),
+    withdrawal("b"),
+    deposit("c"),
+    withdrawal("d"),
+    deposit("e"),
+    withdrawal("f"),
+  ]
+  directions: Map<Text, Direction> = Map.of_pairs([
+    ("a", :increasing),
+    ("b", :decreasing),
+    ("c", :increasing),
+    ("d", :decreasing),
+    ("e", :increasing),
+    ("f", :decreasing),
+  ])
+
+  stock = stock_after(inputs)
+  expect is_concave_with(stock, directions)
+
+  var with_c_fixed = copy directions
+  with_c_fixed["c"] = :constant
+  expect is_concave_with(stock.narrowed("c", between(1.0, 1.0)), with_c_fixed)
+
+  var with_a_opposed = copy directions
+  with_a_opposed["a"] = :unknown
+  expect is_concave_with(stock_after(inputs[..] + [withdrawal("a")]), with_a_opposed)
 }

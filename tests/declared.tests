@@ -203,6 +203,19 @@ test "a false fact is refused" {
   expect refuted_property(fact) == property
 }
 
+fn same(x: F64) -> F64 { x }
+
+test "a straight line may be declared affine, but not constant" {
+  domain = between(0.0, 1.0)
+  _ = declare("same", same, [Fact { curvature: :affine }], domain)
+  _ = declare("same", same, [Fact { curvature: :constant }], domain) catch FalseDeclaration(e) {
+    expect "{e}".starts_with("same doesn't have its declared curvature near")
+    return
+  }
+
+  panic("it isn't constant")
+}
+
 fn log_of(x: F64) -> F64 { x.ln() }
 fn product_of(point: [F64]) -> F64 { point[0] * point[1] }
 

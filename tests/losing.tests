@@ -112,3 +112,11 @@ test "several losses are named, starting with the blamed part's, and many are co
   expect why_not(sum(terms), :convex)
     == "x7^2 is convex, but needs to be concave; {named}; the same goes for 4 more{advice}"
 }
+
+test "a curve that was negated has lost the opposite labels" {
+  f = cost().negated().substituted("q", x_in(0.0, 10.0))
+  expect why_not(f, each(Goal.concave, :decreasing("x"))).contains(loss("[2, 10]", "[0, 10]"))
+
+  unrelated = why_not(f, each(Goal.convex, :increasing("x")))
+  expect not unrelated.contains("[2, 10]") and not unrelated.contains("[0, 10]")
+}

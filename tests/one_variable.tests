@@ -84,3 +84,8 @@ test "the named functions of several operands count as what they're made of" {
   expect norm([x, constant(1.0)]).minus(x.square().over(constant(5.0))).examine(:convex)
     is :refuted(_)
 }
+
+test "a line is weighed against a curve at the curve's own scale" {
+  expect on("x^3/3 - 4*x", 2.0, 10.0).shows(rising)
+  expect on("x^3/3 - 4.5*x", 2.0, 10.0).refutes(rising)
+}

@@ -128,6 +128,13 @@ test "a long power is as exact as its factors, wherever it stands in a quadratic
     is :refuted(_)
 }
 
+test "a power that's too long to be exact still works as a factor of the whole quadratic" {
+  in_each_term = "w*x^2 - 2*w*x*y + w*y^2"
+  expect on(in_each_term.replace("w", "0.95^157"), 0.0, 1.0).shows(:convex)
+  expect on(in_each_term.replace("w", "0.95^158"), 0.0, 1.0).examined(:convex) is :undecided(_)
+  expect on("0.95^158*{squared_gap}", 0.0, 1.0).shows(:convex)
+}
+
 fn parsed(text: Str) -> Formula { on(text, 2.0, 10.0).formula }
 
 // Formulas with x and y in [2, 10], which are hard to show or have nothing to spare.
