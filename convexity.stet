@@ -11,6 +11,7 @@ import ./core/declared { Definition, default_tolerance }
 import ./core/entropy
 import ./core/examining/counterexamples
 import ./core/examining/verdicts
+import ./core/goals
 import ./core/graphs {
   Graph, Id, are_joined, is_redeclared, is_written_out, knows_more, ranges_agree,
 }
@@ -28,7 +29,7 @@ pub type Counterexample = counterexamples.Counterexample
 pub type Curvature = labels.Curvature
 pub type Direction = labels.Direction
 pub type Fact = declared.Fact
-pub type Goal = blame.Goal
+pub type Goal = goals.Goal
 pub type Hole = counterexamples.Hole
 pub type JointFact = declared.JointFact
 pub type Property = spot_check.Property

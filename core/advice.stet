@@ -1,8 +1,10 @@
 // Chooses the equivalent forms that help a formula toward a goal.
 import ./algebra { Draft }
-import ./blame { Blame, Goal }
+import ./blame { Blame }
+import ./goals { Goal }
 import ./graphs { Graph, Id }
 import ./identities
+import ./needs { labels_of, wanted_label }
 import ./operations { Operation }
 
 // `whole` is the formula with `replacement` wherever it had `original`.
@@ -81,19 +83,17 @@ fn is_arithmetic(operation: Operation) -> Bool {
 data Standing { is_defined: Bool, has_label: Bool, is_met: Bool }
 
 fn standings_of(graph: Graph, goal: Goal) -> List<Standing> {
-  match goal.target() {
-    :curvature(needed) => graph.parts.map(part => Standing {
-      is_defined: part.shape is not none,
-      has_label: part.curvature() is not :unknown,
-      is_met: part.shape is not none and part.curvature().implies(needed),
-    })
-    :direction(variable, needed) => {
-      directions = graph.directions_in(variable)
-      List.filled_by(directions.size, id => Standing {
-        is_defined: graph.parts[id].shape is not none,
-        has_label: directions[id] is not :unknown,
-        is_met: directions[id].implies(needed),
-      })
+  // Being defined asks for no label. But a curvature still counts as a step toward it, since a form
+  // that has one often has a tighter range too.
+  target = goal.target()
+  held = labels_of(graph, target else :curvature(:affine))
+  wanted = target.map(wanted_label) else :unknown
+  List.filled_by(held.size, id => {
+    is_defined = graph.parts[id].shape is not none
+    Standing {
+      is_defined,
+      has_label: held[id] is not :unknown,
+      is_met: is_defined and held[id].implies(wanted),
     }
-  }
+  })
 }

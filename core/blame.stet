@@ -1,27 +1,12 @@
 // Finds the smallest part of a formula that keeps it from a label, and says why.
 import ./curves
 import ./declared
-import ./graphs { Graph, Id, Part }
+import ./goals { Goal }
+import ./graphs { Graph, Id, Part, Use }
 import ./labels { Curvature, Direction, curvature_of }
-import ./losses
+import ./loss_notes { Cost }
+import ./needs { Suspects }
 import ./writing
-
-// A label that a caller would like a formula to have. A Text is a variable's name.
-pub type Goal = defined | convex | concave | affine | increasing(Text) | decreasing(Text)
-
-// What a goal asks of a formula, besides being defined.
-pub type Target = curvature(Curvature) | direction(Text, Direction)
-
-internal fn Goal.target(self) -> Target {
-  match self {
-    :defined => :curvature(:unknown)
-    :convex => :curvature(:convex)
-    :concave => :curvature(:concave)
-    :affine => :curvature(:affine)
-    :increasing(variable) => :direction(variable, :increasing)
-    :decreasing(variable) => :direction(variable, :decreasing)
-  }
-}
 
 pub type Cause =
   | outside_domain     // An operand's range has values that the part's operation doesn't accept.
@@ -34,28 +19,23 @@ pub type Cause =
 // `path` begins at the part responsible, and goes out through those around it to the whole formula.
 pub data Blame { path: List<Id>, cause: Cause, explanation: Text }
 
-pub fn is_met(graph: Graph, goal: Goal) -> Bool {
-  root = graph.parts[graph.root()]
-  root.shape is not none and match goal.target() {
-    :curvature(needed) => root.curvature().implies(needed)
-    :direction(variable, needed) => graph.directions_in(variable)[graph.root()].implies(needed)
-  }
-}
-
-// For each sum that's been examined, the terms that may still be at fault. The rest were shown to
-// be sound together, though they may have no label by themselves.
-pub type Suspects = Map<Id, List<Use>>
-
 // Returns none if the formula meets the goal.
 pub fn find(graph: Graph, goal: Goal, suspects: Suspects = Map()) -> Blame? {
-  found = try match goal.target() {
-    _ if graph.parts[graph.root()].shape is none => some(domain_blame(graph))
+  if not graph.is_defined() {
+    return domain_blame(graph).noting(loss_notes.costs_to_domains(graph))
+  }
+
+  target = try goal.target()
+  found = try match target {
     :curvature(needed) => curvature_blame(graph, needed, suspects)
     :direction(variable, needed) => direction_blame(graph, variable, needed, suspects)
   }
 
-  note = losses.note_for(graph, goal.target(), found, suspects)
-  Blame { ..found, explanation: found.explanation + note }
+  found.noting(loss_notes.costs_to_target(graph, target, suspects))
+}
+
+fn Blame.noting(take self, costs: [Cost]) -> Blame {
+  Blame { ..self, explanation: @explanation + loss_notes.note_on(costs, @path) }
 }
 
 // Returns the smallest piece of a part that has no curvature, or else the part itself.
@@ -91,16 +71,6 @@ fn path_to_culprit(graph: Graph, start: Id, faulty_operands: fn(Id) -> List<Id>)
   }
 
   path
-}
-
-// A place where a part uses an operand that can affect it.
-pub data Use { operand: Id, slope: Direction }
-
-pub fn uses_in(part: Part) -> List<Use> {
-  slopes = part.shape?.slopes else panic("every part of a defined formula is defined")
-  List
-    .filled_by(slopes.size, at => Use { operand: part.operands[at], slope: slopes[at] })
-    .filter(use => use.slope is not :constant)
 }
 
 fn domain_blame(graph: Graph) -> Blame {
@@ -146,7 +116,7 @@ fn curvature_blame(graph: Graph, goal: Curvature, suspects: Suspects) -> Blame? 
     part = graph.parts[id]
     lacking = not_yet_shown(part, needs[id])
     var faulty = faulty_uses(graph, part, suspects.get(id) else [], lacking)
-    if faulty.is_empty() { faulty = faulty_uses(graph, part, uses_in(part), lacking) }
+    if faulty.is_empty() { faulty = faulty_uses(graph, part, part.uses(), lacking) }
     for use in faulty {
       needs[use.operand] = needs[use.operand].and_also(needed_through(use.slope, lacking))
     }
@@ -197,7 +167,7 @@ fn curvature_fault(graph: Graph, part: Part, needed: Curvature) -> (Cause, Text)
     return (:wrong_curvature, "applies a {own} function, but needs to be {needed}")
   }
 
-  bent = uses_in(part).first_where(
+  bent = part.uses().first_where(
     use => use.slope is :unknown and not graph.parts[use.operand].curvature().implies(:affine)
   ) else panic("a part that bends the right way can only fail by such an operand")
   curvature = graph.parts[bent.operand].curvature()
@@ -221,12 +191,12 @@ fn direction_blame(graph: Graph, variable: Str, goal: Direction, suspects: Suspe
   }
 
   path = path_to_culprit(graph, graph.root(), id => {
-    (suspects.get(id) else uses_in(graph.parts[id]))
+    (suspects.get(id) else graph.parts[id].uses())
       .map(use => use.operand)
       .filter(operand => directions[operand] is :unknown)
   })
 
-  moving = (suspects.get(path[0]) else uses_in(graph.parts[path[0]])).filter(
+  moving = (suspects.get(path[0]) else graph.parts[path[0]].uses()).filter(
     use => directions[use.operand] is not :constant
   )
   if moving.first_where(use => use.slope is :unknown) is some(use) {

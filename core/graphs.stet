@@ -48,6 +48,16 @@ pub fn Part.has_shown_direction(self) -> Bool {
   @finding is some(finding) and not finding.directions.is_empty()
 }
 
+// A place where a part uses an operand that can affect it.
+pub data Use { operand: Id, slope: Direction }
+
+pub fn Part.uses(self) -> List<Use> {
+  slopes = @shape?.slopes else panic("every part of a defined formula is defined")
+  List
+    .filled_by(slopes.size, at => Use { operand: @operands[at], slope: slopes[at] })
+    .filter(use => use.slope is not :constant)
+}
+
 // An operation can't be a key, since it may hold floats, so a key only says where to look. Parts
 // that would have the same key are told apart by `serial`.
 data Key { symbol: Text, bits: u64, operands: List<Id>, serial: Int = 0 }
@@ -152,6 +162,8 @@ pub fn combined(take operation: Operation, take operands: List<Graph>) -> Graph
 }
 
 pub fn Graph.root(self) -> Id { @parts.size - 1 }
+
+pub fn Graph.is_defined(self) -> Bool { @parts[@root()].shape is not none }
 
 pub fn Graph.range_of(self, id: Id) -> Range {
   @parts[id].shape?.range else panic("callers only ask about parts that are defined")
@@ -623,7 +635,7 @@ const most_separate_passes = 4
 
 // Returns the whole formula's direction in every variable, in one pass from the root down.
 pub fn Graph.directions(self) -> Map<Text, Direction> {
-  if @parts[@root()].shape is none {
+  if not @is_defined() {
     return Map.of(@variables.keys(), name => (name, Direction.unknown))
   }
 

@@ -1,4 +1,5 @@
-import ./blame { Goal }
+import ./blame
+import ./goals { Goal }
 import ./ranges { between, nonnegative }
 import ./writing
 

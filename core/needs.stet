@@ -1,6 +1,6 @@
 // Works out which labels a target needs of a formula's parts.
-import ./blame { Suspects, Target, uses_in }
-import ./graphs { Graph, Part }
+import ./goals { Target }
+import ./graphs { Graph, Id, Part, Use }
 import ./labels { Direction, direction_of }
 
 // A label of the kind that the target is about. Convex counts as increasing here, concave as
@@ -39,6 +39,10 @@ pub fn needed_through(slope: Direction, needed: Label) -> Label {
   }
 }
 
+// For each sum that's been examined, the terms that may still be at fault. The rest were shown to
+// be sound together, though they may have no label by themselves.
+pub type Suspects = Map<Id, List<Use>>
+
 // Returns what each part lacks, of the label that the rules need of it for the root to have
 // `wanted`. `held` has the parts' labels. A sum that has `suspects` needs nothing of its other
 // terms.
@@ -56,7 +60,7 @@ pub fn lacking_labels(
       lacking[id].is_decreasing and not held[id].is_decreasing,
     )
     if lacking[id] is :unknown { continue }
-    for use in suspects.get(id) else uses_in(part) {
+    for use in suspects.get(id) else part.uses() {
       lacking[use.operand] = lacking[use.operand].and_also(needed_through(use.slope, lacking[id]))
     }
   }

@@ -2,8 +2,7 @@
 //
 // A part that has the variable is a function of it and of the others. So the rules for a function
 // of some operands apply to it, as long as the replacement stays where the finding was shown.
-import ./blame { Use }
-import ./graphs { ConflictingRanges, Graph, Id }
+import ./graphs { ConflictingRanges, Graph, Id, Use }
 import ./influences { Directions, tables_of }
 import ./labels { Curvature, Direction, composed }
 import ./losses { Loss, Losses, Overreach, side_of }

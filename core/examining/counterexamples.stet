@@ -1,5 +1,5 @@
 // Counterexamples, and the check that each must pass. A search only proposes points.
-import ../blame { Target }
+import ../goals { Target }
 import ../graphs { Graph }
 import ../values
 import ../writing

@@ -1,6 +1,6 @@
 // Looks for a counterexample, first where examining a part found a fault, and then at random.
 import random { Rng }
-import ../blame { Target }
+import ../goals { Goal, Target }
 import ../graphs { Graph }
 import ../ranges { Range }
 import ../values
@@ -100,22 +100,19 @@ fn tried(
   if is_faint or is_visible(found) { found } else { none }
 }
 
-// Tries points at random, and some along the leads. A question always gets the same ones.
-pub fn at_random(
-  leads: [Lead],
-  graph: Graph,
-  target: Target,
-  edit effort: Effort,
-) -> Counterexample? fails OutOfEffort {
+// Tries points at random, and some along the leads. A question always gets the same ones. Only a
+// hole can refute a goal that has no target.
+pub fn at_random(leads: [Lead], graph: Graph, goal: Goal, edit effort: Effort) -> Counterexample?
+    fails OutOfEffort {
   var rng = random.new(0)
   names = graph.variables.keys().sorted()
-  is_defined = graph.parts[graph.root()].shape is not none
+  wanted = goal.target()
   for _ in 0..random_trials {
     effort.spend(10 * names.size)
     var center = Map.of(names, name => (name, points.drawn(edit rng, graph.variables[name])))
-    if not is_defined and hole_at(graph, center, edit effort) is some(hole) { return hole }
+    if not graph.is_defined() and hole_at(graph, center, edit effort) is some(hole) { return hole }
     if names.is_empty() { break }
-    if target is :curvature(:unknown) { continue }
+    target = wanted else continue
 
     var step = random_step(edit rng, graph, target, center, names)
     if not leads.is_empty() and rng.chance(0.2) {

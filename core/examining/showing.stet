@@ -2,10 +2,12 @@
 //
 // A first pass goes from the whole formula down, and examines each part that lacks a label that's
 // needed of it. A second goes back up, and lets the rules build on what was shown.
-import ../blame { Suspects, Target, Use }
-import ../graphs { Graph, Id, knows_more }
+import ../goals { Target }
+import ../graphs { Graph, Id, Use, knows_more }
 import ../labels { curvature_of }
-import ../needs { Label, label_of, labels_of, lacking_labels, needed_through, sides, wanted_label }
+import ../needs {
+  Label, Suspects, label_of, labels_of, lacking_labels, needed_through, sides, wanted_label,
+}
 import ../shapes { Finding }
 import ./effort { Effort }
 import ./reals { real_of }

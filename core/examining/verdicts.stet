@@ -1,6 +1,7 @@
 // Examines a formula for a goal: it tries to show the goal, and then to refute it. Last, it tries
 // to show the goal of a sum piece by piece.
-import ../blame { Blame, Goal, Target }
+import ../blame { Blame }
+import ../goals { Goal, Target }
 import ../graphs { Graph, knows_more }
 import ./counterexamples { Counterexample, hole_at }
 import ./domains { examine_domains, with_signs }
@@ -31,13 +32,13 @@ pub fn examined(graph: Graph, goal: Goal, effort: F64) -> Verdict {
     knows_more(shown, graph)
   }
 
-  if blame.is_met(graph, goal) { return :shown(graph) }
+  if goal.is_met_by(graph) { return :shown(graph) }
 
   var survey = Survey(), defined = graph
-  if not blame.is_met(graph, :defined) {
+  if not graph.is_defined() {
     var steps = allowance(:showing, graph, effort)
     domains = examine_domains(graph, edit survey, edit steps)
-    if blame.is_met(domains.graph, goal) { return :shown(domains.graph) }
+    if goal.is_met_by(domains.graph) { return :shown(domains.graph) }
     if domains.hole is some(point) and confirmed_hole(graph, point, effort) is some(found) {
       return :refuted(found)
     }
@@ -47,30 +48,30 @@ pub fn examined(graph: Graph, goal: Goal, effort: F64) -> Verdict {
 
   var steps = allowance(:showing, graph, effort), best = Attempt { graph: defined }
   survey.catch_up(defined, edit steps)
-  if blame.is_met(defined, :defined) {
-    best = attempt(defined, survey, goal.target(), edit steps)
-    if not blame.is_met(best.graph, goal) {
+  if defined.is_defined() and goal.target() is some(target) {
+    best = attempt(defined, survey, target, edit steps)
+    if not goal.is_met_by(best.graph) {
       steps = allowance(:showing, graph, effort)
       if with_signs(best.graph, survey, edit steps) is some(signed) {
-        best = attempt(signed, survey, goal.target(), edit steps)
+        best = attempt(signed, survey, target, edit steps)
       }
     }
 
     // Only the goal is kept, so that a formula that was defined keeps every range, and so every
     // digit of what `value_at` gives.
-    if blame.is_met(best.graph, goal) { return :shown(with_target(defined, goal.target())) }
+    if goal.is_met_by(best.graph) { return :shown(with_target(defined, target)) }
   }
 
   is_quadratic = survey.is_quadratic(graph.root())
-  if counterexample(graph, goal.target(), best.leads, is_quadratic, effort) is some(found) {
+  if counterexample(graph, goal, best.leads, is_quadratic, effort) is some(found) {
     return :refuted(found)
   }
 
   // This can take quadratic time on a sum that fails, so it waits until all else has been tried.
-  if blame.is_met(defined, :defined) {
+  if defined.is_defined() and goal.target() is some(target) {
     steps = allowance(:piecing, graph, effort)
-    pieced = piece_by_piece(defined, best.graph, survey, goal.target(), edit steps)
-    if blame.is_met(pieced, goal) { return :shown(with_target(defined, goal.target())) }
+    pieced = piece_by_piece(defined, best.graph, survey, target, edit steps)
+    if goal.is_met_by(pieced) { return :shown(with_target(defined, target)) }
   }
 
   fault = blame.find(best.graph, goal, best.suspects) else panic("the goal isn't met")
@@ -85,13 +86,14 @@ fn confirmed_hole(graph: Graph, point: Point, effort: F64) -> Counterexample? {
 // A quadratic is decided exactly, so it's the one kind of formula that a faint failure refutes.
 fn counterexample(
   graph: Graph,
-  target: Target,
+  goal: Goal,
   leads: [Lead],
   is_quadratic: Bool,
   effort: F64,
 ) -> Counterexample? {
+  target = goal.target() else return at_random(leads, graph, goal, effort)
   along(leads, graph, target, :rounded, effort)
-    else at_random(leads, graph, target, effort)
+    else at_random(leads, graph, goal, effort)
     else along(leads, graph, target, :exact, effort)
     else if is_quadratic { along(leads, graph, target, :faint, effort) } else { none }
 }
@@ -107,7 +109,7 @@ fn along(
   search.along(leads, graph, target, scrutiny, edit steps) catch _ { none }
 }
 
-fn at_random(leads: [Lead], graph: Graph, target: Target, effort: F64) -> Counterexample? {
+fn at_random(leads: [Lead], graph: Graph, goal: Goal, effort: F64) -> Counterexample? {
   var steps = allowance(:refuting, graph, effort)
-  search.at_random(leads, graph, target, edit steps) catch _ { none }
+  search.at_random(leads, graph, goal, edit steps) catch _ { none }
 }
