@@ -1,10 +1,9 @@
 // Chooses the equivalent forms that help a formula toward a goal.
 import ./algebra { Draft }
 import ./blame { Blame }
-import ./goals { Goal }
+import ./goals { Goal, curvature_labels }
 import ./graphs { Graph, Id }
 import ./identities
-import ./needs { labels_of, wanted_label }
 import ./operations { Operation }
 
 // `whole` is the formula with `replacement` wherever it had `original`.
@@ -86,13 +85,13 @@ fn standings_of(graph: Graph, goal: Goal) -> List<Standing> {
   // Being defined asks for no label. But a curvature still counts as a step toward it, since a form
   // that has one often has a tighter range too.
   target = goal.target()
-  held = labels_of(graph, target else :curvature(:affine))
-  wanted = target.map(wanted_label) else :unknown
+  held = target?.labels_in(graph) else curvature_labels(graph)
+  wanted = target?.label() else :neither
   List.filled_by(held.size, id => {
     is_defined = graph.parts[id].shape is not none
     Standing {
       is_defined,
-      has_label: held[id] is not :unknown,
+      has_label: held[id] is not :neither,
       is_met: is_defined and held[id].implies(wanted),
     }
   })

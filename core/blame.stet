@@ -3,9 +3,9 @@ import ./curves
 import ./declared
 import ./goals { Goal }
 import ./graphs { Graph, Id, Part, Use }
-import ./labels { Curvature, Direction, curvature_of }
+import ./labels { Curvature, Direction, Label }
 import ./loss_notes { Cost }
-import ./needs { Suspects }
+import ./needs { Suspects, needed_through }
 import ./writing
 
 pub type Cause =
@@ -27,7 +27,7 @@ pub fn find(graph: Graph, goal: Goal, suspects: Suspects = Map()) -> Blame? {
 
   target = try goal.target()
   found = try match target {
-    :curvature(needed) => curvature_blame(graph, needed, suspects)
+    :curvature(needed) => curvature_blame(graph, needed.label(), suspects)
     :direction(variable, needed) => direction_blame(graph, variable, needed, suspects)
   }
 
@@ -102,19 +102,16 @@ fn domain_explanation(graph: Graph, part: Part) -> Text {
   "needs {writing.quoted(graph, part.operands[at])} to be {needed}, but its range is {inputs[at]}"
 }
 
-// The curvature that an operand needs, to pass `needed` on through this slope.
-fn needed_through(slope: Direction, needed: Curvature) -> Curvature {
-  if slope is :unknown { :affine } else { needed.through(slope) }
-}
+fn curvature_blame(graph: Graph, goal: Label, suspects: Suspects) -> Blame? {
+  if graph.parts[graph.root()].curvature().label().implies(goal) { return none }
 
-fn curvature_blame(graph: Graph, goal: Curvature, suspects: Suspects) -> Blame? {
-  if graph.parts[graph.root()].curvature().implies(goal) { return none }
-
-  var needs = List.filled(graph.parts.size, Curvature.unknown)
+  var needs = List.filled(graph.parts.size, Label.neither)
   needs[graph.root()] = goal
   path = path_to_culprit(graph, graph.root(), id => {
     part = graph.parts[id]
-    lacking = not_yet_shown(part, needs[id])
+
+    // Nothing inside a part is blamed for a bend that the part has been shown to have.
+    lacking = needs[id].without(part.finding?.curvature.label() else :neither)
     var faulty = faulty_uses(graph, part, suspects.get(id) else [], lacking)
     if faulty.is_empty() { faulty = faulty_uses(graph, part, part.uses(), lacking) }
     for use in faulty {
@@ -124,25 +121,18 @@ fn curvature_blame(graph: Graph, goal: Curvature, suspects: Suspects) -> Blame? 
     faulty.map(use => use.operand)
   })
 
-  (cause, explanation) = curvature_fault(graph, graph.parts[path[0]], needs[path[0]])
+  (cause, explanation) = curvature_fault(graph, graph.parts[path[0]], needs[path[0]].curvature)
   Blame { path, cause, explanation }
 }
 
-fn faulty_uses(graph: Graph, part: Part, uses: [Use], needed: Curvature) -> List<Use> {
+fn faulty_uses(graph: Graph, part: Part, uses: [Use], needed: Label) -> List<Use> {
   uses.filter(use => {
-    curvature = graph.parts[use.operand].curvature()
+    held = graph.parts[use.operand].curvature().label()
 
     // An operand that has a label is only at fault if the opposite label would have done.
-    is_only_reversed = use.slope is not :unknown and own_curvature(part).implies(needed)
-    not curvature.implies(needed_through(use.slope, needed))
-      and (curvature is :unknown or is_only_reversed)
+    is_only_reversed = use.slope is not :unknown and own_curvature(part).label().implies(needed)
+    not held.implies(needed_through(use.slope, needed)) and (held is :neither or is_only_reversed)
   })
-}
-
-// Nothing inside a part is blamed for a bend that the part has been shown to have.
-fn not_yet_shown(part: Part, needed: Curvature) -> Curvature {
-  shown = part.finding?.curvature else return needed
-  curvature_of(needed.is_convex and not shown.is_convex, needed.is_concave and not shown.is_concave)
 }
 
 fn own_curvature(part: Part) -> Curvature { part.shape?.own_curvature else :unknown }

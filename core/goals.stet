@@ -1,6 +1,7 @@
 // What a caller would like of a formula.
-import ./graphs { Graph }
-import ./labels { Curvature, Direction }
+import ./graphs { Graph, Part }
+import ./labels { Curvature, Direction, Label }
+import ./shapes { Finding }
 
 // A label that a caller would like a formula to have. A Text is a variable's name.
 pub type Goal = defined | convex | concave | affine | increasing(Text) | decreasing(Text)
@@ -17,6 +18,42 @@ internal fn Goal.target(self) -> Target? {
     :affine => :curvature(:affine)
     :increasing(variable) => :direction(variable, :increasing)
     :decreasing(variable) => :direction(variable, :decreasing)
+  }
+}
+
+pub fn Target.label(self) -> Label {
+  match self {
+    :curvature(needed) => needed.label()
+    :direction(_, needed) => needed.label()
+  }
+}
+
+// Returns a part's label, of the kind that the target is about. A direction follows from those of
+// the `earlier` parts.
+pub fn Target.label_of(self, part: Part, earlier: [Direction]) -> Label {
+  match self {
+    :curvature(_) => part.curvature().label()
+    :direction(variable, _) => part.direction_in(variable, earlier).label()
+  }
+}
+
+// The same, for each of a graph's parts.
+pub fn Target.labels_in(self, graph: Graph) -> List<Label> {
+  match self {
+    :curvature(_) => curvature_labels(graph)
+    :direction(variable, _) => graph.directions_in(variable).map(direction => direction.label())
+  }
+}
+
+pub fn curvature_labels(graph: Graph) -> List<Label> {
+  graph.parts.map(part => part.curvature().label())
+}
+
+// Says that a part has been shown to have a label of the target's kind.
+pub fn Target.finding(self, label: Label) -> Finding {
+  match self {
+    :curvature(_) => Finding { curvature: label.curvature }
+    :direction(variable, _) => Finding { directions: Map.of_pairs([(variable, label.direction)]) }
   }
 }
 

@@ -100,3 +100,36 @@ pub fn Curvature.and_also(self, other: Curvature) -> Curvature {
 pub fn composed(outer: Curvature, inner: Curvature) -> Curvature {
   if outer is :constant or inner is :constant { :constant } else { outer.shared_with(inner) }
 }
+
+// A direction or a curvature, for work that's the same for both. A part that's increasing or convex
+// goes `up`, and one that's decreasing or concave goes `down`.
+pub table Label | direction: Direction | curvature: Curvature {
+  both          | :constant            | :affine
+  up            | :increasing          | :convex
+  down          | :decreasing          | :concave
+  neither       | :unknown             | :unknown
+}
+
+// Each of a label's two promises is shown, or missed, by itself.
+pub const sides = [Label.up, Label.down]
+
+table label_of(is_up: Bool, is_down: Bool) -> Label {
+  true  | true  => :both
+  true  | false => :up
+  false | true  => :down
+  false | false => :neither
+}
+
+internal fn Direction.label(self) -> Label { label_of(@is_increasing, @is_decreasing) }
+internal fn Curvature.label(self) -> Label { label_of(@is_convex, @is_concave) }
+
+pub fn Label.implies(self, other: Label) -> Bool { @direction.implies(other.direction) }
+
+pub fn Label.and_also(self, other: Label) -> Label { @direction.and_also(other.direction).label() }
+
+pub fn Label.through(self, slope: Direction) -> Label { @direction.through(slope).label() }
+
+// Returns the promises that this label makes and `held` doesn't.
+pub fn Label.without(self, held: Label) -> Label {
+  label_of(@implies(:up) and not held.implies(:up), @implies(:down) and not held.implies(:down))
+}

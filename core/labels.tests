@@ -18,3 +18,9 @@ test "a convex function needs convex operands where it rises, and concave ones w
 test "any function of constants is constant" {
   expect composed(each(Curvature.all), Curvature.constant.through(each(Direction.all))) == :constant
 }
+
+test "a label keeps just the promises of the direction or the curvature that it stands for" {
+  (direction, curvature) = (each(Direction.all), each(Curvature.all))
+  expect direction.label().direction == direction
+  expect curvature.label().curvature == if curvature is :constant { :affine } else { curvature }
+}

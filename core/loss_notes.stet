@@ -1,20 +1,18 @@
 // Finds the losses that keep a formula from a goal, and words them for an explanation.
 import ./goals { Target }
 import ./graphs { Graph, Id }
-import ./labels { direction_of }
+import ./labels { Label, sides }
 import ./losses { Loss, Overreach }
-import ./needs { Label, Suspects, labels_of, lacking_labels, sides, wanted_label }
+import ./needs { Suspects, lacking_labels }
 
-// The label that the part would have now, if the replacement had stayed in range.
-fn label_without(loss: Loss, target: Target, held: [Label]) -> Label {
-  inner = loss.inputs.map(use => held[use.operand].through(use.slope))
-  shared =
-    direction_of(inner.all(label => label.is_increasing), inner.all(label => label.is_decreasing))
-  match target {
-    :curvature(_) =>
-      shared.shared_with(direction_of(loss.curvature.is_convex, loss.curvature.is_concave))
-    :direction(_, _) => if loss.has_directions { shared } else { :unknown }
+// Says whether a part would be on this side now, if the replacement had stayed in range.
+fn would_have(side: Label, loss: Loss, target: Target, held: [Label]) -> Bool {
+  was_shown = match target {
+    :curvature(_) => loss.curvature.label().implies(side)
+    :direction(_, _) => loss.has_directions
   }
+
+  was_shown and loss.inputs.all(use => held[use.operand].through(use.slope).implies(side))
 }
 
 // An explanation names this many overreaches, and counts the rest.
@@ -87,10 +85,10 @@ pub fn costs_to_domains(graph: Graph) -> List<Cost> {
 // sides, and would still be missed unless a loss has to do with both.
 pub fn costs_to_target(graph: Graph, target: Target, suspects: Suspects) -> List<Cost> {
   if graph.losses.is_empty() { return [] }
-  held = labels_of(graph, target)
+  held = target.labels_in(graph)
   var costs = List<Cost>()
   for wanted in sides {
-    if not wanted_label(target).implies(wanted) or held[graph.root()].implies(wanted) { continue }
+    if not target.label().implies(wanted) or held[graph.root()].implies(wanted) { continue }
     lacking = lacking_labels(graph, held, wanted)
 
     // Examining may have cleared all of a part's terms, without giving the part itself a label.
@@ -98,15 +96,13 @@ pub fn costs_to_target(graph: Graph, target: Target, suspects: Suspects) -> List
     var is_in_doubt = List<Bool>()
     for id, part in graph.parts {
       is_in_doubt.push(
-        unsettled[id] is not :unknown or part.operands.any(operand => is_in_doubt[operand])
+        unsettled[id] is not :neither or part.operands.any(operand => is_in_doubt[operand])
       )
     }
 
     found = costs_where(graph, (id, loss) => {
       is_in_doubt[id]
-        and sides.any(
-          side => lacking[id].implies(side) and label_without(loss, target, held).implies(side)
-        )
+        and sides.any(side => lacking[id].implies(side) and would_have(side, loss, target, held))
     })
 
     if found.is_empty() { return [] }

@@ -4,25 +4,15 @@
 // needed of it. A second goes back up, and lets the rules build on what was shown.
 import ../goals { Target }
 import ../graphs { Graph, Id, Use, knows_more }
-import ../labels { curvature_of }
-import ../needs {
-  Label, Suspects, label_of, labels_of, lacking_labels, needed_through, sides, wanted_label,
-}
-import ../shapes { Finding }
+import ../labels { Direction, Label, sides }
+import ../needs { Suspects, lacking_labels, needed_through }
 import ./effort { Effort }
 import ./reals { real_of }
 import ./search { Lead }
 import ./sums { sum_of }
 import ./terms { Survey, Term }
 
-fn finding_of(target: Target, label: Label) -> Finding {
-  match target {
-    :curvature(_) => Finding { curvature: curvature_of(label.is_increasing, label.is_decreasing) }
-    :direction(variable, _) => Finding { directions: Map.of_pairs([(variable, label)]) }
-  }
-}
-
-fn needed_of(term: Term) -> Label { needed_through(term.weight.as_slope(), :increasing) }
+fn needed_of(term: Term) -> Label { needed_through(term.weight.as_slope(), :up) }
 
 fn has_label(term: Term, labels: [Label]) -> Bool { labels[term.id].implies(needed_of(term)) }
 
@@ -60,14 +50,14 @@ fn Descent.new(graph: Graph, survey: Survey, target: Target) -> Descent {
     graph,
     survey,
     variable,
-    labels: labels_of(graph, target),
-    needs: List.filled(graph.parts.size, Label.unknown),
+    labels: target.labels_in(graph),
+    needs: List.filled(graph.parts.size, Label.neither),
   }
 }
 
 pub fn attempt(graph: Graph, survey: Survey, target: Target, edit effort: Effort) -> Attempt {
   var descent = Descent(graph, survey, target)
-  descent.needs[graph.root()] = wanted_label(target)
+  descent.needs[graph.root()] = target.label()
   for id in reverse 0..graph.parts.size {
     for side in sides {
       if descent.needs[id].implies(side) and not descent.labels[id].implies(side) {
@@ -101,7 +91,7 @@ pub fn piece_by_piece(
   edit effort: Effort,
 ) -> Graph {
   descent = Descent(graph, survey, target)
-  lacking = lacking_labels(best, labels_of(best, target), wanted_label(target))
+  lacking = lacking_labels(best, target.labels_in(best), target.label())
   has_findings = graph.parts.any(part => part.finding is not none)
   carried_out(best, target, (id, side, labels) => {
     if not lacking[id].implies(side) { return false }
@@ -118,7 +108,7 @@ pub fn piece_by_piece(
 
 // The term that has to be convex or increasing, for a part to have this label.
 fn term_for(id: Id, side: Label) -> Term {
-  Term { id, weight: real_of(if side is :increasing { 1.0 } else { -1.0 }) }
+  Term { id, weight: real_of(if side is :up { 1.0 } else { -1.0 }) }
 }
 
 // Which of the pieces that have the label are left out of a sum: all of them, none, or just those
@@ -151,7 +141,7 @@ fn Descent.examine(edit self, id: Id, side: Label, edit effort: Effort) {
     }
   } else if report.is_settled or @variable is none {
     for term in report.suspects {
-      use = Use { operand: term.id, slope: term.weight.as_slope().through(side) }
+      use = Use { operand: term.id, slope: term.weight.as_slope().through(side.direction) }
       @suspects.get_or_insert(id, []).push(use)
     }
   }
@@ -175,7 +165,7 @@ fn Descent.report(self, whole: Term, omitted: Omitted, edit effort: Effort) -> R
   effort.left -= share.left
   report = {
     flat = @survey.flattened(@graph, whole, term => {
-      if @labels[term.id] is :constant { return true }
+      if @labels[term.id] is :both { return true }
       is_skipped = has_label(term, @labels) and match omitted {
         :labeled => true
         :nothing => false
@@ -210,10 +200,10 @@ fn Descent.report(self, whole: Term, omitted: Omitted, edit effort: Effort) -> R
 // `is_shown` is asked about each label that the rules don't give a part, once the parts before it
 // have theirs.
 fn carried_out(graph: Graph, target: Target, is_shown: fn(Id, Label, [Label]) -> Bool) -> Graph {
-  var labels = List<Label>()
+  var labels = List<Label>(), directions = List<Direction>()
   graph.revised(so_far => {
     id = so_far.root()
-    by_rules = label_of(so_far.parts[id], target, labels)
+    by_rules = target.label_of(so_far.parts[id], directions)
     labels.push(by_rules)
     for side in sides {
       if not by_rules.implies(side) and is_shown(id, side, labels) {
@@ -221,7 +211,8 @@ fn carried_out(graph: Graph, target: Target, is_shown: fn(Id, Label, [Label]) ->
       }
     }
 
-    if labels[id] == by_rules { none } else { finding_of(target, labels[id]) }
+    directions.push(labels[id].direction)
+    if labels[id] == by_rules { none } else { target.finding(labels[id]) }
   })
 }
 
@@ -230,6 +221,6 @@ pub fn with_target(take graph: Graph, target: Target) -> Graph {
   claim knows_more(result, old graph)
 
   var labeled = graph
-  labeled.record(finding_of(target, wanted_label(target)))
+  labeled.record(target.finding(target.label()))
   labeled
 }
