@@ -8,6 +8,7 @@ pub module
 import ./core/advice
 import ./core/blame { Blame }
 import ./core/declared { Definition, default_tolerance }
+import ./core/directions { all_directions, directions_in }
 import ./core/entropy
 import ./core/examining/counterexamples
 import ./core/examining/verdicts
@@ -275,12 +276,12 @@ pub fn Formula.is_concave(self) -> Bool { @curvature().is_concave }
 // none if the formula has no variable of that name.
 pub fn Formula.direction(self, name: Str) -> Direction? {
   if not @graph.variables.has(name) { return none }
-  @graph.directions_in(name)[@graph.root()]
+  directions_in(@graph, name)[@graph.root()]
 }
 
 // Returns the direction in each variable, in the order of their names. With many variables, it's
 // far faster than calling `direction` for each.
-pub fn Formula.directions(self) -> Map<Text, Direction> { by_name(@graph.directions()) }
+pub fn Formula.directions(self) -> Map<Text, Direction> { by_name(all_directions(@graph)) }
 
 // Returns each variable's range, in the order of their names.
 pub fn Formula.variables(self) -> Map<Text, Range> { by_name(@graph.variables) }

@@ -1,6 +1,6 @@
 // This file is only here for its proofs, and the package's users can't import it.
 import ./convexity { Formula, Goal, Range, Sign }
-import ./core/graphs { directions_of }
+import ./core/directions { directions_of }
 import ./core/labels { Curvature, Direction, composed }
 import ./core/proofs/meaning { Heights, Place, Trace, bends, moves, responds }
 import ./core/proofs/narrowing { curves_narrow, directions_are_kept, findings_fit, parts_are_kept }

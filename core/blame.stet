@@ -1,6 +1,7 @@
 // Finds the smallest part of a formula that keeps it from a label, and says why.
 import ./curves
 import ./declared
+import ./directions { directions_in }
 import ./goals { Goal }
 import ./graphs { Graph, Id, Part, Use }
 import ./labels { Curvature, Direction, Label }
@@ -169,7 +170,7 @@ fn turning(graph: Graph, operand: Id) -> Text {
 }
 
 fn direction_blame(graph: Graph, variable: Str, goal: Direction, suspects: Suspects) -> Blame? {
-  directions = graph.directions_in(variable)
+  directions = directions_in(graph, variable)
   found = directions[graph.root()]
   if found.implies(goal) { return none }
   if found is not :unknown {

@@ -1,4 +1,5 @@
 // What a caller would like of a formula.
+import ./directions { direction_in, directions_in }
 import ./graphs { Graph, Part }
 import ./labels { Curvature, Direction, Label }
 import ./shapes { Finding }
@@ -33,7 +34,7 @@ pub fn Target.label(self) -> Label {
 pub fn Target.label_of(self, part: Part, earlier: [Direction]) -> Label {
   match self {
     :curvature(_) => part.curvature().label()
-    :direction(variable, _) => part.direction_in(variable, earlier).label()
+    :direction(variable, _) => direction_in(part, variable, earlier).label()
   }
 }
 
@@ -41,7 +42,7 @@ pub fn Target.label_of(self, part: Part, earlier: [Direction]) -> Label {
 pub fn Target.labels_in(self, graph: Graph) -> List<Label> {
   match self {
     :curvature(_) => curvature_labels(graph)
-    :direction(variable, _) => graph.directions_in(variable).map(direction => direction.label())
+    :direction(variable, _) => directions_in(graph, variable).map(direction => direction.label())
   }
 }
 
@@ -60,7 +61,7 @@ pub fn Target.finding(self, label: Label) -> Finding {
 pub fn Target.is_met_by(self, graph: Graph) -> Bool {
   match self {
     :curvature(needed) => graph.parts[graph.root()].curvature().implies(needed)
-    :direction(variable, needed) => graph.directions_in(variable)[graph.root()].implies(needed)
+    :direction(variable, needed) => directions_in(graph, variable)[graph.root()].implies(needed)
   }
 }
 

@@ -2,8 +2,7 @@
 //
 // The parts are a flat list in which operands come before what uses them, and equal parts are
 // stored once. So no pass recurses, and none repeats its work on a part that's used many times.
-import ./influences { Directions, outer_tables, tables_of }
-import ./labels { Curvature, Direction, direction_of }
+import ./labels { Curvature, Direction, Directions }
 import ./losses { Losses, add_moved }
 import ./operations { Operand, Operation }
 import ./ranges { Range }
@@ -68,14 +67,14 @@ fn key_of(part: Part) -> Key {
 }
 
 // The last part is the whole formula. `variables` may have some that no part uses.
-// `kept_tables` has some parts' directions, so that they aren't worked out again. They depend on
+// `remembered` has some parts' directions, so that they aren't worked out again. They depend on
 // the shapes inside those parts, so a graph whose shapes are worked out again starts without any.
 //
 // `losses` are kept beside the parts, so that they don't keep equal parts from being stored once.
 pub type Graph {
   pub readonly parts: List<Part> = [],
   pub readonly variables: Map<Text, Range> = Map(),
-  pub readonly kept_tables: Map<Id, Frozen<Directions>> = Map(),
+  pub readonly remembered: Map<Id, Frozen<Directions>> = Map(),
   pub readonly losses: Losses = Map(),
   ids: Map<Key, Id> = Map(),
 }
@@ -257,7 +256,7 @@ fn Graph.absorb(edit self, other: Graph) -> Id fails ConflictingRanges {
     ids.push(@store(Part { ..part, operands: part.operands.map(id => ids[id]) }))
   }
 
-  for id, directions in other.kept_tables { @kept_tables[ids[id]] = directions }
+  for id, directions in other.remembered { @remembered[ids[id]] = directions }
   add_moved(edit @losses, other.losses, id => ids[id])
   ids[other.root()]
 }
@@ -565,118 +564,9 @@ pub fn Graph.substitute(edit self, root: Id, original: Id, replacement: Id) -> I
   changed[root]
 }
 
-// Returns each part's direction in one variable.
-pub fn Graph.directions_in(self, variable: Str) -> List<Direction> {
-  claim result == directions_of(@parts, variable)
-
-  var directions = List<Direction>()
-  for part in @parts { directions.push(part.direction_in(variable, directions)) }
-  directions
-}
-
-// Says that a part's direction depends only on the parts before it.
-pub spec fn directions_of(parts: [Part], variable: Str) -> [Direction] {
-  require parts.size <= Size.max_items()
-
-  claim result.size == parts.size
-
-  last = parts.last() else return []
-  earlier = directions_of(parts[..parts.size - 1], variable)
-  earlier + [direction_from(last, variable, earlier)]
-}
-
-// A part's direction has just the promises that all of its operands pass on, and any that were
-// shown.
-pub spec fn direction_from(part: Part, variable: Str, earlier: [Direction]) -> Direction {
-  shape = part.shape else return :unknown
-  if shape.curvature is :constant { return :constant }
-  if part.operation is :variable(name, _) and name == variable { return :increasing }
-  pushed_by(part.operands, shape.slopes, earlier, part.operands.size)
-    .and_also(part.shown_direction(variable))
-}
-
-pub spec fn pushed_by(
-  operands: [Id],
-  slopes: [Direction],
-  earlier: [Direction],
-  count: Int,
-) -> Direction {
-  require count <= operands.size, count <= slopes.size
-
-  direction_of(
-    every at in 0..count {
-      (earlier.get(operands[at]) else :unknown).through(slopes[at]).is_increasing
-    },
-    every at in 0..count {
-      (earlier.get(operands[at]) else :unknown).through(slopes[at]).is_decreasing
-    },
-  )
-}
-
-pub fn Part.direction_in(self, variable: Str, earlier: [Direction]) -> Direction {
-  claim result == direction_from(self, variable, earlier)
-
-  shape = @shape else return :unknown
-  if shape.curvature is :constant { return :constant }
-  if @operation is :variable(name, _) and name == variable { return :increasing }
-
-  var direction = Direction.constant
-  for at, id in @operands {
-    invariant direction == pushed_by(@operands, shape.slopes, earlier, at)
-
-    direction = direction.shared_with(earlier[id].through(shape.slopes[at]))
-  }
-
-  direction.and_also(@shown_direction(variable))
-}
-
-// Up to this many variables, a pass for each is about as quick as working out tables.
-const most_separate_passes = 4
-
-// Returns the whole formula's direction in every variable, in one pass from the root down.
-pub fn Graph.directions(self) -> Map<Text, Direction> {
-  if not @is_defined() {
-    return Map.of(@variables.keys(), name => (name, Direction.unknown))
-  }
-
-  var directions = Map.of(@variables.keys(), name => (name, Direction.constant))
-  if not @kept_tables.is_empty() {
-    tables = outer_tables(self)
-    for name, direction in tables[@root()] { directions[name] = direction }
-    return directions
-  }
-
-  // How the whole formula moves as each part rises.
-  var influences = List.filled(@parts.size, Direction.constant)
-  influences[@root()] = :increasing
-
-  var shown = Set<Text>()
-  for id, part in reverse @parts {
-    shape = part.shape else panic("every part of a defined formula is defined")
-    if part.finding is some(finding) { shown.extend(finding.directions.keys()) }
-    influence: Direction = if shape.curvature is :constant { :constant } else { influences[id] }
-    if part.operation is :variable(name, _) { directions[name] = influence }
-    for at, operand in part.operands {
-      influences[operand] = influences[operand].shared_with(shape.slopes[at].through(influence))
-    }
-  }
-
-  // An influence is the same for every variable, so it leaves out the shown directions.
-  if shown.size > most_separate_passes {
-    tables = tables_of(self)
-    for name, direction in tables[@root()] { directions[name] = direction }
-  } else {
-    for name in shown {
-      if directions.has(name) { directions[name] = @directions_in(name)[@root()] }
-    }
-  }
-
-  directions
-}
-
-// Keeps what `directions` works out of a defined formula, for those that are built on it.
-pub fn Graph.keep_tables(edit self) {
+// Keeps a part's directions, for the formulas that are built on this one.
+pub fn Graph.remember(edit self, id: Id, take directions: Directions) {
   claim identical(@parts, old @parts) and identical(@variables, old @variables)
 
-  for id, directions in take outer_tables(self) { @kept_tables[id] = Frozen.of(directions) }
+  @remembered[id] = Frozen.of(directions)
 }

@@ -1,4 +1,5 @@
 import ./blame
+import ./directions { all_directions, directions_in }
 import ./goals { Goal }
 import ./ranges { between, nonnegative }
 import ./writing
@@ -36,9 +37,9 @@ test "a shown direction isn't lost by merging the part with its unexamined twin"
   plain = product(-1.0, 1.0)
   rising = plain.with(Finding { directions: Map.of_pairs([("x", Direction.increasing)]) })
   both = combined(:add, [plain.wrapped(:exp).wrapped(:power(0.0)), rising])
-  expect both.directions_in("x")[both.root()] == :increasing
-  expect both.wrapped(:negate).directions()["x"] == :decreasing
-  expect rising.with_range("x", between(0.5, 0.5)).directions()["x"] == :constant
+  expect directions_in(both, "x")[both.root()] == :increasing
+  expect all_directions(both.wrapped(:negate))["x"] == :decreasing
+  expect all_directions(rising.with_range("x", between(0.5, 0.5)))["x"] == :constant
 }
 
 test "a shown range brings what's built on it into its domain" {

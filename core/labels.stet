@@ -11,6 +11,9 @@ pub table Direction | is_increasing: Bool | is_decreasing: Bool {
   unknown           | false               | false
 }
 
+// A direction for each of some variables, by their names.
+pub type Directions = Map<Text, Direction>
+
 // A convex graph never rises above a chord between two of its points, and a concave one never falls
 // below it.
 pub table Curvature | is_convex: Bool | is_concave: Bool {

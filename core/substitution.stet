@@ -2,9 +2,11 @@
 //
 // A part that has the variable is a function of it and of the others. So the rules for a function
 // of some operands apply to it, as long as the replacement stays where the finding was shown.
+import ./directions {
+  all_directions, directions_in, directions_of_shown_parts, remember_directions,
+}
 import ./graphs { ConflictingRanges, Graph, Id, Use }
-import ./influences { Directions, tables_of }
-import ./labels { Curvature, Direction, composed }
+import ./labels { Curvature, Direction, Directions, composed }
 import ./losses { Loss, Losses, Overreach, side_of }
 import ./shapes { Finding, digest_of }
 
@@ -40,13 +42,13 @@ fn carry(
 
   // The rules may know more of a part on just the values that the replacement takes.
   outer = graph.with_range(variable, inner.range)
-  slopes = outer.directions_in(variable)
+  slopes = directions_in(outer, variable)
   has_directions = changed.any(id => graph.parts[id].has_shown_direction())
-  tables = if has_directions { tables_of(outer) } else { Map() }
+  tables = if has_directions { directions_of_shown_parts(outer) } else { Map() }
 
   // The result may be the next replacement, whose directions can then go on from these.
-  if has_directions { replacement.keep_tables() }
-  inner_directions = if has_directions { replacement.directions() } else { Directions() }
+  if has_directions { remember_directions(edit replacement) }
+  inner_directions = if has_directions { all_directions(replacement) } else { Directions() }
   for id in changed {
     part = outer.parts[id]
     finding = part.finding else panic("narrowing keeps each finding")
@@ -71,9 +73,9 @@ fn losses_of(changed: [Id], graph: Graph, cause: Overreach) -> Losses {
   // one of them, they'd call every part constant.
   shared = cause.given?.overlap(cause.declared) else cause.declared
   outer = graph.with_range(cause.variable, if shared.is_point() { cause.declared } else { shared })
-  slopes = outer.directions_in(cause.variable)
+  slopes = directions_in(outer, cause.variable)
   has_directions = changed.any(id => graph.parts[id].has_shown_direction())
-  tables = if has_directions { tables_of(outer) } else { Map() }
+  tables = if has_directions { directions_of_shown_parts(outer) } else { Map() }
 
   var places = Map<Text, Id>()
   for id, part in graph.parts {

@@ -1,6 +1,7 @@
 // Every label of every part is true, if the ranges are, and the findings, and what's stated of exp,
 // log and their kin.
-import ../graphs { Graph, Part, direction_from, directions_of, rests_on }
+import ../directions { direction_from, directions_of }
+import ../graphs { Graph, Part, rests_on }
 import ../labels { Direction }
 import ../shapes { Shape }
 import ./meaning { Place, Trace, bends, is_chord, moves }
