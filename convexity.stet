@@ -13,11 +13,10 @@ import ./core/entropy
 import ./core/examining/counterexamples
 import ./core/examining/verdicts
 import ./core/goals
-import ./core/graphs {
-  Graph, Id, are_joined, is_redeclared, is_written_out, knows_more, ranges_agree,
-}
+import ./core/graphs { Graph, are_joined, is_redeclared, is_written_out, knows_more, ranges_agree }
 import ./core/labels
 import ./core/operations { Operation }
+import ./core/parts { Id }
 import ./core/ranges
 import ./core/spot_check
 import ./core/substitution

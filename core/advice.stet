@@ -2,9 +2,10 @@
 import ./algebra { Draft }
 import ./blame { Blame }
 import ./goals { Goal, curvature_labels }
-import ./graphs { Graph, Id }
+import ./graphs { Graph }
 import ./identities
 import ./operations { Operation }
+import ./parts { Id }
 
 // `whole` is the formula with `replacement` wherever it had `original`.
 pub data Advice { original: Graph, replacement: Graph, whole: Graph, identity: Text }

@@ -2,8 +2,9 @@
 //
 // A weight is a constant part and not a float, since rounding one would change the formula.
 import ./curves
-import ./graphs { Graph, Id }
+import ./graphs { Graph }
 import ./operations { Operation }
+import ./parts { Id }
 
 // As a term this is `weight * base`, and as a factor it's `base ^ weight`.
 pub data Weighted { base: Id, weight: Id }

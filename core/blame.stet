@@ -3,10 +3,11 @@ import ./curves
 import ./declared
 import ./directions { directions_in }
 import ./goals { Goal }
-import ./graphs { Graph, Id, Part, Use }
+import ./graphs { Graph }
 import ./labels { Curvature, Direction, Label }
 import ./loss_notes { Cost }
 import ./needs { Suspects, needed_through }
+import ./parts { Id, Part, Use }
 import ./writing
 
 pub type Cause =

@@ -6,8 +6,9 @@
 // A shown direction is about one variable, so no one influence can pass through its part for all of
 // them. Such a part's directions are worked out first, and stand in for it in the parts around it.
 // A part is constant in any variable that those leave out.
-import ./graphs { Graph, Id, Part, is_later }
+import ./graphs { Graph }
 import ./labels { Direction, Directions, direction_of }
+import ./parts { Id, Part, is_later }
 
 // Returns each part's direction in one variable.
 pub fn directions_in(graph: Graph, variable: Str) -> List<Direction> {

@@ -1,7 +1,8 @@
 // What a caller would like of a formula.
 import ./directions { direction_in, directions_in }
-import ./graphs { Graph, Part }
+import ./graphs { Graph }
 import ./labels { Curvature, Direction, Label }
+import ./parts { Part }
 import ./shapes { Finding }
 
 // A label that a caller would like a formula to have. A Text is a variable's name.

@@ -1,61 +1,13 @@
-// A formula's parts, and the shape of each.
+// Stores a formula's parts.
 //
 // The parts are a flat list in which operands come before what uses them, and equal parts are
 // stored once. So no pass recurses, and none repeats its work on a part that's used many times.
-import ./labels { Curvature, Direction, Directions }
+import ./labels { Directions }
 import ./losses { Losses, add_moved }
-import ./operations { Operand, Operation }
+import ./operations { Operation }
+import ./parts { Id, Part, adds_to, is_excused, rests_on }
 import ./ranges { Range }
-import ./shapes {
-  Finding, Shape, has_finding, is_negation, is_same_finding, is_shape_of, may_be_undefined,
-  shape_of, with_finding,
-}
-
-// A part's position in its graph.
-pub type Id = Size
-
-// Orders a heap so that a part comes out before its operands.
-pub fn is_later(a: Id, b: Id) -> Bool { a > b }
-
-// `shape` is none if the part isn't known to have a value throughout the variables' ranges.
-// `inputs` is what was known of the operands when the shape was worked out, and `ruled` is the
-// shape that the rules gave, before any finding was added.
-pub type Part {
-  pub readonly operation: Operation,
-  pub readonly operands: List<Id>,
-  pub readonly shape: Shape?,
-  pub readonly finding: Frozen<Finding>?,
-  pub readonly inputs: ProofOnly<List<Operand>>,
-  pub readonly ruled: ProofOnly<Shape?>,
-}
-  claim if @ruled is some(shape) {
-    @inputs.size == @operands.size and is_shape_of(shape, @operation, @inputs)
-  }
-  claim has_finding(@shape, @ruled, @finding)
-
-pub fn Part.curvature(self) -> Curvature { @shape?.curvature else :unknown }
-
-pub fn Part.is_variable(self, variable: Str) -> Bool {
-  @operation is :variable(name, _) and name == variable
-}
-
-pub fn Part.shown_direction(self, variable: Str) -> Direction {
-  @finding?.direction(variable) else :unknown
-}
-
-pub fn Part.has_shown_direction(self) -> Bool {
-  @finding is some(finding) and not finding.directions.is_empty()
-}
-
-// A place where a part uses an operand that can affect it.
-pub data Use { operand: Id, slope: Direction }
-
-pub fn Part.uses(self) -> List<Use> {
-  slopes = @shape?.slopes else panic("every part of a defined formula is defined")
-  List
-    .filled_by(slopes.size, at => Use { operand: @operands[at], slope: slopes[at] })
-    .filter(use => use.slope is not :constant)
-}
+import ./shapes { Finding, is_negation, is_same_finding }
 
 // An operation can't be a key, since it may hold floats, so a key only says where to look. Parts
 // that would have the same key are told apart by `serial`.
@@ -82,28 +34,6 @@ pub type Graph {
   claim every id, part in @parts { rests_on(part, @parts, id) }
   // A variable has one range.
   claim every part in @parts { is_declared_in(part.operation, @variables) }
-
-// Says that a part's shape came from the shapes of its operands, which are among the first `count`.
-pub spec fn rests_on(part: Part, parts: [Part], count: Int) -> Bool {
-  part.ruled is none or are_known_as(part.operands, part.inputs, parts, count)
-}
-
-// Says that if a part has no shape, that's because of its operands.
-pub spec fn is_excused(part: Part, parts: [Part], count: Int) -> Bool {
-  part.ruled is not none
-    or (count <= parts.size and any id in part.operands { id < count and parts[id].shape is none })
-    or (are_known_as(part.operands, part.inputs, parts, count)
-      and may_be_undefined(part.operation, part.inputs))
-}
-
-pub spec fn are_known_as(ids: [Id], inputs: [Operand], parts: [Part], count: Int) -> Bool {
-  count <= parts.size and inputs.size == ids.size and every at, id in ids {
-    id < count
-      and parts[id].shape is some(shape)
-      and shape.range == inputs[at].range
-      and shape.curvature == inputs[at].curvature
-  }
-}
 
 spec fn is_declared_in(operation: Operation, variables: Map<Text, Range>) -> Bool {
   :variable(name, range) = operation else return true
@@ -140,7 +70,7 @@ pub fn Graph.wrapped(take self, take operation: Operation) -> Graph {
   var graph = self
 
   // Nothing uses the root yet, so this part is new.
-  part = graph.part_for(operation, [graph.root()])
+  part = Part(graph.parts, operation, [graph.root()])
   graph.append(key_of(part), part)
   graph
 }
@@ -193,7 +123,7 @@ fn Graph.copied_into(self, take empty: Graph, root: Id) -> Graph {
     invariant every from, to in ids { is_copy(graph.parts, to, @parts, from) }
 
     if not is_used[id] { continue }
-    ids[id] = graph.store(Part { ..part, operands: part.operands.map(operand => ids[operand]) })
+    ids[id] = graph.store(part.moved(part.operands.map(operand => ids[operand])))
   }
 
   add_moved(edit graph.losses, @losses, id => ids.get(id))
@@ -202,7 +132,7 @@ fn Graph.copied_into(self, take empty: Graph, root: Id) -> Graph {
 
 // Returns the id of this operation on these operands, and adds that part if it's new.
 pub fn Graph.add(edit self, take operation: Operation, take operands: List<Id>) -> Id {
-  @store(@part_for(operation, operands))
+  @store(Part(@parts, operation, operands))
 }
 
 fn Graph.store(edit self, take part: Part) -> Id {
@@ -253,58 +183,12 @@ fn Graph.absorb(edit self, other: Graph) -> Id fails ConflictingRanges {
   for part in other.parts {
     invariant every from, to in ids { is_copy(@parts, to, other.parts, from) }
 
-    ids.push(@store(Part { ..part, operands: part.operands.map(id => ids[id]) }))
+    ids.push(@store(part.moved(part.operands.map(id => ids[id]))))
   }
 
   for id, directions in other.remembered { @remembered[ids[id]] = directions }
   add_moved(edit @losses, other.losses, id => ids[id])
   ids[other.root()]
-}
-
-// Works out a new part, without adding it.
-fn Graph.part_for(
-  self,
-  take operation: Operation,
-  take operands: List<Id>,
-  take finding: Frozen<Finding>? = none,
-) -> Part {
-  claim identical(result.operation, old operation) and result.operands == old operands
-  claim identical(result.finding, old finding)
-  claim rests_on(result, @parts, @parts.size) and is_excused(result, @parts, @parts.size)
-  claim if old operation is :negate and old operands.size == 1 and (old operands)[0] < @parts.size {
-    is_negation(result.ruled, @parts[(old operands)[0]].shape)
-  }
-
-  inputs = @inputs_at(operands) else return Part {
-    operation,
-    operands,
-    shape: none,
-    finding,
-    inputs: proof_only([]),
-    ruled: proof_only(none),
-  }
-
-  by_rules = shape_of(operation, inputs)
-  ruled: ProofOnly<Shape?> = proof_only(by_rules)
-  shape = with_finding(by_rules, finding)
-  Part { operation, operands, shape, finding, inputs: proof_only(inputs), ruled }
-}
-
-// Returns none if any of these parts may be undefined.
-fn Graph.inputs_at(self, ids: [Id]) -> List<Operand>? {
-  claim if result is some(inputs) {
-    are_known_as(ids, inputs, @parts, @parts.size)
-  } else {
-    any id in ids { id < @parts.size and @parts[id].shape is none }
-  }
-
-  var inputs = List<Operand>()
-  for id in ids {
-    shape = try @parts[id].shape
-    inputs.push(Operand { range: shape.range, curvature: shape.curvature })
-  }
-
-  inputs
 }
 
 // Says that two graphs have the same parts and variables, and no variable is wider in the first.
@@ -353,7 +237,7 @@ pub fn Graph.with_range(self, variable: Str, range: Range) -> Graph {
 
     is_changed = part.is_variable(variable)
     operation: Operation = if is_changed { :variable(variable, range) } else { part.operation }
-    graph.parts.push(graph.part_for(operation, part.operands, part.finding))
+    graph.parts.push(Part(graph.parts, operation, part.operands, part.finding))
   }
 
   // Every part keeps its place and its key.
@@ -478,7 +362,7 @@ pub fn Graph.with_replacement(
       ids.push(inner)
     } else {
       operands = part.operands.map(operand => ids[operand])
-      ids.push(graph.store(graph.part_for(part.operation, operands, findings[id])))
+      ids.push(graph.store(Part(graph.parts, part.operation, operands, findings[id])))
     }
   }
 
@@ -498,7 +382,7 @@ pub fn Graph.revised(self, learn: fn(Graph) -> Finding?) -> Graph {
   for part in @parts {
     invariant identical(graph.variables, @variables)
 
-    graph.parts.push(graph.part_for(part.operation, part.operands, part.finding))
+    graph.parts.push(Part(graph.parts, part.operation, part.operands, part.finding))
     if learn(graph) is some(finding) { graph.record(finding) }
   }
 
@@ -515,22 +399,6 @@ pub spec fn knows_more(after: Graph, before: Graph) -> Bool {
     and adds_to(after.parts[size - 1], before.parts[size - 1])
 }
 
-spec fn adds_to(after: Part, before: Part) -> Bool {
-  identical(after.operation, before.operation)
-    and after.operands == before.operands
-    and (every name: Text {
-      after.shown_direction(name).implies(before.shown_direction(name))
-    })
-    and if before.shape is some(old_shape) {
-      after.shape is some(shape)
-        and shape.range.is_within(old_shape.range)
-        and shape.curvature.implies(old_shape.curvature)
-        and shape.slopes == old_shape.slopes
-    } else {
-      after.shape is none
-    }
-}
-
 // Adds to what's known of the root.
 pub fn Graph.record(edit self, finding: Finding) {
   claim knows_more(self, old self)
@@ -539,24 +407,13 @@ pub fn Graph.record(edit self, finding: Finding) {
   @parts.push(root.knowing(finding))
 }
 
-// A range that misses the part's own could only come of a false declared fact, and is ignored.
-fn Part.knowing(self, more: Finding) -> Part {
-  claim adds_to(result, self)
-  claim identical(result.inputs, @inputs) and identical(result.ruled, @ruled)
-
-  shape = with_finding(@shape, Frozen.of(more)) else return self
-  directions = (@finding?.value else Finding {}).directions_with(more)
-  finding = Finding { range: shape.range, curvature: shape.curvature, directions }
-  Part { ..self, shape, finding: Frozen.of(finding) }
-}
-
 // Adds a version of `root` that has `replacement` wherever it had `original`, and returns its id.
 pub fn Graph.substitute(edit self, root: Id, original: Id, replacement: Id) -> Id {
   var changed = Map.of_pairs([(original, replacement)])
   for id in original + 1..=root {
     if not @parts[id].operands.any(operand => changed.has(operand)) { continue }
     operands = @parts[id].operands.map(operand => changed.get(operand) else operand)
-    changed[id] = @store(@part_for(@parts[id].operation, operands, @parts[id].finding))
+    changed[id] = @store(Part(@parts, @parts[id].operation, operands, @parts[id].finding))
   }
 
   moved = @losses.filter((id, _) => changed.has(id))

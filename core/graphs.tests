@@ -1,6 +1,7 @@
 import ./blame
 import ./directions { all_directions, directions_in }
 import ./goals { Goal }
+import ./labels { Curvature, Direction }
 import ./ranges { between, nonnegative }
 import ./writing
 

@@ -4,7 +4,7 @@
 // log(a) + log(b) for log(a * b), so a caller has to drop a form that isn't known to be defined.
 import ./algebra { Draft, Weighted }
 import ./entropy
-import ./graphs { Id }
+import ./parts { Id }
 
 pub data Form { id: Id, identity: Text }
 

@@ -1,9 +1,10 @@
 // Finds the losses that keep a formula from a goal, and words them for an explanation.
 import ./goals { Target }
-import ./graphs { Graph, Id }
+import ./graphs { Graph }
 import ./labels { Label, sides }
 import ./losses { Loss, Overreach }
 import ./needs { Suspects, lacking_labels }
+import ./parts { Id }
 
 // Says whether a part would be on this side now, if the replacement had stayed in range.
 fn would_have(side: Label, loss: Loss, target: Target, held: [Label]) -> Bool {

@@ -1,8 +1,8 @@
 // What a replacement's range has cost a formula.
 //
 // A loss only ever adds to an explanation. No label rests on one.
-import ./graphs { Id, Use }
 import ./labels { Curvature }
+import ./parts { Id, Use }
 import ./ranges { Range, anything, nonnegative, positive }
 
 // A replacement wasn't within its variable's range. `given` is none if it had no range.

@@ -1,6 +1,7 @@
 // Works out which labels a target needs of a formula's parts.
-import ./graphs { Graph, Id, Use }
+import ./graphs { Graph }
 import ./labels { Direction, Label }
+import ./parts { Id, Use }
 
 // The label that an operand needs, to pass `needed` on through this slope.
 pub fn needed_through(slope: Direction, needed: Label) -> Label {

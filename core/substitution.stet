@@ -5,9 +5,10 @@
 import ./directions {
   all_directions, directions_in, directions_of_shown_parts, remember_directions,
 }
-import ./graphs { ConflictingRanges, Graph, Id, Use }
+import ./graphs { ConflictingRanges, Graph }
 import ./labels { Curvature, Direction, Directions, composed }
 import ./losses { Loss, Losses, Overreach, side_of }
+import ./parts { Id, Use }
 import ./shapes { Finding, digest_of }
 
 pub fn substituted(graph: Graph, variable: Str, take replacement: Graph) -> Graph

@@ -1,5 +1,6 @@
 // Writes a formula in the usual notation, with only the parentheses that its structure needs.
-import ./graphs { Graph, Id, Part }
+import ./graphs { Graph }
+import ./parts { Id, Part }
 
 // From the loosest to the tightest.
 type Binding = sum | product | prefix | power | atom

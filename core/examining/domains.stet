@@ -1,5 +1,6 @@
 // Shows where operands' values lie: in their operations' domains, or on one side of zero.
-import ../graphs { Graph, Id, Part }
+import ../graphs { Graph }
+import ../parts { Id, Part }
 import ../ranges { Range, nonnegative, positive }
 import ../shapes { Finding }
 import ./boxes { Outcome }

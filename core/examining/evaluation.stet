@@ -1,8 +1,9 @@
 // Works out what's certain of a formula's exact value at a point.
 import ../curves { is_whole }
 import ../declared { Definition }
-import ../graphs { Graph, Id }
+import ../graphs { Graph }
 import ../operations { Operand, Operation }
+import ../parts { Id }
 import ../ranges { Range, anything, nonnegative, positive }
 import ./effort { Effort, OutOfEffort }
 import ./reals { Real, real_of, real_within }

@@ -1,5 +1,6 @@
 // Shows that a part's values are within a range that's narrower than the rules give it.
-import ../graphs { Graph, Id }
+import ../graphs { Graph }
+import ../parts { Id }
 import ../ranges { Range, spanning }
 import ../rounding { infinity }
 import ./effort { Effort, OutOfEffort }

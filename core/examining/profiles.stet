@@ -1,7 +1,8 @@
 // Bounds the value, the slope or the bend of a sum of terms in one variable, by splitting the
 // variable's range until the bound on each piece is good enough.
-import ../graphs { Graph, Id }
+import ../graphs { Graph }
 import ../operations { Operation }
+import ../parts { Id }
 import ../ranges { Range, anything, spanning }
 import ../rounding { infinity }
 import ./effort { Effort, OutOfEffort }

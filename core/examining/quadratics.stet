@@ -1,5 +1,6 @@
 // Multiplies out terms of degree two or less.
-import ../graphs { Graph, Id }
+import ../graphs { Graph }
+import ../parts { Id }
 import ./effort { Effort, OutOfEffort }
 import ./reals { Real, real_of }
 import ./semidefinite { Form }

@@ -2,7 +2,7 @@
 //
 // Elimination in floats settles most forms quickly. A borderline one is eliminated in integers.
 import big { Integer, Nat }
-import ../graphs { Id }
+import ../parts { Id }
 import ../rounding
 import ./effort { Effort, OutOfEffort }
 import ./ratios { Ratio, divided_exactly, ratio_of }

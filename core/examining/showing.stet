@@ -3,9 +3,10 @@
 // A first pass goes from the whole formula down, and examines each part that lacks a label that's
 // needed of it. A second goes back up, and lets the rules build on what was shown.
 import ../goals { Target }
-import ../graphs { Graph, Id, Use, knows_more }
+import ../graphs { Graph, knows_more }
 import ../labels { Direction, Label, sides }
 import ../needs { Suspects, lacking_labels, needed_through }
+import ../parts { Id, Use }
 import ./effort { Effort }
 import ./reals { real_of }
 import ./search { Lead }

@@ -2,7 +2,8 @@
 //
 // Each question is about one side only, such as whether the sum is convex. To ask about the other
 // side, a caller negates the weights.
-import ../graphs { Graph, Id }
+import ../graphs { Graph }
+import ../parts { Id }
 import ../ranges { Range }
 import ../rounding { infinity }
 import ./effort { Effort, OutOfEffort }

@@ -1,7 +1,8 @@
 // Tells what kind of formula each part is, and takes a part apart into weighted terms.
 import ../entropy
-import ../graphs { Graph, Id, Part, is_later }
+import ../graphs { Graph }
 import ../operations { Operation }
+import ../parts { Id, Part, is_later }
 import ../ranges { Range }
 import ./effort { Effort, OutOfEffort }
 import ./evaluation { applied_to_constants, cost_of }

@@ -1,8 +1,9 @@
 // Narrowing a variable takes no label from any part, and widens no range.
-import ../graphs { Graph, Part, are_known_as, is_excused, is_narrowing, is_same_part, rests_on }
-import ../labels { Direction }
 import ../declared { JointFact, are_within, stated_curvature, stated_slope }
+import ../graphs { Graph, is_narrowing, is_same_part }
+import ../labels { Direction }
 import ../operations { Behavior, Operand, Operation }
+import ../parts { Part, are_known_as, is_excused, rests_on }
 import ../ranges { Range }
 import ../shapes { Shape, behavior_of, gives, has_behavior, is_shape_of }
 import ./extremes { Extreme, best, is_extreme, is_led_by, worst }

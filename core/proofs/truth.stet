@@ -1,8 +1,9 @@
 // Every label of every part is true, if the ranges are, and the findings, and what's stated of exp,
 // log and their kin.
 import ../directions { direction_from, directions_of }
-import ../graphs { Graph, Part, rests_on }
+import ../graphs { Graph }
 import ../labels { Direction }
+import ../parts { Part, rests_on }
 import ../shapes { Shape }
 import ./meaning { Place, Trace, bends, is_chord, moves }
 import ./own_facts { has_own_facts, is_arithmetic, is_computed, is_level, arithmetic_has_its_facts }
