@@ -21,7 +21,7 @@ pub fn advice_for(graph: Graph, goal: Goal, found: Blame) -> List<Advice> {
   for place in places_to_rewrite(graph, goal, found.path) {
     for form in identities.forms_of(edit draft, place) {
       if draft.graph.parts[form.id].shape is none { continue }
-      whole = draft.graph.substitute(root, place, form.id)
+      whole = draft.graph.add_rewritten(root, place, form.id)
       if candidates.any(candidate => candidate.whole == whole) { continue }
       candidates.push(Candidate {
         original: place,

@@ -60,7 +60,7 @@ test "a part keeps its finding when a piece of it is rewritten" {
   var graph = product(-1.0, 1.0).wrapped(:exp).with(convex)
   root = graph.root()
   swapped = graph.add(:multiply, graph.parts[root - 1].operands.reversed())
-  expect graph.rerooted(graph.substitute(root, root - 1, swapped)).curvature() == :convex
+  expect graph.rerooted(graph.add_rewritten(root, root - 1, swapped)).curvature() == :convex
 }
 
 test "nothing inside a shown part is blamed for the label that it has" {
