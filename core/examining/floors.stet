@@ -75,7 +75,7 @@ fn by_variable(
       profile_of(graph, survey, variable, groups[variable], spanning(0.0, 0.0), edit effort)
     is_last = position == groups.size - 1 and aim is :within(_)
     if is_last { profile.add(total) }
-    found = profile.floor(0, if is_last { aim } else { :tight }, edit effort)
+    found = profile.floor(:value, if is_last { aim } else { :tight }, edit effort)
     worst[graph.parts[variable].operation.symbol()] = found.at
     total = if is_last { found.bound } else { total.plus(found.bound) }
   }

@@ -167,25 +167,34 @@ fn Profile.ends_of(self, piece: Piece) -> List<End> {
 
 fn Profile.is_outer(self, x: F64) -> Bool { x == @domain.low or x == @domain.high }
 
-// Returns coefficient k of the whole sum.
-fn last_coefficient(all: [Series?], k: Int) -> Range? {
-  coefficient(try all[all.size - 1], k).plain()
+// What a profile can bound. Each is read from coefficient k of a series, so a `bend` is half of the
+// second derivative, as the coefficient of a square is.
+pub table Measure | k: Int {
+  value           | 0
+  slope           | 1
+  bend            | 2
 }
 
-// `within` asks only that a coefficient stay in a range, which has no upper end. `tight` asks for
+// Returns a measure of the whole sum, from each step's series.
+fn measured(all: [Series?], measure: Measure) -> Range? {
+  coefficient(try all[all.size - 1], measure.k).plain()
+}
+
+// `within` asks only that a measure stay in a range, which has no upper end. `tight` asks for
 // the best lower bound.
 pub type Aim = within(Range) | tight
 
-// `bound` holds the coefficient throughout the domain. `lowest` is its least value that was seen,
+// `bound` holds the measure throughout the domain. `lowest` is its least value that was seen,
 // at the point `at`.
 pub data Floor { bound: Range, at: F64, lowest: Range }
 
 // Once there can be no bound, this many more pieces are searched for a point that's surely too low.
 const pieces_after_doubt = 200
 
-// Bounds coefficient k from below. That's the value, the slope or half of the bend. There's only a
-// bound if the sum is smooth all the way between the domain's ends, so no corner is missed.
-pub fn Profile.floor(self, k: Int, aim: Aim, edit effort: Effort) -> Floor fails OutOfEffort {
+// Bounds a measure from below. There's only a bound if the sum is smooth all the way between the
+// domain's ends, so no corner is missed.
+pub fn Profile.floor(self, measure: Measure, aim: Aim, edit effort: Effort) -> Floor
+    fails OutOfEffort {
   var floor = Floor { bound: anything, at: points.inside(@domain), lowest: anything }
   var pieces = Heap<Piece>(), bound: Range? = none, done = 0, limit = Int.max_value()
   at_ends = [@series_at(@domain.low, edit effort), @series_at(@domain.high, edit effort)]
@@ -200,7 +209,7 @@ pub fn Profile.floor(self, k: Int, aim: Aim, edit effort: Effort) -> Floor fails
     ends = @ends_of(piece)
     for end in ends {
       if not @domain.has(end.at) { continue }
-      smooth = last_coefficient(end.series.value, k)
+      smooth = measured(end.series.value, measure)
       if smooth is none and @is_outer(end.at) { continue }
       here = smooth else anything
       if here.high < floor.lowest.high { floor = Floor { ..floor, at: end.at, lowest: here } }
@@ -208,7 +217,7 @@ pub fn Profile.floor(self, k: Int, aim: Aim, edit effort: Effort) -> Floor fails
       if not here.is_within(wanted(aim, floor)) { limit = min(limit, done + pieces_after_doubt) }
     }
 
-    var found = last_coefficient(@series_over(piece.range, ends, edit effort), k) else anything
+    var found = measured(@series_over(piece.range, ends, edit effort), measure) else anything
 
     // The series leave out the origin, where the value may be the zero that it tends to.
     if ends.any(end => end.is_origin and @domain.has(end.at)) {

@@ -9,7 +9,7 @@ import ../rounding { infinity }
 import ./effort { Effort, OutOfEffort }
 import ./evaluation { Point }
 import ./points
-import ./profiles { Aim, Floor, profile_of }
+import ./profiles { Aim, Floor, Measure, profile_of }
 import ./quadratics { Quadratic, independent_forms }
 import ./reals { Real, factor_for_floats, real_of, real_within }
 import ./search { Lead }
@@ -75,17 +75,17 @@ fn Sum.floor(
   variable: Id,
   curve: Curve,
   square: Real,
-  k: Int,
+  measure: Measure,
   aim: Aim,
   edit effort: Effort,
 ) -> Floor fails OutOfEffort {
   without = profile_of(@graph, @survey, variable, curve.lacking, square.range(), edit effort)
-    .floor(k, aim, edit effort)
+    .floor(measure, aim, edit effort)
   is_enough = aim is :within(wanted) and without.bound.is_within(wanted)
   if is_enough or curve.lacking.size == curve.all.size { return without }
 
   whole = profile_of(@graph, @survey, variable, curve.all, square.range(), edit effort)
-    .floor(k, aim, edit effort)
+    .floor(measure, aim, edit effort)
   Floor { ..whole, bound: ranges.spanning(max(whole.bound.low, without.bound.low), infinity) }
 }
 
@@ -93,13 +93,25 @@ fn Sum.floor(
 //
 // A profile rounds each weight by itself, which would spoil a curve that only just gets there. So
 // a factor that they share, such as a price, is taken out first.
-fn Sum.shortfall(self, variable: Id, square: Real, k: Int, least: Real, edit effort: Effort) -> F64?
-    fails OutOfEffort {
+fn Sum.shortfall(
+  self,
+  variable: Id,
+  square: Real,
+  measure: Measure,
+  least: Real,
+  edit effort: Effort,
+) -> F64? fails OutOfEffort {
   curve = @curves[variable]
   factor = factor_for_floats(curve.all.map(term => term.weight) + [square, least], edit effort)
   wanted = ranges.spanning(least.times(factor).range().high, infinity)
-  floor =
-    @floor(variable, curve.times(factor), square.times(factor), k, :within(wanted), edit effort)
+  floor = @floor(
+    variable,
+    curve.times(factor),
+    square.times(factor),
+    measure,
+    :within(wanted),
+    edit effort,
+  )
   if floor.bound.is_within(wanted) { none } else { floor.at }
 }
 
@@ -140,7 +152,7 @@ fn Sum.bend_fault(self, block: Form, edit effort: Effort) -> Lead? fails OutOfEf
 
   // A variable that's in no product only has to bend the right way, and it doesn't matter how much.
   if block.size == 1 and curved is [variable] {
-    at = try @shortfall(variable, @square(variable), 2, real_of(0.0), edit effort)
+    at = try @shortfall(variable, @square(variable), :bend, real_of(0.0), edit effort)
     return Lead { center: Map.of_pairs([(@name(variable), at)]), step: @along(variable) }
   }
 
@@ -151,7 +163,7 @@ fn Sum.bend_fault(self, block: Form, edit effort: Effort) -> Lead? fails OutOfEf
 }
 
 fn Sum.least_bend(self, variable: Id, edit effort: Effort) -> Floor fails OutOfEffort {
-  @floor(variable, @curves[variable], real_of(0.0), 2, :tight, edit effort)
+  @floor(variable, @curves[variable], real_of(0.0), :bend, :tight, edit effort)
 }
 
 // Leaves in `floors` the least bends that it worked out. It stops at one that has no bound.
@@ -213,7 +225,7 @@ fn Sum.bends_enough(
       and bends.all((_, bend) => bend.is_finite())
       and downhill(with_bends(block, bends, edit effort), edit effort) is none
       and unshown.all(
-        (id, bend) => @shortfall(id, real_of(0.0), 2, real_of(bend), edit effort) is none
+        (id, bend) => @shortfall(id, real_of(0.0), :bend, real_of(bend), edit effort) is none
       )
   })
 }
@@ -260,7 +272,7 @@ fn Sum.slope_fault(self, variable: Id, edit effort: Effort) -> Lead? fails OutOf
   line[variable] = own
   var lead = Lead { center: @corner_below_zero(base, line, edit effort), step: @along(variable) }
   if @curves.has(variable) and from_others.range().low.is_finite() {
-    at = try @shortfall(variable, @square(variable), 1, from_others.negated(), edit effort)
+    at = try @shortfall(variable, @square(variable), :slope, from_others.negated(), edit effort)
     lead.center[@name(variable)] = at
   }
 
