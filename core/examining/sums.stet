@@ -156,35 +156,48 @@ fn Sum.bend_fault(self, block: Form, edit effort: Effort) -> Lead? fails OutOfEf
     return Lead { center: Map.of_pairs([(@name(variable), at)]), step: @along(variable) }
   }
 
-  var floors = Map<Id, Floor>()
-  lead = try @fault_at_least_bends(block, curved, edit floors, edit effort)
-  is_convex = @bends_enough(block, curved, floors, edit effort) catch _ { false }
+  var floors = Floors()
+  for variable in curved {
+    floors[variable] = @least_bend(variable, edit effort) catch out_of_effort {
+      // A fault that's been found already is still worth a look.
+      lead = @unbounded_bend(floors) else fail out_of_effort
+      return lead
+    }
+  }
+
+  lead = try (@unbounded_bend(floors) else @fault_at_least_bends(block, floors, edit effort))
+  is_convex = @bends_enough(block, floors, edit effort) catch _ { false }
   if is_convex { none } else { lead }
 }
+
+// The least bend of each curve, by its variable.
+type Floors = Map<Id, Floor>
 
 fn Sum.least_bend(self, variable: Id, edit effort: Effort) -> Floor fails OutOfEffort {
   @floor(variable, @curves[variable], real_of(0.0), :bend, :tight, edit effort)
 }
 
-// Leaves in `floors` the least bends that it worked out. It stops at one that has no bound.
-fn Sum.fault_at_least_bends(
-  self,
-  block: Form,
-  curved: [Id],
-  edit floors: Map<Id, Floor>,
-  edit effort: Effort,
-) -> Lead? fails OutOfEffort {
-  var center = Point(), bends = Map<Id, F64>()
-  for variable in curved {
-    floor = @least_bend(variable, edit effort)
-    floors[variable] = floor
-    center[@name(variable)] = floor.at
-    if not floor.bound.low.is_finite() { return Lead { center, step: @along(variable) } }
-    bends[variable] = floor.bound.low
-  }
+// Finds the first curve whose bend has no bound. The curves before it are put where they bend
+// least.
+fn Sum.unbounded_bend(self, floors: Floors) -> Lead? {
+  variables = floors.keys()
+  at = try variables.find_where(id => not floors[id].bound.low.is_finite())
+  Lead { center: @least_bent_point(variables[..=at], floors), step: @along(variables[at]) }
+}
 
+// Finds a way in which the quadratic may bend down, even with each curve's least bend added to it.
+fn Sum.fault_at_least_bends(self, block: Form, floors: Floors, edit effort: Effort) -> Lead?
+    fails OutOfEffort {
+  bends = Map.of(floors.keys(), id => (id, floors[id].bound.low))
   direction = try downhill(with_bends(block, bends, edit effort), edit effort)
-  Lead { center, step: Map.of(direction.keys(), id => (@name(id), direction[id])) }
+  Lead {
+    center: @least_bent_point(floors.keys(), floors),
+    step: Map.of(direction.keys(), id => (@name(id), direction[id])),
+  }
+}
+
+fn Sum.least_bent_point(self, variables: [Id], floors: Floors) -> Point {
+  Map.of(variables, id => (@name(id), floors[id].at))
 }
 
 fn with_bends(block: Form, bends: Map<Id, F64>, edit effort: Effort) -> Form fails OutOfEffort {
@@ -197,6 +210,9 @@ fn with_bends(block: Form, bends: Map<Id, F64>, edit effort: Effort) -> Form fai
 // bend that's been seen in its variable, and `zero` asks only that the curve be convex.
 type Demand = all_but(F64) | zero
 
+// Any of these will do, so their order only decides how much effort is spent. The less bend that
+// one lets go of, the more finely a range has to be split, so the easiest come first. `zero` goes
+// ahead of the two that are nearly as hard to show as the least bend itself.
 const demands: List<Demand> = [
   :all_but(0.5),
   :all_but(0.05),
@@ -208,18 +224,10 @@ const demands: List<Demand> = [
 
 // A least bend may be lost in rounding, as that of log(1 + exp(x)) is. So this looks for smaller
 // bends that are enough for the quadratic, and are easier to show.
-fn Sum.bends_enough(
-  self,
-  block: Form,
-  curved: [Id],
-  take known: Map<Id, Floor>,
-  edit effort: Effort,
-) -> Bool fails OutOfEffort {
-  var floors = known
-  for variable in curved[floors.size..] { floors[variable] = @least_bend(variable, edit effort) }
-
+fn Sum.bends_enough(self, block: Form, floors: Floors, edit effort: Effort) -> Bool
+    fails OutOfEffort {
   demands.any(demand => {
-    bends = Map.of(curved, id => (id, demand.bend(floors[id], @square(id))))
+    bends = Map.of(floors.keys(), id => (id, demand.bend(floors[id], @square(id))))
     unshown = bends.filter((id, bend) => bend > floors[id].bound.low)
     not unshown.is_empty()
       and bends.all((_, bend) => bend.is_finite())
