@@ -3,7 +3,7 @@
 import ../graphs { Graph }
 import ../ranges { Range }
 import ./effort { Effort, OutOfEffort }
-import ./evaluation { Point, is_surely_outside, outcome_at }
+import ./evaluation { Evaluator, Point, is_surely_outside }
 import ./points
 
 // `inside` holds all of the operand's values.
@@ -21,7 +21,7 @@ pub fn searched(operand: Graph, allowed: [Range], hints: [Point], edit effort: E
     fails OutOfEffort {
   for hint in hints {
     point = center_of(operand, hint)
-    if outcome_at(operand, point, edit effort) is :value(value)
+    if Evaluator { graph: operand }.outcome_at(point, edit effort) is :value(value)
         and is_surely_outside(value, allowed) {
       return :outside(point)
     }
@@ -51,7 +51,7 @@ pub fn searched(operand: Graph, allowed: [Range], hints: [Point], edit effort: E
 
       point = center_of(narrow, Map())
       var distance = 0.0
-      if outcome_at(narrow, point, edit effort) is :value(value) {
+      if Evaluator { graph: narrow }.outcome_at(point, edit effort) is :value(value) {
         if is_surely_outside(value, allowed) { return :outside(point) }
         distance = value.range().abs().high
       }

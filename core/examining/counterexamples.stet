@@ -4,7 +4,7 @@ import ../graphs { Graph }
 import ../values
 import ../writing
 import ./effort { Effort, OutOfEffort }
-import ./evaluation { Point, outcome_at }
+import ./evaluation { Evaluator, Point }
 import ./reals { Real, real_of }
 
 // A point, and the formula's value there, rounded to a float.
@@ -73,21 +73,20 @@ pub fn is_in_ranges(point: Point, graph: Graph) -> Bool {
 pub fn hole_at(graph: Graph, point: Point, edit effort: Effort) -> Counterexample?
     fails OutOfEffort {
   if not is_in_ranges(point, graph) { return none }
-  :undefined(id) = outcome_at(graph, point, edit effort) else return none
+  :undefined(id) = Evaluator { graph }.outcome_at(point, edit effort) else return none
   :hole(Hole { point, part: writing.quoted(graph, id) })
 }
 
 // Returns a counterexample if the formula's exact values break the target between these points.
 pub fn broken_between(
-  graph: Graph,
+  evaluator: Evaluator,
   target: Target,
   start: Point,
   end: Point,
   edit effort: Effort,
-  has_exact_constants: Bool = false,
 ) -> Counterexample? fails OutOfEffort {
-  (first, at_start) = try sampled(graph, start, has_exact_constants, edit effort)
-  (last, at_end) = try sampled(graph, end, has_exact_constants, edit effort)
+  (first, at_start) = try sampled(evaluator, start, edit effort)
+  (last, at_end) = try sampled(evaluator, end, edit effort)
   match target {
     :direction(variable, needed) => {
       is_step = start.all((name, value) => {
@@ -103,8 +102,7 @@ pub fn broken_between(
       if is_step { :step(Step { variable, before: first, after: last, change }) } else { none }
     }
     :curvature(needed) => {
-      (middle, at_middle) =
-        try sampled(graph, try midpoint(start, end), has_exact_constants, edit effort)
+      (middle, at_middle) = try sampled(evaluator, try midpoint(start, end), edit effort)
       exact = excess_of(at_start, at_end, at_middle)
       excess =
         try breach(exact, rounded_excess(first, last, middle), needed.is_concave, needed.is_convex)
@@ -127,14 +125,11 @@ fn midpoint(start: Point, end: Point) -> Point? {
 }
 
 // Returns none unless the formula surely has a value there, and a float can hold it.
-fn sampled(
-  graph: Graph,
-  point: Point,
-  has_exact_constants: Bool,
-  edit effort: Effort,
-) -> (Sample, Real)? fails OutOfEffort {
+fn sampled(evaluator: Evaluator, point: Point, edit effort: Effort) -> (Sample, Real)?
+    fails OutOfEffort {
+  graph = evaluator.graph
   if not is_in_ranges(point, graph) { return none }
-  :value(real) = outcome_at(graph, point, edit effort, has_exact_constants) else return none
+  :value(real) = evaluator.outcome_at(point, edit effort) else return none
   value = match real {
     :exact(ratio) => try ratio.nearest()
     :within(range) =>

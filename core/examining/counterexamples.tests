@@ -8,7 +8,7 @@ fn at(x: F64, y: F64 = 0.0) -> Point { Map.of_pairs([("x", x), ("y", y)]) }
 
 fn broken(graph: Graph, target: Target, start: Point, end: Point) -> Counterexample? {
   var effort = Effort { left: 1_000_000 }
-  broken_between(graph, target, start, end, edit effort)
+  broken_between(Evaluator { graph }, target, start, end, edit effort)
 }
 
 fn hole(graph: Graph, point: Point) -> Text? {

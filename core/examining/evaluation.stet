@@ -6,22 +6,24 @@ import ../operations { Operand, Operation }
 import ../parts { Id }
 import ../ranges { Range, anything, nonnegative, positive }
 import ./effort { Effort, OutOfEffort }
-import ./reals { Real, real_of, real_within }
+import ./reals { Real, few_factors, real_of, real_within }
 
 pub type Point = Map<Text, F64>
 
 // `undefined` has a part that surely has no value. `unsure` means that some part may have none.
 pub type Outcome = value(Real) | undefined(Id) | unsure
 
-// `has_exact_constants` makes the constants as exact as they are in a quadratic, which can be slow.
-pub fn outcome_at(
-  graph: Graph,
-  point: Point,
-  edit effort: Effort,
-  has_exact_constants: Bool = false,
-) -> Outcome fails OutOfEffort {
+// Which whole powers are multiplied out: just the `short` ones, which have a few factors, or those
+// of `any_length` that stay exact, which can be slow. The rest are bounded by the rules.
+pub type Powers = short | any_length
+
+// `constant_powers` is for the parts that are constant. With `any_length`, they're as exact as they
+// are in a quadratic.
+pub data Evaluator { graph: read Graph, constant_powers: Powers = :short }
+
+pub fn Evaluator.outcome_at(self, point: Point, edit effort: Effort) -> Outcome fails OutOfEffort {
   var values = List<Real?>()
-  for id, part in graph.parts {
+  for id, part in @graph.parts {
     operands = part.operands.filter_map(operand => values[operand])
     effort.spend(cost_of(part.operation, operands))
     if part.operation is :variable(name, _) {
@@ -33,17 +35,12 @@ pub fn outcome_at(
         if is_surely_outside(operand, accepted(part.operation, at)) { return :undefined(id) }
       }
 
-      values.push(
-        if has_exact_constants and part.curvature() is :constant {
-          applied_to_constants(part.operation, operands)
-        } else {
-          applied(part.operation, operands)
-        }
-      )
+      powers: Powers = if part.curvature() is :constant { @constant_powers } else { :short }
+      values.push(applied(part.operation, operands, powers))
     }
   }
 
-  :value(values[graph.root()] else return :unsure)
+  :value(values[@graph.root()] else return :unsure)
 }
 
 // An operation accepts an operand that's in any one of these ranges.
@@ -68,7 +65,7 @@ pub fn is_surely_outside(value: Real, ranges: [Range]) -> Bool {
 pub fn cost_of(operation: Operation, operands: [Real]) -> Int {
   repeats = match operation {
     :negate | :add | :subtract | :multiply | :divide | :abs | :maximum | :minimum => 1
-    :power(exponent) => exponent.abs().to_int(1, most_factors) else 10
+    :power(exponent) => exponent.abs().to_int(1, few_factors) else 10
     :declared(_) => 40
     else => 10
   }
@@ -77,9 +74,9 @@ pub fn cost_of(operation: Operation, operands: [Real]) -> Int {
 }
 
 // Returns none if the operands may be outside the operation's domain.
-pub fn applied(operation: Operation, operands: [Real]) -> Real? {
+pub fn applied(operation: Operation, operands: [Real], powers: Powers) -> Real? {
   if operands.all(operand => operand is :exact(_))
-      and by_arithmetic(operation, operands) is some(value) {
+      and by_arithmetic(operation, operands, powers) is some(value) {
     return value
   }
 
@@ -89,19 +86,7 @@ pub fn applied(operation: Operation, operands: [Real]) -> Real? {
   real_within(behavior.range)
 }
 
-// The same, but a whole power is multiplied out for as long as a product of its factors would be.
-pub fn applied_to_constants(operation: Operation, operands: [Real]) -> Real? {
-  if operation is :power(exponent) and operands[0].exact_power(exponent) is some(power) {
-    return power
-  }
-
-  applied(operation, operands)
-}
-
-// Up to this exponent, a whole power is multiplied out.
-const most_factors = 64
-
-fn by_arithmetic(operation: Operation, operands: [Real]) -> Real? {
+fn by_arithmetic(operation: Operation, operands: [Real], powers: Powers) -> Real? {
   match (operation, operands) {
     (:constant(value), _) => real_of(value)
     (:negate, [a]) => a.negated()
@@ -113,11 +98,8 @@ fn by_arithmetic(operation: Operation, operands: [Real]) -> Real? {
     (:abs, [a]) => if a.is_negative() { a.negated() } else { a }
     (:maximum, _) => largest(operands)
     (:minimum, _) => largest(operands.map(operand => operand.negated()))?.negated()
-    (:power(exponent), [a]) if is_whole(exponent) => {
-      var product = real_of(1.0)
-      for _ in 0..try exponent.abs().to_int(0, most_factors) { product = product.times(a) }
-      if exponent < 0.0 { real_of(1.0).over(product) } else { product }
-    }
+    (:power(exponent), [a]) if powers is :any_length or exponent.abs() <= F64(few_factors) =>
+      a.power(exponent)
     else => none
   }
 }

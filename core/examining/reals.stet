@@ -83,8 +83,22 @@ pub fn Real.over(self, divisor: Real) -> Real? {
   if divisor.range().excludes_zero { real_within(@range().over(divisor.range())) } else { none }
 }
 
+// A power of up to this many factors is quick to multiply out, however long they are. curves.stet
+// has a limit of its own for ranges. Past either the bounds are still true, so they needn't agree.
+pub const few_factors = 64
+
+// Multiplies out a whole power of an exact number, and gives just what the product of its factors
+// would. If that's too long to be exact, it returns none unless there are only a few of them.
+pub fn Real.power(self, exponent: F64) -> Real? {
+  if @exact_power(exponent) is some(power) { return power }
+  if not is_whole(exponent) { return none }
+  count = try exponent.abs().to_int(1, few_factors)
+  product = (try @power(F64(count - 1))).times(self)
+  if exponent < 0.0 { real_of(1.0).over(product) } else { product }
+}
+
 // Returns none unless the answer is short enough to stay exact.
-pub fn Real.exact_power(self, exponent: F64) -> Real? {
+fn Real.exact_power(self, exponent: F64) -> Real? {
   :exact(base) = self else return none
   count = try exponent.abs().to_int(0, most_bits)
 

@@ -63,3 +63,17 @@ test "a power is exact just as long as the product of its factors is" {
 
   expect base.exact_power(each(0.5, 1e300)) is none and real_of(0.0).exact_power(-1.0) is none
 }
+
+test "a power of a few factors is their product, even once that's a range" {
+  long = quotient(1.1, 3.0).power(9.0) else panic("it's short enough")
+  base = each(real_of(-1.05), real_of(1e300), long, long.negated())
+  var product = real_of(1.0)
+  for count in 0..=few_factors {
+    expect base.power(F64(count)) == product
+    expect base.power(F64(-count)) == real_of(1.0).over(product)
+    product = product.times(base)
+  }
+
+  expect base.power(F64(few_factors + 1)) == if product is :exact(_) { product } else { none }
+  expect base.power(0.5) is none and real_of(0.0).power(-1.0) is none
+}

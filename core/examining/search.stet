@@ -6,7 +6,7 @@ import ../ranges { Range }
 import ../values
 import ./counterexamples { Counterexample, broken_between, hole_at, is_visible }
 import ./effort { Effort, OutOfEffort }
-import ./evaluation { Point }
+import ./evaluation { Evaluator, Point }
 import ./points { magnitude }
 
 // A place where a part may break the goal, and the way to move from there. A variable that's left
@@ -89,14 +89,8 @@ fn tried(
 ) -> Counterexample? fails OutOfEffort {
   if scrutiny is :rounded and not looks_broken(graph, target, segment, edit effort) { return none }
   is_faint = scrutiny is :faint
-  found = try broken_between(
-    graph,
-    target,
-    segment.start,
-    segment.end,
-    edit effort,
-    has_exact_constants: is_faint,
-  )
+  evaluator = Evaluator { graph, constant_powers: if is_faint { :any_length } else { :short } }
+  found = try broken_between(evaluator, target, segment.start, segment.end, edit effort)
   if is_faint or is_visible(found) { found } else { none }
 }
 

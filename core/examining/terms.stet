@@ -5,7 +5,7 @@ import ../operations { Operation }
 import ../parts { Id, Part, is_later }
 import ../ranges { Range }
 import ./effort { Effort, OutOfEffort }
-import ./evaluation { applied_to_constants, cost_of }
+import ./evaluation { applied, cost_of }
 import ./reals { Real, real_of, real_within }
 import ./series { has_series }
 
@@ -70,7 +70,7 @@ fn Survey.exact_constant(self, part: Part, range: Range, edit effort: Effort) ->
   operands = part.operands.filter_map(id => @kinds[id].value)
   if operands.size < part.operands.size { return none }
   effort.spend(cost_of(part.operation, operands)) catch _ { return none }
-  value = try applied_to_constants(part.operation, operands)
+  value = try applied(part.operation, operands, :any_length)
   if value is :exact(_) and value.range().overlap(range) is not none { value } else { none }
 }
 
