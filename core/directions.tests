@@ -1,8 +1,8 @@
 import random { Rng }
+import ./findings { Finding }
 import ./graphs { combined, leaf }
 import ./operations { Operation }
 import ./ranges { between }
-import ./shapes { Finding }
 
 // Its parts are shared, and its findings needn't be true, since they're taken on trust. `keeping`
 // is the chance that a part's directions are remembered, perhaps before it has its findings.
@@ -17,7 +17,7 @@ fn random_graph(edit rng: Rng, names: [Text], keeping: F64 = 0.0) -> Graph {
     if is_kept and rng.chance(0.3) { remember_directions(edit next) }
     for name in names {
       directions = Map.of_pairs([(name, Direction.all[rng.below(4)])])
-      if rng.chance(0.3) { next.record(Finding { directions }) }
+      if rng.chance(0.3) { next.record(Finding(directions: directions)) }
     }
 
     if is_kept and rng.chance(0.7) { remember_directions(edit next) }

@@ -1,9 +1,9 @@
 // What a caller would like of a formula.
 import ./directions { direction_in, directions_in }
+import ./findings { Finding }
 import ./graphs { Graph }
 import ./labels { Curvature, Direction, Label }
 import ./parts { Part }
-import ./shapes { Finding }
 
 // A label that a caller would like a formula to have. A Text is a variable's name.
 pub type Goal = defined | convex | concave | affine | increasing(Text) | decreasing(Text)
@@ -54,8 +54,8 @@ pub fn curvature_labels(graph: Graph) -> List<Label> {
 // Says that a part has been shown to have a label of the target's kind.
 pub fn Target.finding(self, label: Label) -> Finding {
   match self {
-    :curvature(_) => Finding { curvature: label.curvature }
-    :direction(variable, _) => Finding { directions: Map.of_pairs([(variable, label.direction)]) }
+    :curvature(_) => Finding(curvature: label.curvature)
+    :direction(variable, _) => Finding(directions: Map.of_pairs([(variable, label.direction)]))
   }
 }
 

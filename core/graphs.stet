@@ -2,12 +2,13 @@
 //
 // The parts are a flat list in which operands come before what uses them, and equal parts are
 // stored once. So no pass recurses, and none repeats its work on a part that's used many times.
+import ./findings { Finding, is_same_finding }
 import ./labels { Directions }
 import ./losses { Losses, add_moved }
 import ./operations { Operation }
 import ./parts { Id, Part, adds_to, is_excused, rests_on }
 import ./ranges { Range }
-import ./shapes { Finding, is_negation, is_same_finding }
+import ./shapes { is_negation }
 
 part graphs/narrowing, graphs/replacing, graphs/revising
 

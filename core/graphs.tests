@@ -25,7 +25,7 @@ fn Graph.blamed(self, goal: Goal) -> Text? {
   "{writing.quoted(self, found.path[0])} {found.explanation}"
 }
 
-const convex = Finding { curvature: :convex }
+const convex = Finding(curvature: :convex)
 
 test "a shown curvature carries through functions, sums and narrowing" {
   shown = product(-1.0, 1.0).with(convex)
@@ -36,7 +36,7 @@ test "a shown curvature carries through functions, sums and narrowing" {
 
 test "a shown direction isn't lost by merging the part with its unexamined twin" {
   plain = product(-1.0, 1.0)
-  rising = plain.with(Finding { directions: Map.of_pairs([("x", Direction.increasing)]) })
+  rising = plain.with(Finding(directions: Map.of_pairs([("x", Direction.increasing)])))
   both = combined(:add, [plain.wrapped(:exp).wrapped(:power(0.0)), rising])
   expect directions_in(both, "x")[both.root()] == :increasing
   expect all_directions(both.wrapped(:negate))["x"] == :decreasing
@@ -49,7 +49,7 @@ test "a shown range brings what's built on it into its domain" {
   expect root.parts[root.root()].shape is none
 
   defined = root.revised(so_far => {
-    if so_far.root() == 1 { Finding { range: nonnegative } } else { none }
+    if so_far.root() == 1 { Finding(nonnegative) } else { none }
   })
 
   expect defined.range_of(defined.root()) == between(0.0, 1.0)
@@ -72,21 +72,4 @@ test "nothing inside a shown part is blamed for the label that it has" {
   mixed = combined(:add, [x.wrapped(:log), x.wrapped(:exp)])
   expect mixed.blamed(:affine) == "log(x) is concave, but needs to be affine"
   expect mixed.with(convex).blamed(:affine) == "exp(x) is convex, but needs to be concave"
-}
-
-test "findings are the same just when they say the same, with a digest or without" {
-  tables: List<Map<Text, Direction>> = [
-    Map.of_pairs([("x", Direction.increasing), ("y", Direction.decreasing)]),
-    Map.of_pairs([("y", Direction.decreasing), ("x", Direction.increasing)]),
-    Map.of_pairs([("x", Direction.decreasing), ("y", Direction.increasing)]),
-    Map.of_pairs([("x increasing 1 y", Direction.decreasing)]),
-  ]
-
-  [a, b] = List.filled_by(2, _ => {
-    directions = tables[each(0..4)]
-    digest = if each(false, true) { shapes.digest_of(directions) } else { none }
-    Finding { directions, digest }
-  }) else panic("there are two")
-
-  expect is_same_finding(Frozen.of(a), Frozen.of(b)) == (a.directions == b.directions)
 }

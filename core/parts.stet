@@ -1,8 +1,9 @@
 // One part of a formula, with what the rules and examining know of it.
+import ./findings { Finding }
 import ./labels { Curvature, Direction }
 import ./operations { Operand, Operation }
 import ./shapes {
-  Finding, Shape, has_finding, is_negation, is_shape_of, may_be_undefined, shape_of, with_finding,
+  Shape, has_finding, is_negation, is_shape_of, may_be_undefined, shape_of, with_finding,
 }
 
 // A part's position in its graph.
@@ -151,7 +152,7 @@ pub fn Part.knowing(self, more: Finding) -> Part {
   claim identical(result.inputs, @inputs) and identical(result.ruled, @ruled)
 
   shape = with_finding(@shape, Frozen.of(more)) else return self
-  directions = (@finding?.value else Finding {}).directions_with(more)
-  finding = Finding { range: shape.range, curvature: shape.curvature, directions }
+  directions = (@finding?.value else Finding()).directions_with(more)
+  finding = Finding(shape.range, shape.curvature, directions)
   Part { ..self, shape, finding: Frozen.of(finding) }
 }

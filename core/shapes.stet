@@ -1,9 +1,9 @@
 // Works out what's known of a part, from its operation and what's known of its operands.
-import sha256 { Sha256 }
+import ./findings { Finding }
 import ./labels { Curvature, Direction, composed, curvature_of }
 import ./operations { Behavior, Operand, Operation }
 import ./proofs/own_ranges { is_in_domain }
-import ./ranges { Range, anything }
+import ./ranges { Range }
 
 // What's known of a part. `own_curvature` and `slopes` describe its operation alone.
 pub type Shape {
@@ -42,47 +42,6 @@ pub fn shape_of(operation: Operation, inputs: [Operand]) -> Shape? {
     own_curvature,
     slopes: behavior.slopes,
   }
-}
-
-// What examining has shown of a part. It's about the part's values throughout the variables'
-// ranges, so it stays true when they're narrowed, or when a piece of the part is written another
-// way. `digest` stands for `directions`, where those may be many.
-pub data Finding {
-  range: Range = anything,
-  curvature: Curvature = :unknown,
-  directions: Map<Text, Direction> = Map(),
-  digest: [u8; 32]? = none,
-}
-
-pub fn digest_of(directions: Map<Text, Direction>) -> [u8; 32] {
-  var hash = Sha256.new()
-  for name, direction in directions { hash.add("{name.size} {name} {direction} ") }
-  hash.digest()
-}
-
-// Joining two formulas compares each part that they share. If that went through all of a part's
-// directions, a model that uses its last period twice would take cubic time.
-pub fn is_same_finding(first: Frozen<Finding>?, second: Frozen<Finding>?) -> Bool {
-  a = first else return second is none
-  b = second else return false
-  a.range == b.range
-    and a.curvature == b.curvature
-    and ((a.digest is not none and a.digest == b.digest) or a.directions == b.directions)
-}
-
-pub fn Finding.direction(self, variable: Str) -> Direction {
-  @directions.get(variable) else :unknown
-}
-
-pub fn Finding.directions_with(self, other: Finding) -> Map<Text, Direction> {
-  claim every name, before in @directions { result.get(name) is some(now) and now.implies(before) }
-
-  var directions = @directions
-  for name, direction in other.directions {
-    directions[name] = direction.and_also(@direction(name))
-  }
-
-  directions
 }
 
 // Adds a finding to a shape that the rules gave. Both ranges hold the part's values, so they can

@@ -5,11 +5,11 @@
 import ./directions {
   all_directions, directions_in, directions_of_shown_parts, remember_directions,
 }
+import ./findings { Finding }
 import ./graphs { ConflictingRanges, Graph }
 import ./labels { Curvature, Direction, Directions, composed }
 import ./losses { Loss, Losses, Overreach, side_of }
 import ./parts { Id, Use }
-import ./shapes { Finding, digest_of }
 
 pub fn substituted(graph: Graph, variable: Str, take replacement: Graph) -> Graph
     fails ConflictingRanges {
@@ -59,12 +59,8 @@ fn carry(
       Directions()
     }
 
-    findings[id] = Frozen.of(Finding {
-      range: finding.range,
-      curvature: carried_curvature(part.curvature(), slopes[id], inner.curvature),
-      digest: digest_of(directions),
-      directions,
-    })
+    curvature = carried_curvature(part.curvature(), slopes[id], inner.curvature)
+    findings[id] = Frozen.of(Finding(finding.range, curvature, directions))
   }
 }
 
@@ -88,7 +84,7 @@ fn losses_of(changed: [Id], graph: Graph, cause: Overreach) -> Losses {
   for id in changed + [graph.root()] {
     part = outer.parts[id]
     if part.shape is none { continue }
-    finding = part.finding else Frozen.of(Finding {})
+    finding = part.finding else Frozen.of(Finding())
     inputs: List<Use> = if part.has_shown_direction() {
       tables[id].map((name, slope) => Use { operand: places[name], slope })
     } else {

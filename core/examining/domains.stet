@@ -1,8 +1,8 @@
 // Shows where operands' values lie: in their operations' domains, or on one side of zero.
+import ../findings { Finding }
 import ../graphs { Graph }
 import ../parts { Id, Part }
 import ../ranges { Range, nonnegative, positive }
-import ../shapes { Finding }
 import ./boxes { Outcome }
 import ./effort { Effort, OutOfEffort }
 import ./evaluation { Point, accepted }
@@ -109,6 +109,6 @@ fn with_ranges(
       range = show(so_far, allowed)?.overlap(range) else continue
     }
 
-    if range == before { none } else { Finding { range } }
+    if range == before { none } else { Finding(range) }
   })
 }
