@@ -10,6 +10,7 @@ import ./graphs { ConflictingRanges, Graph }
 import ./labels { Curvature, Direction, Directions, composed }
 import ./losses { Loss, Losses, Overreach, side_of }
 import ./parts { Id, Use }
+import ./ranges { Range }
 
 pub fn substituted(graph: Graph, variable: Str, take replacement: Graph) -> Graph
     fails ConflictingRanges {
@@ -28,6 +29,24 @@ pub fn substituted(graph: Graph, variable: Str, take replacement: Graph) -> Grap
   graph.with_replacement(variable, inner, findings, lost)
 }
 
+// The formula on just the values that the replacement takes, where the rules may know more of it.
+// `slopes` has each part's direction in the variable. `directions` has all the directions of each
+// part that has a shown one, but is only worked out if one of the changed parts does.
+data Outer { graph: Graph, slopes: List<Direction>, directions: Map<Id, Directions>? }
+
+fn outer_of(graph: Graph, changed: [Id], variable: Str, range: Range) -> Outer {
+  narrowed = graph.with_range(variable, range)
+  slopes = directions_in(narrowed, variable)
+  has_directions = changed.any(id => graph.parts[id].has_shown_direction())
+  directions = if has_directions { directions_of_shown_parts(narrowed) } else { none }
+  Outer { graph: narrowed, slopes, directions }
+}
+
+// Returns all of a part's directions, if it's defined and one of them was shown.
+fn Outer.directions_at(self, id: Id) -> read Directions? {
+  if @graph.parts[id].has_shown_direction() { @directions?.get(id) } else { none }
+}
+
 // Changes some parts' findings to what's still known of them, once the replacement is in them.
 fn carry(
   edit findings: [Frozen<Finding>?],
@@ -40,39 +59,34 @@ fn carry(
   claim identical(replacement.variables, old replacement.variables)
 
   inner = replacement.parts[replacement.root()].shape else panic("it's within the range")
+  outer = outer_of(graph, changed, variable, inner.range)
+  var inner_directions = Directions()
+  if outer.directions is not none {
+    // The result may be the next replacement, whose directions can then go on from these.
+    remember_directions(edit replacement)
+    inner_directions = all_directions(replacement)
+  }
 
-  // The rules may know more of a part on just the values that the replacement takes.
-  outer = graph.with_range(variable, inner.range)
-  slopes = directions_in(outer, variable)
-  has_directions = changed.any(id => graph.parts[id].has_shown_direction())
-  tables = if has_directions { directions_of_shown_parts(outer) } else { Map() }
-
-  // The result may be the next replacement, whose directions can then go on from these.
-  if has_directions { remember_directions(edit replacement) }
-  inner_directions = if has_directions { all_directions(replacement) } else { Directions() }
   for id in changed {
-    part = outer.parts[id]
+    part = outer.graph.parts[id]
     finding = part.finding else panic("narrowing keeps each finding")
-    directions = if part.has_shown_direction() and tables.get(id) is some(known) {
+    directions = if outer.directions_at(id) is some(known) {
       carried_directions(finding.directions, known, variable, inner_directions)
     } else {
       Directions()
     }
 
-    curvature = carried_curvature(part.curvature(), slopes[id], inner.curvature)
+    curvature = carried_curvature(part.curvature(), outer.slopes[id], inner.curvature)
     findings[id] = Frozen.of(Finding(finding.range, curvature, directions))
   }
 }
 
 // Returns what was known of the parts whose findings are dropped.
 fn losses_of(changed: [Id], graph: Graph, cause: Overreach) -> Losses {
-  // As in `carry`, the rules may know more on the values that the replacement takes. But on just
-  // one of them, they'd call every part constant.
+  // On just one value, the rules would call every part constant.
   shared = cause.given?.overlap(cause.declared) else cause.declared
-  outer = graph.with_range(cause.variable, if shared.is_point() { cause.declared } else { shared })
-  slopes = directions_in(outer, cause.variable)
-  has_directions = changed.any(id => graph.parts[id].has_shown_direction())
-  tables = if has_directions { directions_of_shown_parts(outer) } else { Map() }
+  range = if shared.is_point() { cause.declared } else { shared }
+  outer = outer_of(graph, changed, cause.variable, range)
 
   var places = Map<Text, Id>()
   for id, part in graph.parts {
@@ -82,13 +96,13 @@ fn losses_of(changed: [Id], graph: Graph, cause: Overreach) -> Losses {
   // The whole formula may stop being defined, even if it has no finding of its own.
   var lost = Losses()
   for id in changed + [graph.root()] {
-    part = outer.parts[id]
+    part = outer.graph.parts[id]
     if part.shape is none { continue }
     finding = part.finding else Frozen.of(Finding())
-    inputs: List<Use> = if part.has_shown_direction() {
-      tables[id].map((name, slope) => Use { operand: places[name], slope })
+    inputs: List<Use> = if outer.directions_at(id) is some(known) {
+      known.map((name, slope) => Use { operand: places[name], slope })
     } else {
-      [Use { operand: places[cause.variable], slope: slopes[id] }]
+      [Use { operand: places[cause.variable], slope: outer.slopes[id] }]
     }
 
     lost[id] = [
