@@ -91,9 +91,14 @@ pub const few_factors = 64
 // would. If that's too long to be exact, it returns none unless there are only a few of them.
 pub fn Real.power(self, exponent: F64) -> Real? {
   if @exact_power(exponent) is some(power) { return power }
-  if not is_whole(exponent) { return none }
+  :exact(base) = self else return none
   count = try exponent.abs().to_int(1, few_factors)
-  product = (try @power(F64(count - 1))).times(self)
+  if not is_whole(exponent) { return none }
+
+  // It goes on from a power that's surely short enough.
+  exact_count = min(count, most_bits / base.bits())
+  var product = @exact_power(F64(exact_count)) else panic("it's no longer than its factors")
+  for _ in exact_count..count { product = product.times(self) }
   if exponent < 0.0 { real_of(1.0).over(product) } else { product }
 }
 
