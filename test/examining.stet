@@ -1,6 +1,6 @@
 // Examines large formulas. Each that's timed has to get its answer within ten seconds.
 import convexity { Formula, Goal, Verdict, between, constant, sum, variable }
-import ./helpers/checks { timed }
+import ./helpers/checks { confirm, timed }
 
 fn time_examining(what: Str, formula: Formula, goal: Goal, is_right: fn(Verdict) -> Bool) {
   timed(what, _ => is_right(formula.examine(goal)))
@@ -76,6 +76,14 @@ fn deep_nest(depth: Int) -> Formula {
   nest
 }
 
+// README.md gives this as a formula that needs more than the usual effort.
+fn confirm_likelihood() {
+  p = variable("p", between(0.01, 0.99))
+  likelihood = p.power(70.0).times(constant(1.0).minus(p).power(130.0)).log()
+  confirm("the usual effort", likelihood.examine(:concave) is :undecided(_))
+  confirm("ten times the effort", is_shown(likelihood.examine(:concave, effort: 10.0)))
+}
+
 fn main() {
   time_examining("100 correlated variables", correlated(100, 0.5), :convex, is_shown)
   time_examining("100 that are too correlated", correlated(100, 1.001), :convex, is_refuted)
@@ -86,6 +94,7 @@ fn main() {
   time_examining("a chain of 10,000", chain(10_000), :convex, is_shown)
   time_examining("360 discounted periods", discounted(360, as_power), :convex, is_shown)
   time_examining("360 that repeat the factor", discounted(360, as_factors), :convex, is_shown)
+  confirm_likelihood()
 
   // This uses up all of its effort, and a pass that recursed would overflow the stack.
   if deep_nest(100_000).examine(:convex, effort: 0.1) is not :undecided(_) {
