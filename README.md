@@ -1,37 +1,74 @@
 # convexity
 
-Formulas that carry their range, sign, direction and curvature through arithmetic, so that you can
-tell whether one is convex before you minimize it. When a label is missing, the package points to the
-smallest part responsible, and suggests equivalent forms. If you ask, it examines the formula, to show
-the label or to refute it.
+An optimizer can be trusted on a bowl-shaped, or *convex*, formula, but it's hard to see whether a
+formula is one. This package tells you. You build the formula from variables that each have a range,
+and it works out the formula's *labels*: its sign, how it bends, and whether it rises or falls with
+each variable. A label is only given if it holds throughout the ranges. When one is missing, the
+package points to the part that's responsible, and helps you to put that right.
 
 Add it to a Stet program with `stet add PATH/TO/THIS/FOLDER local/convexity`.
 
+## Is my formula convex?
 ```stet
 import local/convexity { between, constant, variable }
 
 fn main() {
-  x = variable("x", between(-3.0, 3.0))
+  x = variable("x", between(0.0, 10.0))
 
+  // 1. Ask the formula.
   bowl = x.square().plus(constant(1.0))
-  Console.print("{bowl} is {bowl.curvature()} and {bowl.sign()}")  // x^2 + 1 is convex and positive
+  Console.print("{bowl} is {bowl.curvature()}")
 
-  right_half = bowl.narrowed("x", between(0.0, 3.0))
-  Console.print("{right_half.directions()["x"]}")  // increasing
-
-  if bowl.sqrt().why_not(:convex) is some(obstacle) {
-    Console.print("{obstacle}")  // sqrt(x^2 + 1) applies a concave function, but needs to be convex
+  // 2. If it isn't known to be convex, ask why, and follow a suggestion.
+  distance = bowl.sqrt()
+  if distance.why_not(:convex) is some(obstacle) {
+    Console.print("{obstacle}")
     for suggestion in obstacle.suggestions {
-      Console.print("{suggestion}")  // write sqrt(x^2 + 1) as norm(x, 1)
-      Console.print("{suggestion.formula.is_convex()}")  // true
+      Console.print("{suggestion}, which is {suggestion.formula.curvature()}")
     }
+  }
+
+  // 3. If no suggestion helps, examine it.
+  cost = x.power(3.0).minus(constant(6.0).times(x.square())).plus(constant(15.0).times(x))
+  Console.print("{cost.examine(:convex)}")
+
+  // 4. If that refutes it, it may still be convex on a smaller range.
+  if cost.narrowed("x", between(2.0, 10.0)).examine(:convex) is :shown(shown) {
+    Console.print("from 2 on, {shown} is {shown.curvature()}")
   }
 }
 ```
 
-demo/main.stet goes on to minimize a formula.
+That prints:
+
+```text
+x^2 + 1 is convex
+sqrt(x^2 + 1) applies a concave function, but needs to be convex
+write sqrt(x^2 + 1) as norm(x, 1), which is convex
+refuted: it's 0 at x = 0 and 14 at x = 2, but 10 at x = 1, which is 3 above their chord
+from 2 on, x^3 - 6 * x^2 + 15 * x is convex
+```
+
+1. **Ask the formula.** Quick rules label it as you build it, so if `is_convex()` is true, you're done.
+   If it's false, the formula may be convex all the same. A curvature of `unknown` only means that
+   nothing was established.
+2. **Ask why.** `why_not` names the smallest part that's responsible, and may suggest an equivalent
+   form. The package never rewrites a formula unasked, so even `x.times(x)` is `unknown`, and comes with
+   the suggestion `x^2`. A suggestion may be just one step, so ask again about its `formula`.
+3. **Examine it.** `examine` works much harder than the rules do. It shows the goal, refutes it with a
+   counterexample, or is undecided. If the goal is shown, go on with the formula that's handed back,
+   since the original doesn't gain the label.
+4. **If it's refuted,** the formula really isn't convex on those ranges. The counterexample says where,
+   so you may be able to narrow a range to leave that place out.
+5. **If it's undecided,** follow any suggestion in the answer, or allow ten times the work with
+   `examine(:convex, effort: 10.0)`. [Limits and timings](#limits-and-timings) has the usual causes.
+
+The same steps work for the other goals, which are `:concave`, `:affine`, `:defined`,
+`:increasing(name)` and `:decreasing(name)`. demo/main.stet goes on to minimize a formula.
 
 ## Building a formula
+Every variable has a range, and either end of it may be infinite. Each call returns a new formula.
+
 | For | Use |
 |-|-|
 | A range | `between(low, high)`, `positive_up_to(high)`, `positive`, `nonnegative`, `negative`, `nonpositive`, `anything` |
@@ -45,87 +82,42 @@ demo/main.stet goes on to minimize a formula.
 ## Asking about one
 | Call | Answer |
 |-|-|
-| `curvature()`, `is_convex()`, `is_concave()` | `constant`, `affine`, `convex`, `concave` or `unknown`, in all the variables together |
-| `direction(name)`, `directions()` | `constant`, `increasing` (never falls), `decreasing` (never rises) or `unknown` |
-| `range()`, `sign()` | Bounds on every value, rounded outward. They can be loose if a variable appears twice |
-| `is_defined()` | False if it may divide by zero or leave a function's domain. Then it has no range and no label |
-| `why_not(goal)` | The part responsible, the cause and suggestions, or none if the goal is met. A goal is `:convex`, `:concave`, `:affine`, `:defined`, `:increasing(name)` or `:decreasing(name)` |
-| `examine(goal)` | Shown, refuted or undecided, as below |
-| `value_at(point)` | Its value in ordinary floats, for a Map from names to numbers |
-
-`unknown` means that nothing was established, and not that the property is absent. The package never
-rewrites a formula unasked, so `x.times(x)` is `unknown`, and comes with the suggestion `x^2`. A
-suggestion may be just one step, so ask again about its `formula`.
+| `curvature()` | It's `constant`, `affine`, `convex`, `concave` or `unknown`, in all the variables together. |
+| `is_convex()`, `is_concave()` | These say whether that's known. A straight line is both. |
+| `direction(name)`, `directions()` | Each is `increasing` if the formula never falls as the variable rises, `decreasing` if it never rises, `constant` if it's both, or else `unknown`. |
+| `range()`, `sign()` | These hold for every value. The range is rounded outward, and can be loose if a variable appears twice. |
+| `is_defined()` | It's false if the formula may divide by zero or leave a function's domain. Then it has no range and no label. |
+| `why_not(goal)` | It gives the part responsible, the cause and any suggestions, or none if the goal is met. |
+| `examine(goal)` | The goal is shown, refuted or undecided, as below. |
+| `value_at(point)` | It gives the value in ordinary floats, for a Map from names to numbers. |
 
 ## Examining one
-`examine(goal)` works much harder than the rules do, and gives one of three answers. Nothing is
-examined unasked, and the same question always gets the same answer.
-
-```stet
-import local/convexity { between, constant, variable }
-
-fn main() {
-  x = variable("x", between(0.0, 10.0))
-  cost = x.power(3.0).minus(constant(6.0).times(x.square())).plus(constant(15.0).times(x))
-
-  if cost.examine(:increasing("x")) is :shown(rising) {
-    Console.print("{rising.negated().directions()["x"]}")  // decreasing
-  }
-
-  if cost.examine(:convex) is :refuted(counterexample) {
-    // it's 0 at x = 0 and 14 at x = 2, but 10 at x = 1, which is 3 above their chord
-    Console.print("{counterexample}")
-  }
-
-  y = variable("y", between(1.0, 2.0))
-  if x.power(0.3).times(y.power(0.7)).examine(:concave) is :undecided(obstacle) {
-    Console.print("{obstacle}")  // x^0.3 * y^0.7 multiplies two parts that both vary
-  }
-}
-```
+Nothing is examined unasked, and the same question always gets the same answer.
 
 | Answer | What it has |
 |-|-|
-| `:shown(formula)` | The same formula, which now meets the goal. The label is like any other, so go on from this formula and not the original |
-| `:refuted(:chord(chord))` | The points `start`, `end` and their exact `middle`, each with the formula's `value`, and the `excess` of the middle over the chord |
-| `:refuted(:step(step))` | The points `before` and `after`, which differ only in `variable`, each with its `value`, and the `change` between them |
-| `:refuted(:hole(hole))` | A `point` where a `part` has no value, which refutes every goal. An overflow refutes nothing |
-| `:undecided(obstacle)` | The smallest part that's still responsible, the cause and any suggestions, as from `why_not` |
+| `:shown(formula)` | This is the same formula, which now meets the goal. The label is like any other, so the rules build on it. |
+| `:refuted(:chord(chord))` | It has the points `start`, `end` and their exact `middle`, each with the formula's `value`, and the `excess` of the middle over the chord. |
+| `:refuted(:step(step))` | It has the points `before` and `after`, which differ only in `variable`, each with its `value`, and the `change` between them. |
+| `:refuted(:hole(hole))` | It has a `point` where a `part` has no value, which refutes every goal. An overflow refutes nothing. |
+| `:undecided(obstacle)` | It has the smallest part that's still responsible, the cause and any suggestions, as from `why_not`. |
 
-What it settles:
-- **Quadratics,** however they're written, on any ranges. Curvature and directions are decided in
-  exact fractions, so `x^2 - 2*x*y + y^2` is convex, and isn't with the next float in place of 2.
-- **Formulas in one variable** on a finite range, made of any built-in functions but `abs`, `maximum`
-  and `minimum`. It settles curvature, direction and being defined.
-- **Larger formulas,** by examining such parts where they stand, and leaving the rest to the rules. A
+Examining settles the formulas below, within the [limits](#limits-and-timings). For any other, it still
+looks for a counterexample, but may miss one.
+- **It decides quadratics,** however they're written, on any ranges. It works out their curvature and
+  directions in exact fractions, so `x^2 - 2*x*y + y^2` is convex, and isn't with the next float in
+  place of 2.
+- **It settles formulas in one variable** on a finite range, if they're made of any built-in functions
+  but `abs`, `maximum` and `minimum`. That goes for curvature, direction and being defined.
+- **In a larger formula,** it examines such parts where they stand, and leaves the rest to the rules. A
   sum's quadratic terms count together, and so do its terms in each variable, in any order.
-- **Sums of positive multiples** of formulas that it shows one by one, given enough effort. So a
-  price, a unit or a discount doesn't decide the answer, even if it's `exp(-0.05)` or `0.95^360`.
-
-For any other formula it still looks for a counterexample, but may miss one. These are its limits:
-- **Borderline cases.** In one variable, it may be undecided if the deciding bend, slope or operand
-  comes very near zero, as the bend of `log(exp(x))` does. So may a borderline quadratic whose
-  coefficient isn't a fraction, such as `sqrt(2)`.
-- **Long fractions.** A quadratic's coefficients are exact up to 16,384 bits, counting the numerator
-  and the denominator. That's `0.95^157`, or as many factors of 0.95. A longer one counts as not being
-  a fraction, so write it once, as a factor of the whole quadratic, and not in each term.
-- **Floats.** A counterexample's points are floats, so `1 / (x^2 - 2)` has no hole that it can name.
-  Its values have to fit in floats, and to break the goal even when they're rounded. A quadratic's
-  needn't: its `excess` or `change` says how slight the failure is.
-- **Declared functions** are known only by their facts, and by their computed values within their
-  tolerance. One is computed only at floats, so a counterexample through it needs operands that are
-  exact, or a fact that gives its direction.
-- **Effort.** It gives up after a number of steps, which grows with the formula's size, and is then
-  undecided. That takes a few seconds, or about 20 for a nest 100,000 deep. A sum of 50,000 cubics is
-  shown in about a second, and so is a sum of every product of 500 variables. But a borderline
-  quadratic can run out at a few hundred variables, and so does a sum of 1,000 terms as hard as
-  `log(1 + exp(x))`, or of 100 if a quadratic multiplies their variables together.
-  `examine(goal, effort: 10.0)` allows ten times the steps.
+- **It shows a sum of positive multiples** of formulas that it shows one by one, given enough effort. So
+  a price, a unit or a discount doesn't decide the answer, even if it's `exp(-0.05)` or `0.95^360`.
 
 ## Putting a formula in place of a variable
 `substituted(name, replacement)` returns the formula with the replacement wherever it had that
-variable. What examining has shown carries over, so a curve is examined once, and then used all over a
-model.
+variable. It puts the replacement in once, and simplifies nothing. What examining has shown carries
+over, so you can examine a curve once, and then use it all over a model.
 
 ```stet
 import local/convexity { between, constant, variable }
@@ -156,8 +148,7 @@ have two ranges.
 
 - **The replacement's `range()` has to be within the variable's,** for what was shown to carry over.
   Otherwise the call still succeeds, but the parts that had the variable get only the labels that the
-  rules give them. There's no slack at the ends, and `range()` is rounded outward. So examine a curve
-  over a little more than every value that you'll put in it.
+  rules give them. So examine a curve with room at both ends.
 - **If that costs a label, asking why says so,** and so does an undecided answer, in any formula that's
   built on the result. The explanation then ends like this: `what was shown for q in [2, 10] didn't
   carry over to a replacement in [2, 10.000000000000004], so examining over a wider range may help`.
@@ -166,8 +157,8 @@ have two ranges.
 - **It's settled by the call,** so narrow a replacement, or fix its parameters, before you put it in.
 
 ## Declaring a function
-Give a way to compute it, and some facts. A fact gives its labels to an operand whose whole range it
-covers, so state each over the widest range where it's true.
+To add a function of your own, give a way to compute it, and some facts. A fact gives its labels to an
+operand whose whole range it covers, so state each over the widest range where it's true.
 
 ```stet
 import local/convexity { Fact, between, declare, nonnegative, nonpositive, variable }
@@ -187,25 +178,11 @@ fn main() {
 ```
 
 `declare` also takes a `domain`, and a `tolerance` for how far off the computed values may be.
-`declare_joint` declares a function of several operands. **Your facts are trusted.** A declaration
-is refused if two of its facts' `values` contradict each other, or if sample points refute it. But a
-false fact that they miss can give a false label. Toward an infinite end, the samples only go 256
-beyond zero or the other end.
+`declare_joint` declares a function of several operands.
 
-**So are your computed values,** wherever a fact gives a direction. If a step overflows and the result
-is finite but wrong, as `x / (x * x).ln()` is at 1e200, the range is wrong too. Give such a function a
-`domain` that stops short of that.
-
-## Size
-A sum of 100,000 terms, or a nest that deep, is built and analyzed in a second or two, and takes some
-hundreds of megabytes. Equal parts are stored once, but a formula that you use again is copied, so
-each use of a large one takes time in proportion to its size. `substituted` goes through the whole
-formula, and copies each shown direction for each of the replacement's variables. Applying a curve to
-30,000 totals, or to one total of 100,000 variables, takes under a second. So does feeding a curve's
-result back into it 100,000 times, or 2,000 times with a new variable each time. The latter takes
-400 MB, and twice the periods take four times the time and memory. If you declare thousands of
-functions and apply them to the same operand, give each its own name, or joining them takes quadratic
-time.
+**Your facts are trusted, and so are your computed values** wherever a fact gives a direction. A
+declaration is refused if two of its facts' `values` contradict each other, or if sample points refute
+it. But a false fact that they miss can give a false label.
 
 ## What's proved
 The laws are in proved.stet, and what they rest on is in core/proofs/. Each is about the calls that
@@ -250,37 +227,93 @@ with the facts that you declared, is only tested.
   function of several operands, so does its `values`.
 
 ## What's checked at run time
-- That a range isn't empty, that one which leaves out zero is on one side of it, and that a variable
-  has one range throughout a formula.
-- That the part which stands for a substituted formula is the last one stored, as the other calls
-  expect.
-- That a declaration's `values` agree with each other. Its facts are only tried on sample points.
-- That each counterexample's points are in the declared ranges, and that bounds on the formula's exact
-  values there break the goal. The arithmetic behind those bounds is only tested.
+- A range is never empty, one that leaves out zero is on one side of it, and a variable has one range
+  throughout a formula.
+- The part that stands for a substituted formula is the last one stored, as the other calls expect.
+- A declaration's `values` agree with each other. Its facts are only tried on sample points.
+- Each counterexample's points are in the declared ranges, and bounds on the formula's exact values
+  there break the goal. The arithmetic behind those bounds is only tested.
 
 ## What's only tested
-Random formulas have every built-in function, lists of up to nine operands, and declared functions of
-one to three. Their ranges are ordinary, infinite, huge and tiny.
+The statements below are tested, and not proved. The tests draw random formulas that have every
+built-in function, lists of up to nine operands, and declared functions of one to three. Their ranges
+are ordinary, infinite, huge and tiny.
 
-- That a whole formula's range and sign hold, and that the other functions have their stated ranges,
-  slopes and bends. Labels and ranges are compared with bounds on the exact values, which are far
-  finer than floats, with no slack. A point where those bounds can't decide is skipped, as it is if
-  `exp` is given a number beyond 2^24 in size.
-- That the other functions' ranges narrow with their operands', and that a narrowed formula has the
-  labels that it would get if it were built again.
-- Rounding, which is compared with exact integers for `+`, `*`, `/` and `sqrt`, and that it keeps
-  numbers in order. The bounds on `exp`, `log` and other powers rely on the accuracy that Stet's
-  library documents.
-- That the parts stored for a formula are the ones that you built, that `value_at` works them out
-  and stays in their ranges, and that the usual convex formulas do get their labels.
-- That `directions()` agrees with `direction`, that the right part is blamed, and that each suggestion
-  has the same values as the original.
-- That a shown label is true and meets the goal, that a counterexample is real, and that a formula
-  which becomes defined keeps its text and its values. These are compared with the same bounds on
-  exact values. That examining settles what it's said to is tested on examples, on random quadratics
-  and on random formulas in one variable. So is that it shows a sum of positive multiples of formulas
-  that it shows one by one.
-- That a substituted formula has every label that it would have if it were written out by hand, and
-  each that follows from the labels of the formula and its replacement. That it prints the same, that
-  `value_at` gives the same digits if the one by hand is defined, and that what's carried over is true.
-- That an explanation names a replacement's range when it cost a shown label, and blames the same part.
+- A whole formula's range and sign hold, and the other functions have their stated ranges, slopes and
+  bends. Labels and ranges are compared with bounds on the exact values, which are far finer than
+  floats, with no slack. A point where those bounds can't decide is skipped, as it is if `exp` is given
+  a number beyond 2^24 in size.
+- The other functions' ranges narrow with their operands', and a narrowed formula has the labels that
+  it would get if it were built again.
+- Rounding keeps numbers in order, and agrees with exact integers for `+`, `*`, `/` and `sqrt`. The
+  bounds on `exp`, `log` and other powers rely on the accuracy that Stet's library documents.
+- The parts stored for a formula are the ones that you built, `value_at` works them out and stays in
+  their ranges, and the usual convex formulas do get their labels.
+- `directions()` agrees with `direction`, the right part is blamed, and each suggestion has the same
+  values as the original.
+- A shown label is true and meets the goal, a counterexample is real, and a formula that becomes
+  defined keeps its text and its values. These are compared with the same bounds on exact values.
+- Examining settles what it's said to. That's tried on examples, on random quadratics, on random
+  formulas in one variable, and on sums of positive multiples of formulas that it shows one by one.
+- A substituted formula has every label that it would have if it were written out by hand, and each
+  that follows from the labels of the formula and its replacement. It prints the same, `value_at` gives
+  the same digits if the one by hand is defined, and what's carried over is true.
+- An explanation names a replacement's range when it cost a shown label, and blames the same part.
+
+## Limits and timings
+### Examining
+- **It gives up after a number of steps,** which grows with the formula's size, and is then undecided.
+  The answer doesn't say whether the effort ran out, so try more. `log(p^70 * (1 - p)^130)` on
+  [0.01, 0.99] is undecided as concave, and is shown with `effort: 10.0`. A borderline quadratic can run
+  out at a few hundred variables. So does a sum of 1,000 terms as hard as `log(1 + exp(x))`, or of 100
+  if a quadratic multiplies their variables together.
+- **A borderline case may be undecided.** In one variable, that can happen if the deciding bend, slope
+  or operand comes very near zero, as the bend of `log(exp(x))` does. `x_log_x(x) * (2 + x)` is
+  undecided as convex on [0, 1], and is shown on [1e-300, 1]. A borderline quadratic may be undecided
+  too, if a coefficient isn't a fraction, as `sqrt(2)` isn't.
+- **A quadratic's coefficients are exact up to 16,384 bits,** counting the numerator and the
+  denominator. That's `0.95^157`, or as many factors of 0.95. A longer one counts as not being a
+  fraction, so write it once, as a factor of the whole quadratic, and not in each term.
+- **An undecided sum's blame can land in a piece that's shown by itself.** With x and y in [0, 1],
+  `exp(-0.05)*(x^2 - 2*x*y + y^2) + exp(x + y) + sqrt(9 + x + y)` blames `2 * x * y`, and not the root.
+  Examine the pieces one at a time to find the one that's at fault.
+- **A counterexample's points are floats,** so `1 / (x^2 - 2)` has no hole that it can name. Its values
+  have to fit in floats, and to break the goal even when they're rounded. A quadratic's needn't break it
+  then, so `1e20 - x^2` is refuted as convex on [0, 1], and the `excess` or `change` says how slight the
+  failure is.
+
+### Substituting
+- **There's no slack at the ends of a variable's range,** and a replacement's `range()` is rounded
+  outward. Even `0.4*x + 0.6*y` rounds past 10, with x and y in [2, 10], and so loses what was shown for
+  [2, 10]. That's why a curve should be examined with room at both ends.
+
+### Declared functions
+- **The samples can miss a false fact.** Toward an infinite end, they only go 256 beyond zero or the
+  other end.
+- **An overflow can make a range wrong,** if a step overflows and the result is finite but wrong, as
+  `x / (x * x).ln()` is at 1e200. Give such a function a `domain` that stops short of that.
+- **Examining knows one only by its facts,** and by its computed values within their tolerance. It's
+  computed only at floats, so a counterexample through it needs operands that are exact, or a fact that
+  gives its direction.
+
+### Time and memory
+- A sum of 100,000 terms, or a nest that deep, is built and analyzed in a second or two, and takes some
+  hundreds of megabytes.
+- Equal parts are stored once, but a formula that you use again is copied, so each use of a large one
+  takes time in proportion to its size.
+- Examining shows a sum of 50,000 cubics in about a second, and a sum of every product of 500 variables
+  too. Giving up takes a few seconds, or about 20 for a nest 100,000 deep.
+- `substituted` goes through the whole formula, and copies each shown direction for each of the
+  replacement's variables. Applying a curve to 30,000 totals, or to one total of 100,000 variables,
+  takes under a second.
+- Feeding a curve's result back into it 100,000 times takes under a second too, as does 2,000 times with
+  a new variable each time. The latter takes 400 MB, and twice the periods take four times the time and
+  memory.
+- If you declare thousands of functions and apply them to the same operand, give each its own name, or
+  joining them takes quadratic time.
+
+## Where things are
+convexity.stet has all that a user can call. The rules are in core/, and examining is in
+core/examining/, where verdicts.stet runs its stages. The tests are in tests/ and beside the code, and
+the scripts in test/ run the largest formulas. Both folders keep what they share in helpers/. NOTES.md
+has the rules that must always hold, and the finer ones that this page leaves out.
