@@ -185,10 +185,10 @@ declaration is refused if two of its facts' `values` contradict each other, or i
 it. But a false fact that they miss can give a false label.
 
 ## What's proved
-The laws are in proved.stet, and what they rest on is in core/proofs/. Each is about the calls that
-return. *Arithmetic* here means `+`, `-`, `*`, `/`, `negated`, `abs`, `square`, `maximum` and
-`minimum`. The *other functions* are roots, other powers, `exp`, `log`, `x_log_x`, `norm`,
-`log_sum_exp`, `geometric_mean`, `square_over` and those that you declare.
+The laws are in proved.stet, and core/proofs/ has what they rest on, and the proofs of single rules.
+Each is about the calls that return. *Arithmetic* here means `+`, `-`, `*`, `/`, `negated`, `abs`,
+`square`, `maximum` and `minimum`. The *other functions* are roots, other powers, `exp`, `log`,
+`x_log_x`, `norm`, `log_sum_exp`, `geometric_mean`, `square_over` and those that you declare.
 
 The laws are about the formula as the package has stored it. That this is the formula that you built,
 with the facts that you declared, is only tested.

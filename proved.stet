@@ -5,6 +5,7 @@ import ./core/directions { directions_of }
 import ./core/proofs/meaning { Place, Trace, bends, moves }
 import ./core/proofs/narrowing { curves_narrow, directions_are_kept, findings_fit, parts_are_kept }
 import ./core/proofs/order { rounding_keeps_order }
+import ./core/proofs/single_steps  // No law uses these, but importing them has them proved too.
 import ./core/proofs/truth {
   are_traces, curvatures_are_true, directions_are_true, directions_follow, moves_as_shown,
   only_rises,
